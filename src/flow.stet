@@ -1,0 +1,149 @@
+// Works out where a story goes when no jump says otherwise. That depends only on the marks that
+// begin its lines, so a line here is an index into a list of marks.
+
+pub type Mark = heading | prose | choice(depth: Size) | rejoin(depth: Size)
+
+// In both lists, none means that the story ends.
+pub data Flow {
+  next: List<Size?>,     // For each line, the line that is played after it.
+  rejoins: List<Size?>,  // For each choice, the rejoining point of its branch.
+}
+
+// Whether a branch of this depth stops just above the mark.
+spec fn closes(mark: Mark, depth: Int) -> Bool {
+  match mark {
+    :heading => true
+    :prose => false
+    :choice(other) | :rejoin(other) => other <= depth
+  }
+}
+
+// Whether `choice..end` is a choice and everything that is nested under it.
+spec fn is_branch(marks: [Mark], choice: Int, end: Int) -> Bool {
+  0 <= choice < end <= marks.size
+    and marks[choice] is :choice(depth)
+    and (end == marks.size or closes(marks[end], depth))
+    and every inner in choice + 1..end { not closes(marks[inner], depth) }
+}
+
+// Whether a rejoining point of this depth, further down, would belong to the mark's own passage or
+// branch, and so be out of reach from above it.
+spec fn hides(mark: Mark, depth: Int) -> Bool {
+  mark is :heading or (mark is :choice(other) and other < depth)
+}
+
+// Whether `point` is a later rejoining point in the same passage, at the choice's depth or
+// shallower, and outside the branch of every choice in between.
+spec fn can_rejoin(marks: [Mark], choice: Int, point: Int) -> Bool {
+  0 <= choice < point < marks.size
+    and marks[point] is :rejoin(depth)
+    and every passed in choice..point { not hides(marks[passed], depth) }
+}
+
+// Whether `point` is the first place where the choice can rejoin, or none if there is no such
+// place.
+spec fn is_next_rejoin(marks: [Mark], choice: Int, point: Size?) -> Bool {
+  (if point is some(found) { can_rejoin(marks, choice, found) })
+    and every earlier in 0..(point else marks.size) { not can_rejoin(marks, choice, earlier) }
+}
+
+// Returns the first line after the choice that isn't nested under it.
+fn branch_end(marks: [Mark], choice: Size, depth: Size) -> Size {
+  require choice < marks.size and marks[choice] == :choice(depth)
+  claim is_branch(marks, choice, result)
+
+  for at in choice + 1..marks.size {
+    invariant every inner in choice + 1..at { not closes(marks[inner], depth) }
+
+    match marks[at] {
+      :heading => return at
+      :prose => {}
+      :choice(other) | :rejoin(other) => if other <= depth { return at }
+    }
+  }
+
+  marks.size
+}
+
+// Works from the bottom up, since a branch that ends at another choice rejoins where that one does.
+fn find_rejoins(marks: [Mark]) -> List<Size?> {
+  claim result.size == marks.size
+  claim every choice in 0..marks.size {
+    if marks[choice] is :choice(_) { is_next_rejoin(marks, choice, result[choice]) }
+  }
+
+  var rejoins = List<Size?>.filled(marks.size, none)
+  for choice in reverse 0..marks.size {
+    invariant rejoins.size == marks.size
+    invariant every done in choice..marks.size {
+      if marks[done] is :choice(_) { is_next_rejoin(marks, done, rejoins[done]) }
+    }
+
+    :choice(depth) = marks[choice] else continue
+    end = branch_end(marks, choice, depth)
+    point: Size? = match marks.get(end) {
+      some(:rejoin(_)) => end
+      some(:choice(_)) => rejoins[end]
+      else => none
+    }
+
+    prove is_next_rejoin(marks, choice, point)
+    rejoins[choice] = point
+  }
+
+  rejoins
+}
+
+pub fn Flow.new(marks: [Mark]) -> Flow {
+  claim result.next.size == marks.size and result.rejoins.size == marks.size
+
+  // After its last line, a branch continues at the next rejoining point at its depth or shallower.
+  claim every choice in 0..marks.size {
+    every last in 0..marks.size {
+      if is_branch(marks, choice, last + 1) { is_next_rejoin(marks, choice, result.next[last]) }
+    }
+  }
+
+  // Without a jump, the story never goes backward, or strays into another passage.
+  claim every at in 0..marks.size { stays_in_passage(marks, at, result.next[at]) }
+
+  rejoins = find_rejoins(marks)
+  var ends_branch = List.filled(marks.size, false)
+  for choice, mark in marks {
+    invariant ends_branch.size == marks.size
+    invariant every done in 0..choice {
+      every last in 0..marks.size {
+        if is_branch(marks, done, last + 1) { ends_branch[last] }
+      }
+    }
+
+    if mark is :choice(depth) { ends_branch[branch_end(marks, choice, depth) - 1] = true }
+  }
+
+  next = List<Size?>.filled_by(marks.size, at => match marks.get(at + 1) {
+    none | some(:heading) => none
+    some(:choice(_)) if ends_branch[at] => rejoins[at + 1]
+    else => at + 1
+  })
+
+  Flow { next, rejoins }
+}
+
+spec fn stays_in_passage(marks: [Mark], from: Int, to: Size?) -> Bool {
+  if to is some(line) {
+    0 <= from < line < marks.size
+      and every passed in from + 1..=line { marks[passed] is not :heading }
+  }
+}
+
+// Returns the choices that are offered together, given the first of them.
+pub fn menu(marks: [Mark], first: Size) -> List<Size> {
+  var choices = List<Size>(), at = first
+  :choice(depth) = marks[first] else panic("a menu begins with a choice")
+  while marks.get(at) == :choice(depth) {
+    choices.push(at)
+    at = branch_end(marks, at, depth)
+  }
+
+  choices
+}
