@@ -1,0 +1,67 @@
+// Joins the fragments of text that a story produces into clean paragraphs.
+
+pub type Fragment =
+  | words(Text)
+  | line_break  // This becomes a space.
+  | paragraph_break
+  | glue  // This cancels the breaks on both sides of it, but keeps written spaces.
+
+// What has come since the last word.
+data Gap {
+  has_space: Bool = false,
+  has_line_break: Bool = false,
+  has_paragraph_break: Bool = false,
+  has_glue: Bool = false,
+}
+
+fn Gap.separates_paragraphs(self) -> Bool { @has_paragraph_break and not @has_glue }
+fn Gap.separates_words(self) -> Bool { @has_space or (@has_line_break and not @has_glue) }
+
+// A straight quotation mark opens or closes according to how many came before it.
+data Paragraph { text: Text = "", is_quote_open: Bool = false, ends_with_opener: Bool = false }
+
+fn Paragraph.is_opener(self, word: Str) -> Bool {
+  word.chars.all(c => c is '(' | '[' | '“' | '‘' | '¿' | '¡' or (c == '"' and not @is_quote_open))
+}
+
+fn Paragraph.is_closer(self, word: Str) -> Bool {
+  word.chars.all(c => {
+    c is ',' | '.' | ';' | ':' | '!' | '?' | '…' | ')' | ']' | '”' | '’'
+      or (c == '"' and @is_quote_open)
+  })
+}
+
+// Punctuation only closes up where two fragments meet. Inside one, the writer's spacing stands.
+fn Paragraph.add(edit self, gap: Gap, words: Str) {
+  var is_first = true
+  for word in words.words() {
+    closes_up = is_first and (not gap.separates_words() or @ends_with_opener or @is_closer(word))
+    is_new_word = @text.is_empty() or not closes_up
+    if is_new_word and not @text.is_empty() { @text.push(' ') }
+    @text.add(word)
+
+    @ends_with_opener = (is_new_word or @ends_with_opener) and @is_opener(word)
+    if word.count("\"") % 2 == 1 { @is_quote_open = not @is_quote_open }
+    is_first = false
+  }
+}
+
+pub fn join(fragments: [Fragment]) -> List<Text> {
+  var paragraphs = List<Paragraph>(), gap = Gap {}
+  for fragment in fragments {
+    match fragment {
+      :line_break => gap.has_line_break = true
+      :paragraph_break => gap.has_paragraph_break = true
+      :glue => gap.has_glue = true
+      :words(text) if text.is_blank() => if not text.is_empty() { gap.has_space = true }
+      :words(text) => {
+        if text[0].is_space() { gap.has_space = true }
+        if paragraphs.is_empty() or gap.separates_paragraphs() { paragraphs.push(Paragraph {}) }
+        paragraphs[paragraphs.size - 1].add(gap, text)
+        gap = Gap { has_space: text[text.size - 1].is_space() }
+      }
+    }
+  }
+
+  paragraphs.map(paragraph => paragraph.text)
+}
