@@ -1,0 +1,108 @@
+// Parses one line of a story: the marks that begin it, its name, and its text.
+import scan { Scanner }
+import ./flow { Mark }
+import ./prose { Piece }
+import ./syntax { BadLine }
+
+pub data Line {
+  number: Int,
+  starts_paragraph: Bool,
+  role: Role = :prose,
+  name: Text? = none,
+  text: List<Piece> = [],  // For a choice, this is the part that's only told once it's taken.
+}
+
+pub type Role = heading | prose | choice(Choice) | rejoin(depth: Size)
+
+pub data Choice {
+  depth: Size,
+  is_once_only: Bool,
+  lead: List<Piece> = [],  // This is shown in the menu, and also begins the branch.
+  menu_only: List<Piece> = [],
+}
+
+pub fn Line.mark(self) -> Mark {
+  match @role {
+    :heading => :heading
+    :prose => :prose
+    :choice(choice) => :choice(choice.depth)
+    :rejoin(depth) => :rejoin(depth)
+  }
+}
+
+// Fills in a new line from its source, which has no comment or outer spaces. The role is set even
+// if this fails, so that one mistake doesn't make the lines below look wrong too.
+pub fn Line.parse(edit self, source: Str) {
+  var input = scan.new(source)
+  if source.starts_with("==") {
+    @role = :heading
+    @starts_paragraph = true
+    @name = parse_heading(source)
+  } else if read_marks(edit input, "*+") is some(marks) {
+    @parse_choice(edit input, marks)
+  } else if read_marks(edit input, "-") is some(marks) {
+    @role = :rejoin(marks.size)
+    @name = read_label(edit input)
+    @text = prose.parse(edit input)
+  } else {
+    @text = prose.parse(edit input)
+  }
+
+  if source.chars.any(c => c != '\t' and Int(c) is 0..=31 | 127..=159) {
+    fail BadLine { message: "this line has a control character in it" }
+  }
+}
+
+fn Line.parse_choice(edit self, edit input: Scanner, marks: Str) {
+  choice = Choice { depth: marks.size, is_once_only: marks.has('*') }
+  @role = :choice(choice)
+  @name = read_label(edit input)
+  if marks.has('*') and marks.has('+') { fail BadLine { message: "a choice can't mix * and +" } }
+  if input.is_at_end() { fail BadLine { message: "a choice needs text or a jump" } }
+
+  text = prose.parse_choice(edit input)
+  @role = :choice(Choice { ..choice, lead: text.lead, menu_only: text.menu_only })
+  @text = text.after
+}
+
+const heading_padding = ascii_set("= \t")
+
+fn parse_heading(source: Str) -> Text {
+  var input = scan.new(source.trim_chars(heading_padding))
+  name = syntax.read_name(edit input)
+  if name.is_empty() or not input.is_at_end() {
+    fail BadLine { message: "a passage needs a name that has only letters, digits and _" }
+  }
+
+  syntax.check_name(name)
+  name
+}
+
+// Reads a run of marks, such as `**` or `* *`, and returns it without its spaces. Marks that touch
+// a word are left as prose, as in `*sigh*` and `-5 degrees`.
+fn read_marks(edit input: Scanner, symbols: Str) -> Text? {
+  var marks = ""
+  loop {
+    var ahead = input
+    run = ahead.eat_chars_while(c => symbols.chars.any(symbol => symbol == c))
+    if run.is_empty() or ahead.peek() is not none | some(' ' | '\t' | '[') { break }
+    marks.add(run)
+    _ = ahead.skip_to_token()
+    input = ahead
+  }
+
+  if marks.is_empty() { none } else { marks }
+}
+
+// Reads `(name)`, if it comes next. Any other text in parentheses is prose.
+fn read_label(edit input: Scanner) -> Text? {
+  var ahead = input
+  if not ahead.eat("(") { return none }
+  name = syntax.read_name(edit ahead)
+  if name.is_empty() or not ahead.eat_token(")") { return none }
+
+  syntax.check_name(name)
+  _ = ahead.skip_to_token()
+  input = ahead
+  name
+}

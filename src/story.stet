@@ -1,0 +1,104 @@
+// Parses a whole story. Other modules refer to a line by its index in `lines`.
+import ./flow { Flow, Mark }
+import ./lines { Line }
+import ./syntax
+
+// Something for the writer to mend, on the line with this number.
+pub data Problem { line: Int, message: Text }
+
+pub type Story {
+  pub readonly lines: List<Line>,  // Blank lines and comments are left out.
+  pub readonly marks: List<Mark>,
+  pub readonly flow: Flow,
+  pub readonly names: Map<Text, Size>,
+  pub readonly mistakes: List<Problem>,  // A story that has any isn't fit to play.
+}
+
+pub fn Story.parse(source: Str) -> Story {
+  var mistakes = List<Problem>()
+  parsed = parse_lines(source.trim_prefix("\u{feff}"), edit mistakes)
+  check_depths(parsed, edit mistakes)
+  names = index_names(parsed, edit mistakes)
+  mistakes.sort_by(mistake => mistake.line)
+
+  marks = parsed.map(line => line.mark())
+  Story { lines: parsed, flow: Flow(marks), marks, names, mistakes }
+}
+
+fn parse_lines(source: Str, edit mistakes: List<Problem>) -> List<Line> {
+  var parsed = List<Line>(), follows_blank = false
+  for index, whole in source.lines() {
+    if whole.is_blank() { follows_blank = true }
+    content = without_comment(whole).trim()
+    if content.is_empty() { continue }
+
+    var line = Line { number: index + 1, starts_paragraph: follows_blank }
+    line.parse(content) catch e {
+      mistakes.push(Problem { line: index + 1, message: e.message })
+    }
+
+    parsed.push(line)
+    follows_blank = false
+  }
+
+  parsed
+}
+
+// A comment has to begin a word, so that a web address can be part of the prose.
+fn without_comment(line: Str) -> Str {
+  for at in 0..line.size {
+    if line.bytes[at..].starts_with("//") and (at == 0 or line[at - 1].is_space()) {
+      return line[..at]
+    }
+  }
+
+  line
+}
+
+fn check_depths(parsed: [Line], edit mistakes: List<Problem>) {
+  var open_branches = 0
+  for line in parsed {
+    mark = line.mark()
+    if mark is :choice(depth) | :rejoin(depth) and depth > open_branches + 1 {
+      message = "this is at depth {depth}, but isn't under a choice at depth {depth - 1}"
+      mistakes.push(Problem { line: line.number, message })
+    }
+
+    open_branches = match mark {
+      :heading => 0
+      :prose => open_branches
+      :choice(depth) => depth
+      :rejoin(depth) => depth - 1
+    }
+  }
+}
+
+fn index_names(parsed: [Line], edit mistakes: List<Problem>) -> Map<Text, Size> {
+  var names = Map<Text, Size>()
+  for at, line in parsed {
+    name = line.name else continue
+    if names.get(name) is some(first) {
+      message = "the name '{name}' is already used on line {parsed[first].number}"
+      mistakes.push(Problem { line: line.number, message })
+    } else {
+      names[name] = at
+    }
+  }
+
+  names
+}
+
+// Returns where a jump on this line leads, or none if it ends the story. Fails if it's broken.
+pub fn Story.destination(self, from: Line, target: Str) -> Size? {
+  if target == syntax.end_name { return none }
+  at = @names.get(target)
+    else fail Problem { line: from.number, message: "broken jump: nothing is named '{target}'" }
+
+  // Otherwise a jump could take a once-only choice for a second time.
+  if @lines[at].role is :choice(_) {
+    message = "broken jump: '{target}' is a choice, and not a passage or a rejoining point"
+    fail Problem { line: from.number, message }
+  }
+
+  at
+}

@@ -1,0 +1,55 @@
+fn mistakes(source: Str) -> List<Text> {
+  Story.parse(source).mistakes.map(mistake => "{mistake.line}: {mistake.message}")
+}
+
+test "depth comes from the marks, and not from indentation" {
+  story = Story.parse("=== a ===\n    * A\n** B\n+ + +[C]\n- - (b)\n-\n*sigh*\n-5 out\n* *so*")
+  expect story.mistakes.is_empty()
+  expect story.marks == [
+    :heading,
+    :choice(1),
+    :choice(2),
+    :choice(3),
+    :rejoin(2),
+    :rejoin(1),
+    :prose,
+    :prose,
+    :choice(1),
+  ]
+  expect story.names == Map.of_pairs([("a", 0), ("b", 4)])
+}
+
+test "comments, a byte-order mark and CR LF leave no trace" {
+  story = Story.parse("\u{feff}a // note\r\n// note\r\nhttp://b\r\n\r\n// note\r\nc")
+  expect story.lines.map(line => line.text) == [[:words("a")], [:words("http://b")], [:words("c")]]
+  expect story.lines.map(line => (line.number, line.starts_paragraph))
+    == [(1, false), (3, false), (6, true)]
+}
+
+test "only a single word in parentheses is a name" {
+  expect Story.parse("* (lie) No\n* (say nothing)\n* \\(sigh)").names.keys() == ["lie"]
+}
+
+test "every mistake is listed once, in order" {
+  expect mistakes(
+    "== a\n* * Deep\n== a\n== two words\n* [Go\n* * Fine\n* + Both\n*\n- (END)\n\u{1b}"
+  )
+    == [
+      "2: this is at depth 2, but isn't under a choice at depth 1",
+      "3: the name 'a' is already used on line 1",
+      "4: a passage needs a name that has only letters, digits and _",
+      "5: a [ has no ] to close it",
+      "7: a choice can't mix * and +",
+      "8: a choice needs text or a jump",
+      "9: 'END' is reserved, so it can't be a name",
+      "10: this line has a control character in it",
+    ]
+}
+
+test "a jump leads to a passage, a rejoining point or the end" {
+  story = Story.parse("== a\n* (b) B\n- (c)")
+  from = story.lines[0]
+  expect story.destination(from, "a") == 0 and story.destination(from, "c") == 2
+  expect story.destination(from, "END") is none
+  expect story.destination(from, each("b", "d", "A")) fails Problem { line: 1, .. }
+}
