@@ -21,6 +21,9 @@ pub data Choice {
   menu_only: List<Piece> = [],
 }
 
+// A fallback is taken without asking, when its menu has nothing else to offer.
+pub fn Choice.is_fallback(self) -> Bool { @lead.is_empty() and @menu_only.is_empty() }
+
 pub fn Line.mark(self) -> Mark {
   match @role {
     :heading => :heading

@@ -1,0 +1,126 @@
+// Plays a story a turn at a time. A turn runs from one choice to the next menu, or to the end.
+import ./flow
+import ./lines { Choice }
+import ./paragraphs { Fragment }
+import ./prose { Piece }
+import ./story { Problem, Story }
+
+// A choice as it stands in a menu. `lead` is the part of its text that is told if it's taken.
+pub data Offer { line: Size, text: Text, lead: List<Fragment> }
+
+pub type Player {
+  pub readonly story: read Story,
+  pub readonly told: List<Fragment> = [],  // The text of the latest turn.
+  pub readonly menu: List<Offer> = [],     // This is empty once the story has stopped.
+  pub readonly problem: Problem? = none,   // What stopped the story, unless it reached an end.
+  pub readonly spent: Set<Size> = Set(),   // The once-only choices that have been taken.
+}
+  // A spent choice is never on the menu, and it stays spent.
+  claim every offer in @menu { not @spent.has(offer.line) }
+  claim every method {
+    every line in old @spent { @spent.has(line) }
+  }
+
+spec fn is_once_only(story: Story, line: Int) -> Bool {
+  0 <= line < story.lines.size and story.lines[line].role is :choice(choice) and choice.is_once_only
+}
+
+// Plays up to the first menu.
+pub fn Player.new(story: Story) -> Player uses nothing {
+  require story.mistakes.is_empty()
+
+  var player = Player { story }
+  if not story.lines.is_empty() {
+    player.play_from(0) catch e { player.problem = e }
+  }
+
+  player
+}
+
+// Takes the choice at this index of the menu, and plays up to the next menu.
+pub fn Player.choose(edit self, index: Size) uses nothing {
+  require index < @menu.size
+
+  // Taking a once-only choice spends it.
+  claim if is_once_only(old @story, (old @menu)[index].line) { @spent.has((old @menu)[index].line) }
+
+  offer = @menu[index]
+  @menu = []
+  @told = offer.lead
+  @play_from(@take_choice(offer.line)) catch e { @problem = e }
+}
+
+fn Player.play_from(edit self, start: Size?) {
+  proved require @menu.is_empty()
+
+  var position = start
+  while position is some(at) {
+    invariant every line in old @spent { @spent.has(line) }
+
+    if @story.lines[at].role is not :choice(_) {
+      position = @play_line(at)
+      continue
+    }
+
+    available = flow.menu(@story.marks, at).filter(line => not @spent.has(line))
+    @offer(available)
+    if not @menu.is_empty() { return }
+
+    position = match available.first_where(line => @choice_at(line).is_fallback()) {
+      some(fallback) => @take_choice(fallback)
+      none => @story.flow.rejoins[at]
+    }
+  }
+}
+
+fn Player.choice_at(self, line: Size) -> read Choice {
+  :choice(choice) = @story.lines[line].role else panic("a menu has only choices in it")
+  choice
+}
+
+// Puts each of these choices on the menu, unless it has no text to show.
+fn Player.offer(edit self, available: [Size]) {
+  proved require every line in available { not @spent.has(line) }
+
+  for line in available {
+    choice = @choice_at(line)
+    var lead = List<Fragment>(), menu_only = List<Fragment>()
+    _ = tell(choice.lead, edit lead)
+    _ = tell(choice.menu_only, edit menu_only)
+    if paragraphs.join(lead + menu_only) is [text] { @menu.push(Offer { line, text, lead }) }
+  }
+}
+
+// Enters a choice's branch, and returns the line to play next.
+fn Player.take_choice(edit self, line: Size) -> Size? {
+  // No once-only choice is taken twice, not even a fallback, which is never on a menu.
+  proved require not @spent.has(line)
+  proved require @menu.is_empty()
+  claim if is_once_only(old @story, line) { @spent.has(line) }
+
+  if @choice_at(line).is_once_only { @spent.add(line) }
+  @play_line(line)
+}
+
+// Tells a line's text, and returns the line to play next.
+fn Player.play_line(edit self, at: Size) -> Size? {
+  line = @story.lines[at]
+  if line.starts_paragraph and line.role is not :choice(_) { @told.push(:paragraph_break) }
+  jump = tell(line.text, edit @told)
+  @told.push(:line_break)
+
+  if jump is some(target) { @story.destination(line, target) } else { @story.flow.next[at] }
+}
+
+// Stops at the first jump, and returns its target.
+fn tell(pieces: [Piece], edit told: List<Fragment>) -> Text? {
+  for piece in pieces {
+    match piece {
+      :words(text) => told.push(:words(text))
+      :glue => told.push(:glue)
+      :jump(target) => return target
+    }
+  }
+
+  none
+}

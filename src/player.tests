@@ -1,0 +1,67 @@
+// Makes these choices, counted from 1, and describes the last turn: its paragraphs, then its menu
+// in brackets, and then any problem.
+fn turn(source: Str, numbers: [Int] = []) -> Text {
+  parsed = Story.parse(source)
+  if parsed.mistakes.first() is some(mistake) { return "mistake: {mistake.message}" }
+  var player = Player(parsed)
+  for number in numbers { player.choose(number - 1) }
+
+  var parts = paragraphs.join(player.told) + player.menu.map(offer => "[{offer.text}]")
+  if player.problem is some(problem) { parts.push("{problem.line}: {problem.message}") }
+  parts.join(" / ")
+}
+
+const nested = """
+  Start.
+  * A.
+    * * A1.
+    * * A2. -> away
+  * B.
+    * * B1.
+    - - After B.
+  - Together.
+  == away
+  Away.
+  """
+
+test "branches rejoin unless they jump" {
+  expect turn(nested) == "Start. / [A.] / [B.]"
+  expect turn(nested, [1]) == "A. / [A1.] / [A2.]"
+  expect turn(nested, [1, 1]) == "A1. Together."
+  expect turn(nested, [1, 2]) == "A2. / Away."
+  expect turn(nested, [2, 1]) == "B1. After B. Together."
+}
+
+test "brackets separate the menu's text from the story's" {
+  source = `* "No[."]," you say.`
+  expect turn(source) == `["No."]`
+  expect turn(source, [1]) == `"No," you say.`
+}
+
+test "a blank line begins a paragraph for every branch that reaches the line below it" {
+  expect turn("* Go.\n\n* Go.\n\n- Later.", [each(1, 2)]) == "Go. / Later."
+  expect turn("We ran <> -> home\n== home\n\nhome.") == "We ran home."
+}
+
+test "a once-only choice goes, and a repeatable one stays" {
+  source = "- (top)\n* A\n+ B\n* C\n- -> top"
+  expect turn(source, [1]) == "A / [B] / [C]"
+  expect turn(source, [1, 1, 2, 1]) == "B / [B]"
+}
+
+test "an empty menu takes its fallback, or else goes on to its rejoining point" {
+  source = "- (top)\n* A -> top\n* [] Once. -> top\n- Done."
+  expect turn(source) == "[A]"
+  expect turn(source, [1]) == "A Once. Done."
+}
+
+test "a story begins at its first line, and ends with its passage" {
+  expect turn("== a\nOne.\n== b\nTwo.") == "One."
+  expect turn("") == ""
+}
+
+test "a broken jump stops the story only when it's reached" {
+  source = "* A\n* B -> unwritten"
+  expect turn(source, [1]) == "A"
+  expect turn(source, [2]) == "B / 2: broken jump: nothing is named 'unwritten'"
+}
