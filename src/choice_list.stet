@@ -1,0 +1,68 @@
+// A saved list of choices. Each line is a menu's number, a choice's text, or both, as in `2. Run`.
+import ./story { Problem }
+
+pub data Entry { line: Int, pick: Pick }
+pub type Pick = number(Int) | text(Text) | both(Int, Text)
+
+pub fn parse(source: Str) -> List<Entry> {
+  var entries = List<Entry>()
+  for index, whole in source.trim_prefix("\u{feff}").lines() {
+    content = whole.trim()
+    if content.is_empty() or content.starts_with("//") { continue }
+    entries.push(Entry { line: index + 1, pick: parse_pick(content) })
+  }
+
+  entries
+}
+
+fn parse_pick(content: Str) -> Pick {
+  (digits, rest) = content.cut_text(". ")
+  number = digits.to_int() else return :text(content)
+  if rest is some(text) { :both(number, text.trim()) } else { :number(number) }
+}
+
+// Returns the pick's index in a menu. The text counts for more than the number, so that a list
+// still takes the same path after the writer has added or moved choices.
+pub fn Pick.index_in(self, menu: [Text]) -> Size? {
+  claim if result is some(index) { index < menu.size }
+
+  // A choice that was saved with its text is never mistaken for one that says something else.
+  claim if self is :text(text) | :both(_, text) {
+    if result is some(index) { menu[index] == text } else { not menu.has(text) }
+  }
+
+  match self {
+    :number(number) => if 1 <= number <= menu.size { number - 1 } else { none }
+    :both(number, text) if 1 <= number <= menu.size and menu[number - 1] == text => number - 1
+    :text(text) | :both(_, text) => menu.find(text)
+  }
+}
+
+// Like `index_in`, but fails with the reason if the entry isn't on the menu.
+pub fn Entry.find_in(self, menu: [Text]) -> Size {
+  if @pick.index_in(menu) is some(index) { return index }
+
+  message = match @pick {
+    _ if menu.is_empty() => "the story ended before this choice"
+    :number(number) => "the menu has no choice {number}"
+    :text(text) | :both(_, text) => "the menu has no choice '{text}'"
+  }
+
+  fail Problem { line: @line, message }
+}
+
+test "a line is a number, a text or both" {
+  expect parse("// note\n2\n\n Run. Now \r\n1. 2. Go") == [
+    Entry { line: 2, pick: :number(2) },
+    Entry { line: 4, pick: :text("Run. Now") },
+    Entry { line: 5, pick: :both(1, "2. Go") },
+  ]
+}
+
+test "the text finds a choice that has moved, and the number settles a tie" {
+  menu: List<Text> = ["Wait", "Run", "Run"]
+  expect Pick.both(1, "Run").index_in(menu) == 1
+  expect Pick.both(3, "Run").index_in(menu) == 2
+  expect Pick.both(1, "Hide").index_in(menu) is none
+  expect Pick.number(each(-1, 0, 4)).index_in(menu) is none
+}
