@@ -15,7 +15,7 @@ pub fn parse(source: Str) -> List<Entry> {
   entries
 }
 
-fn parse_pick(content: Str) -> Pick {
+pub fn parse_pick(content: Str) -> Pick {
   (digits, rest) = content.cut_text(". ")
   number = digits.to_int() else return :text(content)
   if rest is some(text) { :both(number, text.trim()) } else { :number(number) }

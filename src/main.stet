@@ -2,6 +2,7 @@
 import cli
 import io
 import ./choice_list
+import ./console
 import ./player { Player }
 import ./story { Problem, Story }
 import ./transcript { Width }
@@ -10,13 +11,19 @@ const default_width = 72
 
 // Plays a branching story that's written in a text file.
 type Command =
+  | play(story: cli.File, Play)                         // play a story, asking for each choice
   | replay(story: cli.File, choices: cli.File, Replay)  // follow a saved list of choices
+
+data Play {
+  width: Width = default_width,  // wrap at N columns, or 0 not to wrap
+}
 
 data Replay {
   width: Width = default_width,  // wrap at N columns, or 0 not to wrap
 }
 
 Command is cli.Cli
+Play is cli.Cli
 Replay is cli.Cli
 
 // What's wrong with a story or a list of choices, ready to print.
@@ -36,11 +43,26 @@ fn read_playable(file: cli.File) -> Story {
 fn follow(edit reader: Player, list_file: cli.File, list: Str, width: Width) {
   var text = ""
   transcript.replay(edit reader, choice_list.parse(list), width, edit text) catch problem {
-    io.with_stdout(add => add(text))
+    console.print(text)
     fail Refusal { report: describe(list_file, [problem]) }
   }
 
-  io.with_stdout(add => add(text))
+  console.print(text)
+}
+
+fn play(story_file: cli.File, options: Play) {
+  parsed = read_playable(story_file)
+  var reader = Player(parsed)
+  console.print(transcript.turn(reader, options.width))
+
+  var input = io.stdin()
+  while not reader.menu.is_empty() {
+    index = console.ask(edit input, reader.menu_texts()) else return
+    reader.choose(index)
+    console.print(transcript.turn(reader, options.width))
+  }
+
+  if reader.problem is some(problem) { fail Refusal { report: describe(story_file, [problem]) } }
 }
 
 fn replay(story_file: cli.File, list_file: cli.File, options: Replay) {
@@ -53,6 +75,7 @@ fn replay(story_file: cli.File, list_file: cli.File, options: Replay) {
 
 fn run(command: Command) {
   match command {
+    :play(story_file, options) => play(story_file, options)
     :replay(story_file, list_file, options) => replay(story_file, list_file, options)
   }
 }

@@ -1,5 +1,5 @@
 // These tests run the real main on a simulated machine.
-import server/scenarios { CommandResult, run_command, start_command, write_file }
+import server/scenarios { CommandResult, becomes_true, run_command, start_command, write_file }
 
 const gate = """
   A guard blocks
@@ -64,6 +64,35 @@ test "a mistake stops a story at once, and a broken jump when it's reached" with
       stdout: "Hi.\n\n",
       stderr: "bad:2: broken jump: nothing is named 'x'\n",
     }
+  })
+}
+
+test "playing prints the same transcript as replaying" with scenarios {
+  with_tool(() => {
+    expect run_command("play gate", input: "1\n 2 \n") == run_command("replay gate list")
+    write_file("bad", each("* Go -> x", "* [Go"))
+    expect run_command("play bad", input: "1\n") == run_command("replay bad list")
+  })
+}
+
+test "a wrong answer is asked again, and the reader can quit" with scenarios {
+  with_tool(() => {
+    expect run_command("play gate", input: "0\n4\n\nwhat\n1\n{each("q\n2\n", "")}")
+      == CommandResult {
+        stdout: opening + after_wave,
+        stderr: "Type a number from 1 to 3, or q to quit.\n".repeat(4),
+      }
+  })
+}
+
+test "a terminal shows the prompt before it waits" with scenarios {
+  with_tool(() => {
+    process = start_command("play gate", has_terminal: true)
+    expect becomes_true(1s, () => process.terminal_output().ends_with("> "))
+    process.type_text("3\r")
+    expect process.wait_for_exit(1s) == 0
+    expect process.terminal_output().contains("You walk home.")
+    expect process.terminal_output().count("> ") == 1
   })
 }
 

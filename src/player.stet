@@ -37,6 +37,8 @@ pub fn Player.new(story: Story) -> Player uses nothing {
   player
 }
 
+pub fn Player.menu_texts(self) -> List<Text> { @menu.map(offer => offer.text) }
+
 // Takes the choice at this index of the menu, and plays up to the next menu.
 pub fn Player.choose(edit self, index: Size) uses nothing {
   require index < @menu.size

@@ -18,7 +18,9 @@ pub fn turn(player: Player, width: Width) -> Text uses nothing {
   text
 }
 
-pub fn answer(index: Size) -> Text { "> {index + 1}\n\n" }
+pub const prompt = "> "
+
+pub fn answer(index: Size) -> Text { "{prompt}{index + 1}\n\n" }
 
 // Adds the current turn to `text`, and then the turn that follows each entry. Fails at the first
 // entry that isn't on its menu.
@@ -26,7 +28,7 @@ pub fn replay(edit player: Player, entries: [Entry], width: Width, edit text: Te
   text.add(turn(player, width))
   for entry in entries {
     if player.problem is not none { return }
-    index = entry.find_in(player.menu.map(offer => offer.text))
+    index = entry.find_in(player.menu_texts())
     player.choose(index)
     text.add(answer(index) + turn(player, width))
   }
