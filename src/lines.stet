@@ -1,5 +1,6 @@
 // Parses one line of a story: the marks that begin it, its name, and its text.
 import scan { Scanner }
+import ./conditions { Condition, VisitTest }
 import ./flow { Mark }
 import ./prose { Piece }
 import ./syntax { BadLine }
@@ -17,6 +18,7 @@ pub type Role = heading | prose | choice(Choice) | rejoin(depth: Size)
 pub data Choice {
   depth: Size,
   is_once_only: Bool,
+  condition: Condition? = none,
   lead: List<Piece> = [],  // This is shown in the menu, and also begins the branch.
   menu_only: List<Piece> = [],
 }
@@ -31,6 +33,17 @@ pub fn Line.mark(self) -> Mark {
     :choice(choice) => :choice(choice.depth)
     :rejoin(depth) => :rejoin(depth)
   }
+}
+
+// Returns all that the line's conditions ask.
+pub fn Line.visit_tests(self) -> List<VisitTest> {
+  var tests = List<VisitTest>()
+  if @role is :choice(choice) {
+    if choice.condition is some(condition) { tests = condition.tests() }
+    tests += prose.visit_tests(choice.lead) + prose.visit_tests(choice.menu_only)
+  }
+
+  tests + prose.visit_tests(@text)
 }
 
 // Fills in a new line from its source, which has no comment or outer spaces. The role is set even
@@ -61,10 +74,11 @@ fn Line.parse_choice(edit self, edit input: Scanner, marks: Str) {
   @role = :choice(choice)
   @name = read_label(edit input)
   if marks.has('*') and marks.has('+') { fail BadLine { message: "a choice can't mix * and +" } }
+  condition = prose.read_choice_condition(edit input)
   if input.is_at_end() { fail BadLine { message: "a choice needs text or a jump" } }
 
   text = prose.parse_choice(edit input)
-  @role = :choice(Choice { ..choice, lead: text.lead, menu_only: text.menu_only })
+  @role = :choice(Choice { ..choice, condition, lead: text.lead, menu_only: text.menu_only })
   @text = text.after
 }
 
@@ -88,7 +102,7 @@ fn read_marks(edit input: Scanner, symbols: Str) -> Text? {
   loop {
     var ahead = input
     run = ahead.eat_chars_while(c => symbols.chars.any(symbol => symbol == c))
-    if run.is_empty() or ahead.peek() is not none | some(' ' | '\t' | '[') { break }
+    if run.is_empty() or ahead.peek() is not none | some(' ' | '\t' | '[' | '{') { break }
     marks.add(run)
     _ = ahead.skip_to_token()
     input = ahead

@@ -1,8 +1,8 @@
 // Plays a story a turn at a time. A turn runs from one choice to the next menu, or to the end.
 import ./flow
 import ./lines { Choice }
+import ./narrator { Narrator }
 import ./paragraphs { Fragment }
-import ./prose { Piece }
 import ./story { Problem, Story }
 
 // A choice as it stands in a menu. `lead` is the part of its text that is told if it's taken.
@@ -14,6 +14,7 @@ pub type Player {
   pub readonly menu: List<Offer> = [],     // This is empty once the story has stopped.
   pub readonly problem: Problem? = none,   // What stopped the story, unless it reached an end.
   pub readonly spent: Set<Size> = Set(),   // The once-only choices that have been taken.
+  narrator: Narrator = Narrator(),
 }
   // A spent choice is never on the menu, and it stays spent.
   claim every offer in @menu { not @spent.has(offer.line) }
@@ -64,7 +65,8 @@ fn Player.play_from(edit self, start: Size?) {
       continue
     }
 
-    available = flow.menu(@story.marks, at).filter(line => not @spent.has(line))
+    available =
+      flow.menu(@story.marks, at).filter(line => not @spent.has(line) and @is_allowed(line))
     @offer(available)
     if not @menu.is_empty() { return }
 
@@ -80,6 +82,11 @@ fn Player.choice_at(self, line: Size) -> read Choice {
   choice
 }
 
+fn Player.is_allowed(self, line: Size) -> Bool {
+  condition = @choice_at(line).condition else return true
+  condition.holds(@narrator.visits)
+}
+
 // Puts each of these choices on the menu, unless it has no text to show.
 fn Player.offer(edit self, available: [Size]) {
   proved require every line in available { not @spent.has(line) }
@@ -87,8 +94,8 @@ fn Player.offer(edit self, available: [Size]) {
   for line in available {
     choice = @choice_at(line)
     var lead = List<Fragment>(), menu_only = List<Fragment>()
-    _ = tell(choice.lead, edit lead)
-    _ = tell(choice.menu_only, edit menu_only)
+    _ = @narrator.tell(choice.lead, edit lead)
+    _ = @narrator.tell(choice.menu_only, edit menu_only)
     if paragraphs.join(lead + menu_only) is [text] { @menu.push(Offer { line, text, lead }) }
   }
 }
@@ -107,22 +114,10 @@ fn Player.take_choice(edit self, line: Size) -> Size? {
 // Tells a line's text, and returns the line to play next.
 fn Player.play_line(edit self, at: Size) -> Size? {
   line = @story.lines[at]
+  if line.name is some(name) { @narrator.count_visit(name) }
   if line.starts_paragraph and line.role is not :choice(_) { @told.push(:paragraph_break) }
-  jump = tell(line.text, edit @told)
+  jump = @narrator.tell(line.text, edit @told)
   @told.push(:line_break)
 
   if jump is some(target) { @story.destination(line, target) } else { @story.flow.next[at] }
-}
-
-// Stops at the first jump, and returns its target.
-fn tell(pieces: [Piece], edit told: List<Fragment>) -> Text? {
-  for piece in pieces {
-    match piece {
-      :words(text) => told.push(:words(text))
-      :glue => told.push(:glue)
-      :jump(target) => return target
-    }
-  }
-
-  none
 }

@@ -65,3 +65,20 @@ test "a broken jump stops the story only when it's reached" {
   expect turn(source, [1]) == "A"
   expect turn(source, [2]) == "B / 2: broken jump: nothing is named 'unwritten'"
 }
+
+test "a condition decides whether a choice is offered" {
+  source = ["- (top)", `* {key} Unlock. -> END`, "* (key) Take the key.", "- -> top"].join("\n")
+  expect turn(source) == "[Take the key.]"
+  expect turn(source, [1]) == "Take the key. / [Unlock.]"
+}
+
+test "a condition chooses text or a jump, and the current visit counts" {
+  source = [
+    "== hall",
+    `{hall == 1: New|Old} hall{hall > 2: , at last. -> END}.`,
+    "+ [Stay] -> hall",
+  ].join("\n")
+  expect turn(source) == "New hall. / [Stay]"
+  expect turn(source, [1]) == "Old hall. / [Stay]"
+  expect turn(source, [1, 1]) == "Old hall, at last."
+}

@@ -1,8 +1,15 @@
 // Parses the text of a line, which is all that follows its marks.
 import scan { Scanner }
+import ./conditions { Condition, VisitTest }
 import ./syntax { BadLine }
 
-pub type Piece = words(Text) | glue | jump(target: Text)
+pub type Piece =
+  | words(Text)
+  | glue
+  | jump(target: Text)
+  | conditional(Condition, Alternatives)  // The first is for when it holds, and the second if not.
+
+pub type Alternatives = List<List<Piece>>
 
 // A choice's text is written as `lead[menu_only]after`.
 pub data ChoiceText { lead: List<Piece>, menu_only: List<Piece>, after: List<Piece> }
@@ -36,6 +43,8 @@ fn parse_until(edit input: Scanner, stops: Str) -> List<Piece> {
       pieces.push(:glue)
     } else if input.eat("->") {
       pieces.push(parse_jump(edit input, stops))
+    } else if input.eat(`{`) {
+      pieces.push(parse_braces(edit input))
     } else {
       words = parse_words(edit input, stops)
       if not words.is_empty() { pieces.push(:words(words)) }
@@ -43,6 +52,51 @@ fn parse_until(edit input: Scanner, stops: Str) -> List<Piece> {
   }
 
   pieces
+}
+
+// Parses the rest of `{condition: text|other text}`.
+fn parse_braces(edit input: Scanner) -> Piece {
+  max_depth syntax.max_nesting
+
+  condition = read_condition(edit input, ":")
+    else fail BadLine { message: "braces need a condition and a colon" }
+  var alternatives = parse_alternatives(edit input)
+  if alternatives.size > 2 {
+    fail BadLine { message: "a condition can have only one | after it" }
+  }
+
+  alternatives.grow_to(2, [])
+  :conditional(condition, alternatives)
+}
+
+fn parse_alternatives(edit input: Scanner) -> Alternatives {
+  var alternatives = Alternatives()
+  loop {
+    alternatives.push(parse_until(edit input, `|}`))
+    if input.eat(`}`) { return alternatives }
+    if not input.eat("|") { fail BadLine { message: `a { has no } to close it` } }
+  }
+}
+
+// Reads the `{condition}` that says when a choice is offered, if it has one.
+pub fn read_choice_condition(edit input: Scanner) -> Condition? {
+  var ahead = input
+  if not ahead.eat(`{`) { return none }
+  condition = try read_condition(edit ahead, `}`)
+  _ = ahead.skip_to_token()
+  input = ahead
+  condition
+}
+
+const never_in_condition = ascii_set(`:|{}\`)
+
+// Reads a condition and its terminator, unless what comes next ends in some other way.
+fn read_condition(edit input: Scanner, terminator: Str) -> Condition? {
+  var ahead = input
+  source = ahead.eat_until_one_of(never_in_condition)
+  if not ahead.eat(terminator) { return none }
+  input = ahead
+  conditions.parse(source)
 }
 
 fn is_at_stop(input: Scanner, stops: Str) -> Bool {
@@ -63,7 +117,10 @@ fn parse_jump(edit input: Scanner, stops: Str) -> Piece {
 
 fn parse_words(edit input: Scanner, stops: Str) -> Text {
   var words = ""
-  while not is_at_stop(input, stops) and not input.rest.starts_with("<>") {
+  while not is_at_stop(input, stops) {
+    if input.rest.starts_with("<>") or input.rest.starts_with(`{`) { break }
+    if input.rest.starts_with(`}`) { fail BadLine { message: `a } has no { to open it` } }
+
     // The space before an arrow isn't part of the prose.
     if input.rest.starts_with("->") { return words.trim_end() }
     _ = input.eat(`\`)
@@ -73,7 +130,32 @@ fn parse_words(edit input: Scanner, stops: Str) -> Text {
   words
 }
 
-// Returns the target of every jump.
+// Returns the text that a piece may choose from.
+fn Piece.alternatives(self) -> [List<Piece>] {
+  match self {
+    :words(_) | :glue | :jump(_) => []
+    :conditional(_, alternatives) => alternatives
+  }
+}
+
+// Returns the target of every jump, however deeply it's nested.
 pub fn jumps(pieces: [Piece]) -> List<Text> {
-  pieces.filter_map(piece => if piece is :jump(target) { some(target) } else { none })
+  var targets = List<Text>()
+  for piece in pieces {
+    if piece is :jump(target) { targets.push(target) }
+    for inner in piece.alternatives() { targets.append(jumps(inner)) }
+  }
+
+  targets
+}
+
+// Returns all that the conditions in this text ask.
+pub fn visit_tests(pieces: [Piece]) -> List<VisitTest> {
+  var tests = List<VisitTest>()
+  for piece in pieces {
+    if piece is :conditional(condition, _) { tests.append(condition.tests()) }
+    for inner in piece.alternatives() { tests.append(visit_tests(inner)) }
+  }
+
+  tests
 }

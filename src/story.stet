@@ -19,6 +19,7 @@ pub fn Story.parse(source: Str) -> Story {
   parsed = parse_lines(source.trim_prefix("\u{feff}"), edit mistakes)
   check_depths(parsed, edit mistakes)
   names = index_names(parsed, edit mistakes)
+  check_conditions(parsed, names, edit mistakes)
   mistakes.sort_by(mistake => mistake.line)
 
   marks = parsed.map(line => line.mark())
@@ -34,7 +35,12 @@ fn parse_lines(source: Str, edit mistakes: List<Problem>) -> List<Line> {
 
     var line = Line { number: index + 1, starts_paragraph: follows_blank }
     line.parse(content) catch e {
-      mistakes.push(Problem { line: index + 1, message: e.message })
+      message: Text = match e {
+        syntax.BadLine(bad) => bad.message
+        TooDeep(_) => "this line is nested more than {syntax.max_nesting} deep"
+      }
+
+      mistakes.push(Problem { line: line.number, message })
     }
 
     parsed.push(line)
@@ -86,6 +92,16 @@ fn index_names(parsed: [Line], edit mistakes: List<Problem>) -> Map<Text, Size> 
   }
 
   names
+}
+
+fn check_conditions(parsed: [Line], names: Map<Text, Size>, edit mistakes: List<Problem>) {
+  for line in parsed {
+    for name in Set.of(line.visit_tests().map(test => test.name)) {
+      if names.has(name) { continue }
+      message = "a condition asks about '{name}', but nothing has that name"
+      mistakes.push(Problem { line: line.number, message })
+    }
+  }
 }
 
 // Returns where a jump on this line leads, or none if it ends the story. Fails if it's broken.

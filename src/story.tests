@@ -53,3 +53,13 @@ test "a jump leads to a passage, a rejoining point or the end" {
   expect story.destination(from, "END") is none
   expect story.destination(from, each("b", "d", "A")) fails Problem { line: 1, .. }
 }
+
+test "a condition can't ask about a name that isn't there" {
+  expect mistakes(each(`{x: a}`, `* {x} A`, `* [{x or x: A}]`, `- (a) {a: {not x: b}}`))
+    == ["1: a condition asks about 'x', but nothing has that name"]
+}
+
+test "very deep nesting is a mistake, and not a crash" {
+  expect mistakes(each(`{a:`.repeat(5000), `{` + "(".repeat(5000) + ":"))
+    == ["1: this line is nested more than 100 deep"]
+}
