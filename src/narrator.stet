@@ -1,15 +1,19 @@
 // Turns a line's text into fragments, going by what has happened so far.
 import ./paragraphs { Fragment }
-import ./prose { Piece }
+import ./prose { Order, Piece }
 
-pub type Narrator { pub readonly visits: Map<Text, Int> = Map() }
+pub type Narrator {
+  pub readonly visits: Map<Text, Int> = Map(),
+  // Each phrase's next alternative, by line and offset.
+  positions: Map<(Size, Size), Size> = Map(),
+}
 
 pub fn Narrator.new() -> Narrator { Narrator {} }
 
 pub fn Narrator.count_visit(edit self, name: Str) { @visits.increment(name) }
 
 // Stops at the first jump that it reaches, and returns its target.
-pub fn Narrator.tell(self, pieces: [Piece], edit told: List<Fragment>) -> Text? {
+pub fn Narrator.tell(edit self, line: Size, pieces: [Piece], edit told: List<Fragment>) -> Text? {
   for piece in pieces {
     match piece {
       :words(text) => told.push(:words(text))
@@ -17,10 +21,25 @@ pub fn Narrator.tell(self, pieces: [Piece], edit told: List<Fragment>) -> Text? 
       :jump(target) => return target
       :conditional(condition, alternatives) => {
         chosen = alternatives[if condition.holds(@visits) { 0 } else { 1 }]
-        if @tell(chosen, edit told) is some(target) { return target }
+        if @tell(line, chosen, edit told) is some(target) { return target }
+      }
+      :phrase(phrase, alternatives) => {
+        position = @positions.get((line, phrase.offset)) else 0
+        @positions[(line, phrase.offset)] = next_position(phrase.order, position, alternatives.size)
+        if position == alternatives.size { continue }
+        if @tell(line, alternatives[position], edit told) is some(target) { return target }
       }
     }
   }
 
   none
+}
+
+// Only a phrase that's told once gets past its last alternative.
+fn next_position(order: Order, position: Size, count: Size) -> Size {
+  match order {
+    :sequence => min(position + 1, count - 1)
+    :cycle => (position + 1) % count
+    :once => min(position + 1, count)
+  }
 }

@@ -1,6 +1,5 @@
 // Plays a story a turn at a time. A turn runs from one choice to the next menu, or to the end.
 import ./flow
-import ./lines { Choice }
 import ./narrator { Narrator }
 import ./paragraphs { Fragment }
 import ./story { Problem, Story }
@@ -70,20 +69,15 @@ fn Player.play_from(edit self, start: Size?) {
     @offer(available)
     if not @menu.is_empty() { return }
 
-    position = match available.first_where(line => @choice_at(line).is_fallback()) {
+    position = match available.first_where(line => @story.choice_at(line).is_fallback()) {
       some(fallback) => @take_choice(fallback)
       none => @story.flow.rejoins[at]
     }
   }
 }
 
-fn Player.choice_at(self, line: Size) -> read Choice {
-  :choice(choice) = @story.lines[line].role else panic("a menu has only choices in it")
-  choice
-}
-
 fn Player.is_allowed(self, line: Size) -> Bool {
-  condition = @choice_at(line).condition else return true
+  condition = @story.choice_at(line).condition else return true
   condition.holds(@narrator.visits)
 }
 
@@ -92,10 +86,10 @@ fn Player.offer(edit self, available: [Size]) {
   proved require every line in available { not @spent.has(line) }
 
   for line in available {
-    choice = @choice_at(line)
+    choice = @story.choice_at(line)
     var lead = List<Fragment>(), menu_only = List<Fragment>()
-    _ = @narrator.tell(choice.lead, edit lead)
-    _ = @narrator.tell(choice.menu_only, edit menu_only)
+    _ = @narrator.tell(line, choice.lead, edit lead)
+    _ = @narrator.tell(line, choice.menu_only, edit menu_only)
     if paragraphs.join(lead + menu_only) is [text] { @menu.push(Offer { line, text, lead }) }
   }
 }
@@ -107,7 +101,7 @@ fn Player.take_choice(edit self, line: Size) -> Size? {
   proved require @menu.is_empty()
   claim if is_once_only(old @story, line) { @spent.has(line) }
 
-  if @choice_at(line).is_once_only { @spent.add(line) }
+  if @story.choice_at(line).is_once_only { @spent.add(line) }
   @play_line(line)
 }
 
@@ -116,7 +110,7 @@ fn Player.play_line(edit self, at: Size) -> Size? {
   line = @story.lines[at]
   if line.name is some(name) { @narrator.count_visit(name) }
   if line.starts_paragraph and line.role is not :choice(_) { @told.push(:paragraph_break) }
-  jump = @narrator.tell(line.text, edit @told)
+  jump = @narrator.tell(at, line.text, edit @told)
   @told.push(:line_break)
 
   if jump is some(target) { @story.destination(line, target) } else { @story.flow.next[at] }

@@ -82,3 +82,29 @@ test "a condition chooses text or a jump, and the current visit counts" {
   expect turn(source, [1]) == "Old hall. / [Stay]"
   expect turn(source, [1, 1]) == "Old hall, at last."
 }
+
+// What a line says on each of its first five visits, with commas between them.
+fn five_visits(line: Str) -> Text {
+  turns = List.filled_by(5, earlier => turn("== a\n{line}\n+ [On] -> a", List.filled(earlier, 1)))
+  turns.join(",").replace(" / ", "").replace("[On]", "")
+}
+
+test "a phrase stops, cycles or falls silent" {
+  expect five_visits(`{a|b|c}`) == "a,b,c,c,c"
+  expect five_visits(`{&a|b|c}`) == "a,b,c,a,b"
+  expect five_visits(`{!a||c}`) == "a,,c,,"
+  expect five_visits(`{Note\: a|b: c}`) == "Note: a,b: c,b: c,b: c,b: c"
+}
+
+test "each phrase keeps its own place, and moves on only when it's told" {
+  expect five_visits(`{&a|b}{&a|b|c}`) == "aa,bb,ac,ba,ab"
+  expect five_visits(`{&{x|y|z}|b}`) == "x,b,y,b,z"
+  expect five_visits(`{a > 2: {x|y}}`) == ",,x,y,y"
+  expect five_visits(`{||||end -> END}on`) == "on,on,on,on,end"
+}
+
+test "a choice is told as its menu showed it, and is hidden while it has no text" {
+  source = ["- (top)", `+ {Knock|Bang|Kick}.`, `+ [{!Listen}]`, "- -> top"].join("\n")
+  expect turn(source) == "[Knock.] / [Listen]"
+  expect turn(source, [1]) == "Knock. / [Bang.]"
+}

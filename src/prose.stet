@@ -8,8 +8,16 @@ pub type Piece =
   | glue
   | jump(target: Text)
   | conditional(Condition, Alternatives)  // The first is for when it holds, and the second if not.
+  | phrase(Phrase, Alternatives)
 
 pub type Alternatives = List<List<Piece>>
+
+// A phrase that varies. Its offset tells it from the others on its line.
+pub data Phrase { order: Order, offset: Size }
+
+// After its last alternative, a sequence repeats that one, a cycle starts over, and a phrase that's
+// told once says nothing.
+pub type Order = sequence | cycle | once
 
 // A choice's text is written as `lead[menu_only]after`.
 pub data ChoiceText { lead: List<Piece>, menu_only: List<Piece>, after: List<Piece> }
@@ -54,12 +62,29 @@ fn parse_until(edit input: Scanner, stops: Str) -> List<Piece> {
   pieces
 }
 
-// Parses the rest of `{condition: text|other text}`.
+// Parses what follows an opening brace.
 fn parse_braces(edit input: Scanner) -> Piece {
   max_depth syntax.max_nesting
 
-  condition = read_condition(edit input, ":")
-    else fail BadLine { message: "braces need a condition and a colon" }
+  if input.eat("&") { return parse_phrase(edit input, :cycle) }
+  if input.eat("!") { return parse_phrase(edit input, :once) }
+  match read_condition(edit input, ":") {
+    some(condition) => parse_conditional(edit input, condition)
+    none => parse_phrase(edit input, :sequence)
+  }
+}
+
+fn parse_phrase(edit input: Scanner, order: Order) -> Piece {
+  offset = input.offset()
+  alternatives = parse_alternatives(edit input)
+  if order == :sequence and alternatives.size == 1 {
+    fail BadLine { message: "braces need a | between phrases, or a : after a condition" }
+  }
+
+  :phrase(Phrase { order, offset }, alternatives)
+}
+
+fn parse_conditional(edit input: Scanner, condition: Condition) -> Piece {
   var alternatives = parse_alternatives(edit input)
   if alternatives.size > 2 {
     fail BadLine { message: "a condition can have only one | after it" }
@@ -134,7 +159,7 @@ fn parse_words(edit input: Scanner, stops: Str) -> Text {
 fn Piece.alternatives(self) -> [List<Piece>] {
   match self {
     :words(_) | :glue | :jump(_) => []
-    :conditional(_, alternatives) => alternatives
+    :conditional(_, alternatives) | :phrase(_, alternatives) => alternatives
   }
 }
 

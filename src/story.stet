@@ -1,6 +1,6 @@
 // Parses a whole story. Other modules refer to a line by its index in `lines`.
 import ./flow { Flow, Mark }
-import ./lines { Line }
+import ./lines { Choice, Line }
 import ./syntax
 
 // Something for the writer to mend, on the line with this number.
@@ -102,6 +102,11 @@ fn check_conditions(parsed: [Line], names: Map<Text, Size>, edit mistakes: List<
       mistakes.push(Problem { line: line.number, message })
     }
   }
+}
+
+pub fn Story.choice_at(self, line: Size) -> read Choice {
+  :choice(choice) = @lines[line].role else panic("a menu has only choices in it")
+  choice
 }
 
 // Returns where a jump on this line leads, or none if it ends the story. Fails if it's broken.
