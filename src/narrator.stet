@@ -10,7 +10,12 @@ pub type Narrator {
 
 pub fn Narrator.new() -> Narrator { Narrator {} }
 
-pub fn Narrator.count_visit(edit self, name: Str) { @visits.increment(name) }
+// Counting stops just past the horizon, where no condition can tell the difference. That leaves a
+// story only so many states, so that an endless loop has to repeat one.
+pub fn Narrator.count_visit(edit self, name: Str, horizon: Int) {
+  edit visits = @visits.get_or_insert(name, 0)
+  if visits <= horizon { visits += 1 }
+}
 
 // Stops at the first jump that it reaches, and returns its target.
 pub fn Narrator.tell(edit self, line: Size, pieces: [Piece], edit told: List<Fragment>) -> Text? {

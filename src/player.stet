@@ -1,5 +1,6 @@
 // Plays a story a turn at a time. A turn runs from one choice to the next menu, or to the end.
 import ./flow
+import ./loops { LoopWatch }
 import ./narrator { Narrator }
 import ./paragraphs { Fragment }
 import ./story { Problem, Story }
@@ -55,24 +56,34 @@ pub fn Player.choose(edit self, index: Size) uses nothing {
 fn Player.play_from(edit self, start: Size?) {
   proved require @menu.is_empty()
 
-  var position = start
+  var position = start, watch = LoopWatch()
   while position is some(at) {
     invariant every line in old @spent { @spent.has(line) }
+    invariant position is none or @menu.is_empty()
 
-    if @story.lines[at].role is not :choice(_) {
-      position = @play_line(at)
-      continue
+    position = if @story.lines[at].role is :choice(_) { @open_menu(at) } else { @play_line(at) }
+
+    if position is some(next) and next <= at and watch.is_endless(next, @spent.size, @narrator) {
+      @told = []
+      message = "the story loops here for ever, with no choice to offer"
+      fail Problem { line: @story.lines[at].number, message }
     }
+  }
+}
 
-    available =
-      flow.menu(@story.marks, at).filter(line => not @spent.has(line) and @is_allowed(line))
-    @offer(available)
-    if not @menu.is_empty() { return }
+// Offers the menu that begins at this line. If it's empty, returns the line to play instead.
+fn Player.open_menu(edit self, first: Size) -> Size? {
+  proved require @menu.is_empty()
+  claim if succeeds and result is not none { @menu.is_empty() }
 
-    position = match available.first_where(line => @story.choice_at(line).is_fallback()) {
-      some(fallback) => @take_choice(fallback)
-      none => @story.flow.rejoins[at]
-    }
+  available =
+    flow.menu(@story.marks, first).filter(line => not @spent.has(line) and @is_allowed(line))
+  @offer(available)
+  if not @menu.is_empty() { return none }
+
+  match available.first_where(line => @story.choice_at(line).is_fallback()) {
+    some(fallback) => @take_choice(fallback)
+    none => @story.flow.rejoins[first]
   }
 }
 
@@ -108,7 +119,10 @@ fn Player.take_choice(edit self, line: Size) -> Size? {
 // Tells a line's text, and returns the line to play next.
 fn Player.play_line(edit self, at: Size) -> Size? {
   line = @story.lines[at]
-  if line.name is some(name) { @narrator.count_visit(name) }
+  if line.name is some(name) and @story.horizons.get(name) is some(horizon) {
+    @narrator.count_visit(name, horizon)
+  }
+
   if line.starts_paragraph and line.role is not :choice(_) { @told.push(:paragraph_break) }
   jump = @narrator.tell(at, line.text, edit @told)
   @told.push(:line_break)

@@ -108,3 +108,17 @@ test "a choice is told as its menu showed it, and is hidden while it has no text
   expect turn(source) == "[Knock.] / [Listen]"
   expect turn(source, [1]) == "Knock. / [Bang.]"
 }
+
+test "an endless loop is reported" {
+  message = "the story loops here for ever, with no choice to offer"
+  expect turn("- (a) -> a") == "1: {message}"
+  expect turn("- (top)\n* A\n- -> top", [1]) == "3: {message}"
+  expect turn("- (top)\n+ -> top") == "2: {message}"
+  expect turn(`- (a) {&x|y|z} {&p|q} {a > 500: late} -> a`) == "1: {message}"
+}
+
+test "a long loop that does end is played" {
+  expect turn(`- (a) {a < 5000: -> a} Done.`) == "Done."
+  expect turn(`- (a) {&` + "|".repeat(200) + `Done. -> END} -> a`) == "Done."
+  expect turn("- (a)\n" + "* -> a\n".repeat(100) + "- Done.") == "Done."
+}
