@@ -26,6 +26,12 @@ pub data Choice {
 // A fallback is taken without asking, when its menu has nothing else to offer.
 pub fn Choice.is_fallback(self) -> Bool { @lead.is_empty() and @menu_only.is_empty() }
 
+// Whether the choice keeps its menu from running out, whatever has happened.
+pub fn Choice.is_always_available(self) -> Bool {
+  has_words = (@lead + @menu_only).any(piece => piece is :words(text) and not text.is_blank())
+  not @is_once_only and @condition is none and (has_words or @is_fallback())
+}
+
 pub fn Line.mark(self) -> Mark {
   match @role {
     :heading => :heading

@@ -1,6 +1,7 @@
 // The `story` command, which does all of the reading and printing.
 import cli
 import io
+import ./checker
 import ./choice_list
 import ./console
 import ./player { Player }
@@ -13,6 +14,7 @@ const default_width = 72
 type Command =
   | play(story: cli.File, Play)                         // play a story, asking for each choice
   | replay(story: cli.File, choices: cli.File, Replay)  // follow a saved list of choices
+  | check(story: cli.File)                              // list broken jumps and unreached passages
 
 data Play {
   width: Width = default_width,  // wrap at N columns, or 0 not to wrap
@@ -73,17 +75,32 @@ fn replay(story_file: cli.File, list_file: cli.File, options: Replay) {
   if not reader.menu.is_empty() { io.print_error("story: the choices ran out before the end") }
 }
 
-fn run(command: Command) {
+// The problems are this command's output, so they go to standard output.
+fn check(story_file: cli.File) -> u8 {
+  problems = checker.problems(Story.parse(io.read_text(story_file.path())))
+  if problems.is_empty() {
+    console.print("No problems found.\n")
+    return 0
+  }
+
+  console.print("{describe(story_file, problems)}\n")
+  1
+}
+
+fn run(command: Command) -> u8 {
   match command {
     :play(story_file, options) => play(story_file, options)
     :replay(story_file, list_file, options) => replay(story_file, list_file, options)
+    :check(story_file) => return check(story_file)
   }
+
+  0
 }
 
 fn main() -> u8 {
   command = cli.read<Command>("story") catch e { return cli.report(e) }
   run(command) catch failure {
-    return match failure {
+    match failure {
       Refusal(refusal) => {
         io.print_error(refusal.report)
         1
@@ -91,6 +108,4 @@ fn main() -> u8 {
       io.Error(e) => io.report(2, "story: {e}")
     }
   }
-
-  0
 }

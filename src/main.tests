@@ -96,6 +96,19 @@ test "a terminal shows the prompt before it waits" with scenarios {
   })
 }
 
+test "check lists the problems, and exits with 1 if there are any" with scenarios {
+  with_tool(() => {
+    expect run_command("check gate") == CommandResult { stdout: "No problems found.\n" }
+    write_file("bad", "* [Go\n* Run -> rode\n== road")
+    expect run_command("check bad") == CommandResult {
+      exit_code: 1,
+      stdout: "bad:1: a [ has no ] to close it\n"
+        + "bad:2: broken jump: nothing is named 'rode'\n"
+        + "bad:3: nothing leads to the passage 'road'\n",
+    }
+  })
+}
+
 test "a missing file or a wrong option exits with 2" with scenarios {
   with_tool(() => {
     expect run_command("replay x list")

@@ -106,7 +106,7 @@ fn parse_alternatives(edit input: Scanner) -> Alternatives {
 // Reads the `{condition}` that says when a choice is offered, if it has one.
 pub fn read_choice_condition(edit input: Scanner) -> Condition? {
   var ahead = input
-  if not ahead.eat(`{`) { return none }
+  if not ahead.eat(`{`) or ahead.peek() is some('&' | '!') { return none }
   condition = try read_condition(edit ahead, `}`)
   _ = ahead.skip_to_token()
   input = ahead
@@ -172,6 +172,17 @@ pub fn jumps(pieces: [Piece]) -> List<Text> {
   }
 
   targets
+}
+
+// Whether the text ends in a jump, whichever alternatives are told.
+pub fn always_jumps(pieces: [Piece]) -> Bool {
+  pieces.any(piece => match piece {
+    :jump(_) => true
+    :words(_) | :glue => false
+    :phrase(phrase, _) if phrase.order == :once => false
+    :conditional(_, alternatives) | :phrase(_, alternatives) =>
+      alternatives.all(inner => always_jumps(inner))
+  })
 }
 
 // Returns all that the conditions in this text ask.

@@ -1,0 +1,64 @@
+// Finds a story's problems without playing it.
+import graph
+import ./flow
+import ./prose
+import ./story { Problem, Story }
+
+// Returns the mistakes, the broken jumps and the passages that nothing leads to, in order of line.
+pub fn problems(checked: Story) -> List<Problem> {
+  found = checked.mistakes + broken_jumps(checked) + unreached_passages(checked)
+  found.sorted_by(problem => problem.line)
+}
+
+fn broken_jumps(checked: Story) -> List<Problem> {
+  var found = List<Problem>()
+  for line in checked.lines {
+    for target in Set.of(prose.jumps(line.text)) {
+      _ = checked.destination(line, target) catch problem { found.push(problem) }
+    }
+  }
+
+  found
+}
+
+// A passage counts as reached if any of its lines is, since a jump can lead into the middle of it.
+fn unreached_passages(checked: Story) -> List<Problem> {
+  if checked.lines.is_empty() { return [] }
+  start: List<Size> = [0]
+  reached = graph.reachable(start, at => successors(checked, at))
+
+  var found = List<Problem>(), is_reached = false
+  for at, line in reverse checked.lines {
+    if reached.has(at) { is_reached = true }
+    if line.role is not :heading { continue }
+    if not is_reached and line.name is some(name) {
+      found.push(Problem { line: line.number, message: "nothing leads to the passage '{name}'" })
+    }
+
+    is_reached = false
+  }
+
+  found
+}
+
+// Returns the lines that may be played after this one. A story only comes to a choice at the top of
+// its menu, so that line stands for the whole menu.
+fn successors(checked: Story, at: Size) -> List<Size> {
+  if checked.lines[at].role is not :choice(_) { return exits(checked, at) }
+
+  menu = flow.menu(checked.marks, at)
+  var next = menu.flat_map(choice => exits(checked, choice))
+  may_run_out = not menu.any(choice => checked.choice_at(choice).is_always_available())
+  if may_run_out and checked.flow.rejoins[at] is some(point) { next.push(point) }
+  next
+}
+
+fn exits(checked: Story, at: Size) -> List<Size> {
+  line = checked.lines[at]
+
+  // A broken jump leads nowhere, and is listed by `broken_jumps`.
+  var next =
+    prose.jumps(line.text).filter_map(target => checked.destination(line, target) catch _ { none })
+  if not prose.always_jumps(line.text) and checked.flow.next[at] is some(below) { next.push(below) }
+  next
+}

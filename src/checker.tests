@@ -1,0 +1,34 @@
+fn listed(source: [Str]) -> List<Text> {
+  problems(Story.parse(source.join("\n"))).map(problem => "{problem.line}: {problem.message}")
+}
+
+test "every broken jump is listed, even where the story never goes" {
+  expect listed(["* (pick) A -> a", `{pick: {-> b|-> b}|-> pick}`, "== lost", "-> c"]) == [
+    "1: broken jump: nothing is named 'a'",
+    "2: broken jump: nothing is named 'b'",
+    "2: broken jump: 'pick' is a choice, and not a passage or a rejoining point",
+    "3: nothing leads to the passage 'lost'",
+    "4: broken jump: nothing is named 'c'",
+  ]
+}
+
+test "passages that only lead to each other are listed" {
+  expect listed(["== start", "== a", "-> b", "== b", "-> a"])
+    == ["2: nothing leads to the passage 'a'", "4: nothing leads to the passage 'b'"]
+}
+
+test "a jump on a line that can't be reached leads nowhere" {
+  expect listed([
+    each("-> END", `{&-> END|-> END}`, "+ Stop. -> END", "+ -> END"),
+    "- -> a",
+    "== a",
+  ]) == ["3: nothing leads to the passage 'a'"]
+}
+
+test "a passage that may be reached isn't listed" {
+  first =
+    each(`{a: -> END}`, `{!-> END}`, "* Stop. -> END", `+ {a} Stop. -> END`, `+ {!Stop.} -> END`)
+  expect listed([first, "- -> a", "== a"]).is_empty()
+  expect listed(["-> middle", "== a", "- (middle)"]).is_empty()
+  expect listed([]).is_empty()
+}
