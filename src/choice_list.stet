@@ -21,6 +21,8 @@ pub fn parse_pick(content: Str) -> Pick {
   if rest is some(text) { :both(number, text.trim()) } else { :number(number) }
 }
 
+pub fn format_pick(index: Size, text: Str) -> Text { "{index + 1}. {text}" }
+
 // Returns the pick's index in a menu. The text counts for more than the number, so that a list
 // still takes the same path after the writer has added or moved choices.
 pub fn Pick.index_in(self, menu: [Text]) -> Size? {

@@ -5,6 +5,7 @@ import ./checker
 import ./choice_list
 import ./console
 import ./player { Player }
+import ./save_file { SaveFile }
 import ./story { Problem, Story }
 import ./transcript { Width }
 
@@ -17,6 +18,7 @@ type Command =
   | check(story: cli.File)                              // list broken jumps and unreached passages
 
 data Play {
+  save: cli.File?,               // resume from this list of choices, and add each new choice to it
   width: Width = default_width,  // wrap at N columns, or 0 not to wrap
 }
 
@@ -52,14 +54,34 @@ fn follow(edit reader: Player, list_file: cli.File, list: Str, width: Width) {
   console.print(text)
 }
 
+fn resume(
+  edit reader: Player,
+  story_file: cli.File,
+  list_file: cli.File,
+  width: Width,
+) -> SaveFile {
+  if io.is_same_file(story_file.path(), list_file.path()) {
+    fail Refusal { report: "story: choices can't be saved in the story's own file" }
+  }
+
+  save = SaveFile.open(list_file.path())
+  follow(edit reader, list_file, save.contents, width)
+  save
+}
+
 fn play(story_file: cli.File, options: Play) {
   parsed = read_playable(story_file)
   var reader = Player(parsed)
-  console.print(transcript.turn(reader, options.width))
+  var save: SaveFile? = none
+  match options.save {
+    some(list_file) => save = resume(edit reader, story_file, list_file, options.width)
+    none => console.print(transcript.turn(reader, options.width))
+  }
 
   var input = io.stdin()
   while not reader.menu.is_empty() {
     index = console.ask(edit input, reader.menu_texts()) else return
+    if edit save is some(file) { file.add(index, reader.menu[index].text) }
     reader.choose(index)
     console.print(transcript.turn(reader, options.width))
   }

@@ -1,5 +1,8 @@
 // These tests run the real main on a simulated machine.
-import server/scenarios { CommandResult, becomes_true, run_command, start_command, write_file }
+import server/scenarios {
+  CommandResult, becomes_true, check_all_or_nothing, read_file, run_command, start_command,
+  write_file,
+}
 
 const gate = """
   A guard blocks
@@ -93,6 +96,55 @@ test "a terminal shows the prompt before it waits" with scenarios {
     expect process.wait_for_exit(1s) == 0
     expect process.terminal_output().contains("You walk home.")
     expect process.terminal_output().count("> ") == 1
+  })
+}
+
+test "a saved game can be resumed and replayed" with scenarios {
+  with_tool(() => {
+    expect run_command("play gate --save game", input: "1\nq\n")
+      == CommandResult { stdout: opening + after_wave }
+    resumed = run_command("play gate --save game", input: "2\n")
+    expect resumed == CommandResult { stdout: opening + after_wave + after_leave }
+    expect read_file("game") == "1. Wave.\n2. Leave\n"
+    expect run_command("replay gate game") == resumed
+  })
+}
+
+test "saving keeps what was there, and leaves other files alone" with scenarios {
+  with_tool(() => {
+    write_file("game", "// mine\n1")
+    expect run_command("play gate --save game", input: "2\n").exit_code == 0
+    expect read_file("game") == "// mine\n1\n2. Leave\n"
+
+    write_file("notes", "Buy milk")
+    expect run_command("play gate --save notes", input: "1\n").exit_code == 1
+    expect run_command("play gate --save ./gate", input: "1\n") == CommandResult {
+      exit_code: 1,
+      stderr: "story: choices can't be saved in the story's own file\n",
+    }
+
+    expect read_file("notes") == "Buy milk" and read_file("gate") == gate
+  })
+}
+
+test "two games at once can't mix their choices in one file" with scenarios {
+  with_tool(() => {
+    first = start_command("play gate --save game")
+    second = start_command("play gate --save game")
+    expect becomes_true(1s, () => first.stdout() == opening and second.stdout() == opening)
+    first.type_text("1\nq\n")
+    second.type_text("2\nq\n")
+
+    codes = (first.wait_for_exit(1m), second.wait_for_exit(1m))
+    expect codes is (some(0), some(2)) | (some(2), some(0))
+    expect read_file("game") == if codes.0 == 0 { "1. Wave.\n" } else { "2. Wait\n" }
+  })
+}
+
+test "whatever fails, a choice is saved whole or not at all" with scenarios {
+  with_tool(() => {
+    write_file("game", "1. Wave.\n")
+    check_all_or_nothing("play gate --save game", input: "2\n", reads: ["replay gate game"])
   })
 }
 
