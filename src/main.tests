@@ -161,6 +161,21 @@ test "check lists the problems, and exits with 1 if there are any" with scenario
   })
 }
 
+const example_story: [u8] = embed "../examples/lighthouse.story"
+const example_choices: [u8] = embed "../examples/lighthouse.choices"
+const example_transcript: [u8] = embed "../examples/lighthouse.transcript"
+
+test "the example has no problems, and always gives its transcript" with scenarios {
+  with_tool(() => {
+    write_file("example", example_story)
+    write_file("list", example_choices)
+    expected = CommandResult { stdout: example_transcript.utf8_lossy() }
+    expect run_command("check example").exit_code == 0
+    expect run_command("replay example list") == expected
+    expect run_command("play example", input: "2\n1\n2\n1\n1\n1\n1\n1\n") == expected
+  })
+}
+
 test "a missing file or a wrong option exits with 2" with scenarios {
   with_tool(() => {
     expect run_command("replay x list")

@@ -1,0 +1,26 @@
+#!/bin/sh
+# Runs each command on stories that are far larger than a weekend's writing.
+set -eu
+
+# A chain of 50,000 passages, with a choice in each.
+awk 'BEGIN {
+  for (i = 0; i < 50000; i++) {
+    printf "== p%d\nRoom %d is {new|old}.\n* {p%d} Left.\n* Right.\n- -> p%d\n", i, i, i, i + 1
+    print 1 + i % 2 > "choices"
+  }
+  print "== p50000\nDone."
+}' > chain.story
+"$PROGRAM" check chain.story > out
+"$PROGRAM" replay chain.story choices > replayed
+"$PROGRAM" play chain.story < choices > played
+cmp replayed played
+grep -qx Done. replayed
+
+# One menu of 100,000 choices, each with a broken jump.
+awk 'BEGIN { for (i = 0; i < 100000; i++) printf "* Door %d -> missing%d\n", i, i }' > wide.story
+test "$("$PROGRAM" check wide.story | grep -c 'broken jump')" -eq 100000
+test "$("$PROGRAM" play wide.story < /dev/null | grep -c Door)" -eq 100000
+
+# One line of 400,000 words.
+awk 'BEGIN { for (i = 0; i < 200000; i++) printf "word {a|b} " }' > long.story
+test "$("$PROGRAM" play long.story < /dev/null | wc -w)" -eq 400000
