@@ -24,7 +24,9 @@ pub data Choice {
 }
 
 // A fallback is taken without asking, when its menu has nothing else to offer.
-pub fn Choice.is_fallback(self) -> Bool { @lead.is_empty() and @menu_only.is_empty() }
+pub fn Choice.is_fallback(self) -> Bool {
+  (@lead + @menu_only).all(piece => piece is :words(text) and text.is_blank())
+}
 
 // Whether the choice keeps its menu from running out, whatever has happened.
 pub fn Choice.is_always_available(self) -> Bool {

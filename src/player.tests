@@ -122,3 +122,8 @@ test "a long loop that does end is played" {
   expect turn(`- (a) {&` + "|".repeat(200) + `Done. -> END} -> a`) == "Done."
   expect turn("- (a)\n" + "* -> a\n".repeat(100) + "- Done.") == "Done."
 }
+
+test "spaces that the writer can't see don't hide a choice" {
+  expect turn("\u{a0}\u{3000}* A") == "[A]"
+  expect turn("* [ ] Fallback.") == "Fallback."
+}

@@ -1,4 +1,5 @@
 // Parses a whole story. Other modules refer to a line by its index in `lines`.
+import unicode
 import ./flow { Flow, Mark }
 import ./lines { Choice, Line }
 import ./syntax
@@ -38,7 +39,7 @@ fn parse_lines(source: Str, edit mistakes: List<Problem>) -> List<Line> {
   var parsed = List<Line>(), follows_blank = false
   for index, whole in source.lines() {
     if whole.is_blank() { follows_blank = true }
-    content = without_comment(whole).trim()
+    content = unicode.trim(without_comment(whole))
     if content.is_empty() { continue }
 
     var line = Line { number: index + 1, starts_paragraph: follows_blank }
