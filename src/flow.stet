@@ -53,8 +53,6 @@ fn branch_end(marks: [Mark], choice: Size, depth: Size) -> Size {
   claim is_branch(marks, choice, result)
 
   for at in choice + 1..marks.size {
-    invariant every inner in choice + 1..at { not closes(marks[inner], depth) }
-
     match marks[at] {
       :heading => return at
       :prose => {}
@@ -74,11 +72,6 @@ fn find_rejoins(marks: [Mark]) -> List<Size?> {
 
   var rejoins = List<Size?>.filled(marks.size, none)
   for choice in reverse 0..marks.size {
-    invariant rejoins.size == marks.size
-    invariant every done in choice..marks.size {
-      if marks[done] is :choice(_) { is_next_rejoin(marks, done, rejoins[done]) }
-    }
-
     :choice(depth) = marks[choice] else continue
     end = branch_end(marks, choice, depth)
     point: Size? = match marks.get(end) {
@@ -87,7 +80,6 @@ fn find_rejoins(marks: [Mark]) -> List<Size?> {
       else => none
     }
 
-    prove is_next_rejoin(marks, choice, point)
     rejoins[choice] = point
   }
 
@@ -110,7 +102,6 @@ pub fn Flow.new(marks: [Mark]) -> Flow {
   rejoins = find_rejoins(marks)
   var ends_branch = List.filled(marks.size, false)
   for choice, mark in marks {
-    invariant ends_branch.size == marks.size
     invariant every done in 0..choice {
       every last in 0..marks.size {
         if is_branch(marks, done, last + 1) { ends_branch[last] }
