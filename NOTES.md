@@ -18,3 +18,25 @@
 4. Paragraphs are clean: none of my words is lost, and there are no stray spaces or empty paragraphs.
 5. The check lists every broken jump, and every passage that nothing leads to.
 6. Saving never loses the choices that I saved before, or overwrites my story.
+
+## Other rules
+- A story with a mistake in it (bad syntax, a skipped depth, a repeated name, or a condition on an
+  unknown name) isn't played. A broken jump only stops it when it's reached, so drafts can be played.
+- Names are case-sensitive, and shared by the whole file. `END`, `and`, `or` and `not` are reserved.
+- A jump to a named choice is broken, since it could take a once-only choice again.
+- A visit counts as it begins, so inside a passage its own count is at least 1.
+- A menu with nothing to offer and no fallback continues at its rejoining point.
+- A phrase moves on only when it's told. In a choice's menu text, that's each time it's offered. A
+  choice whose text comes out empty isn't offered.
+- A turn that would loop for ever is stopped with an error, and its text isn't shown. That's found in
+  play and not by the check. A loop has no limit otherwise, so one that counts visits up to a huge
+  number takes the time and memory that it needs.
+- The check follows the story from its start. It supposes that any condition may go either way, and
+  that once-only choices may run out. Jumps on a line that it can't parse aren't seen until it's mended.
+- Where two fragments meet, there's no space before closing punctuation or after opening punctuation.
+- A list that runs out before the story does is fine: replay stops at that menu, and says so on
+  standard error. A choice that isn't on its menu, or comes after the end, is an error.
+- A list may have blank lines, and lines that begin with `//`.
+- A game stops with an error if something else changes its save file.
+- Files are UTF-8. A story may have no control characters but tabs. Braces, and a condition's
+  parentheses, nest at most 100 deep.
