@@ -20,15 +20,19 @@ fn Gap.separates_words(self) -> Bool { @has_space or (@has_line_break and not @h
 // A straight quotation mark opens or closes according to how many came before it.
 data Paragraph { text: Text = "", is_quote_open: Bool = false, ends_with_opener: Bool = false }
 
+// Of two straight quotation marks in one word, one opens and the other closes.
+fn has_quote_pair(word: Str) -> Bool { word.count("\"") > 1 }
+
 fn Paragraph.is_opener(self, word: Str) -> Bool {
   word.chars.all(c => c is '(' | '[' | '“' | '‘' | '¿' | '¡' or (c == '"' and not @is_quote_open))
+    and not has_quote_pair(word)
 }
 
 fn Paragraph.is_closer(self, word: Str) -> Bool {
   word.chars.all(c => {
     c is ',' | '.' | ';' | ':' | '!' | '?' | '…' | ')' | ']' | '”' | '’'
       or (c == '"' and @is_quote_open)
-  })
+  }) and not has_quote_pair(word)
 }
 
 // Punctuation only closes up where two fragments meet. Inside one, the writer's spacing stands.

@@ -1,11 +1,15 @@
+import ./plain_paragraphs
+
 // Joins fragments that are written between bars, with / for a line break and // for a paragraph's.
-fn joined(fragments: Str) -> List<Text> {
-  join(fragments.split('|').map(part => match part {
+fn joined(fragments: Str) -> List<Text> { join(fragments.split('|').map(part => fragment(part))) }
+
+fn fragment(part: Str) -> Fragment {
+  match part {
     "/" => Fragment.line_break
     "//" => Fragment.paragraph_break
     "<>" => Fragment.glue
     else => Fragment.words(part)
-  }))
+  }
 }
 
 test "lines join with one space, and breaks make no empty paragraphs" {
@@ -28,12 +32,19 @@ test "punctuation closes up where fragments meet" {
   expect joined("Quoi ? Only|/|.5 left") == ["Quoi ? Only .5 left"]
 }
 
+test "an empty quotation keeps the spaces on both sides of it" {
+  expect joined(`He said ""|/|and left.`) == [`He said "" and left.`]
+  expect joined(`"Type|/|""|/|there."`) == [`"Type "" there."`]
+}
+
 table Sample      | text: Str {
   word            | "word"
   padded          | " two  wörds\t"
   comma           | ","
   quote           | "\""
+  empty_quotes    | "\"\""
   bracket         | "("
+  punctuated      | ") and ( so ["
   space           | " "
   empty           | ""
   line_break      | "/"
@@ -50,4 +61,26 @@ test "paragraphs are clean, and hold all of the text in order" (samples: List<Sa
   written = samples.filter(sample => sample is not :line_break | :paragraph_break | :glue)
   expect paragraphs.join("").replace(" ", "")
     == written.map(sample => sample.text).join("").replace(" ", "").replace("\t", "")
+}
+
+test "words and paragraphs part just where the model's do" (samples: List<Sample>) {
+  fragments = samples.map(sample => fragment(sample.text))
+  expect join(fragments) == plain_paragraphs.join(fragments)
+}
+
+test "any three fragments between two words are joined as the model joins them" {
+  samples = Sample.all.map(sample => fragment(sample.text))
+  for first in samples {
+    for second in samples {
+      for third in samples {
+        fragments: List<Fragment> = [:words("a"), first, second, third, :words("z")]
+        expect (fragments, join(fragments)) == (fragments, plain_paragraphs.join(fragments))
+      }
+    }
+  }
+}
+
+test "each mark of punctuation closes up on its own side" {
+  for mark in "([“‘¿¡".chars { expect joined("a|/|{mark}|/|z") == ["a {mark}z"] }
+  for mark in ",.;:!?…)]”’".chars { expect joined("a|/|{mark}|/|z") == ["a{mark} z"] }
 }

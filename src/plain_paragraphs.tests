@@ -1,0 +1,58 @@
+// A slow model of joining fragments. It remembers nothing about a paragraph but its text, and reads
+// that again wherever two fragments meet.
+import ./paragraphs { Fragment }
+
+pub fn join(fragments: [Fragment]) -> List<Text> {
+  var paragraphs = List<Text>(), breaks = List<Fragment>(), spaces = ""
+  for fragment in fragments {
+    :words(text) = fragment else {
+      breaks.push(fragment)
+      continue
+    }
+
+    if text.is_blank() {
+      spaces += text
+      continue
+    }
+
+    (leading, trailing) = text.cut_text(text.trim())
+    spaces += leading
+    words = text.words().list().join(" ")
+    if breaks.has(:glue) { breaks = [] }
+    if paragraphs.is_empty() or breaks.has(:paragraph_break) {
+      paragraphs.push(words)
+    } else {
+      edit paragraph = paragraphs[paragraphs.size - 1]
+      is_spaced = breaks.has(:line_break) or not spaces.is_empty()
+      if is_spaced and not closes_up(paragraph, words) { paragraph += " " }
+      paragraph += words
+    }
+
+    breaks = []
+    spaces = trailing else ""
+  }
+
+  paragraphs
+}
+
+// Whether the word on the left is all opening punctuation, or the one on the right all closing.
+fn closes_up(left: Str, right: Str) -> Bool {
+  words = curl_quotes("{left} {right}").split(' ').list()
+  seam = left.count(" ")
+  words[seam].chars.all(c => "([“‘¿¡".char_list().has(c))
+    or words[seam + 1].chars.all(c => ",.;:!?…)]”’".char_list().has(c))
+}
+
+// Straight quotation marks open and close by turns.
+fn curl_quotes(text: Str) -> Text {
+  var curled = ""
+  for at, part in text.split('"').list() {
+    if at > 0 {
+      curled += if at % 2 == 1 { "“" } else { "”" }
+    }
+
+    curled += part
+  }
+
+  curled
+}
