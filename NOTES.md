@@ -33,7 +33,10 @@
   number takes the time and memory that it needs.
 - The check follows the story from its start. It supposes that any condition may go either way, and
   that once-only choices may run out. Jumps on a line that it can't parse aren't seen until it's mended.
-- Where two fragments meet, there's no space before closing punctuation or after opening punctuation.
+- Where two fragments meet, there's no space before closing punctuation or after opening punctuation,
+  if it stands alone. So `, slowly` closes up, and `.5` doesn't.
+- A special space, such as a no-break one, is kept between two words. It's dropped beside a plain
+  space and at the ends of a paragraph, and so is a zero-width character that's alone in its fragment.
 - A list that runs out before the story does is fine: replay stops at that menu, and says so on
   standard error. A choice that isn't on its menu, or comes after the end, is an error.
 - A list may have blank lines, and lines that begin with `//`.

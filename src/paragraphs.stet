@@ -1,4 +1,5 @@
 // Joins the fragments of text that a story produces into clean paragraphs.
+import unicode
 
 pub type Fragment =
   | words(Text)
@@ -12,6 +13,12 @@ data Gap {
   has_line_break: Bool = false,
   has_paragraph_break: Bool = false,
   has_glue: Bool = false,
+  // No-break spaces, zero-width joiners and the like. They're kept if nothing else parts the words.
+  special: Text = "",
+}
+
+fn Gap.add(edit self, blanks: Str) {
+  if blanks.bytes.any(byte => byte.is_space()) { @has_space = true } else { @special.add(blanks) }
 }
 
 fn Gap.separates_paragraphs(self) -> Bool { @has_paragraph_break and not @has_glue }
@@ -37,8 +44,15 @@ fn Paragraph.is_closer(self, word: Str) -> Bool {
 
 // Punctuation only closes up where two fragments meet. Inside one, the writer's spacing stands.
 fn Paragraph.add(edit self, gap: Gap, words: Str) {
+  if not @text.is_empty() and not gap.separates_words() and not gap.special.is_empty() {
+    @text.add(gap.special)
+    @ends_with_opener = false
+  }
+
   var is_first = true
-  for word in words.words() {
+  for padded in words.words() {
+    word = unicode.trim(padded)
+    if word.is_empty() { continue }
     closes_up = is_first and (not gap.separates_words() or @ends_with_opener or @is_closer(word))
     is_new_word = @text.is_empty() or not closes_up
     if is_new_word and not @text.is_empty() { @text.push(' ') }
@@ -57,12 +71,15 @@ pub fn join(fragments: [Fragment]) -> List<Text> {
       :line_break => gap.has_line_break = true
       :paragraph_break => gap.has_paragraph_break = true
       :glue => gap.has_glue = true
-      :words(text) if text.is_blank() => if not text.is_empty() { gap.has_space = true }
+      :words(text) if text.is_blank() => gap.add(text)
       :words(text) => {
-        if text[0].is_space() { gap.has_space = true }
+        (leading, rest) = unicode.split_prefix_where(text, c => c.is_space())
+        (words, trailing) = unicode.split_suffix_where(rest, c => c.is_space())
+        gap.add(leading)
         if paragraphs.is_empty() or gap.separates_paragraphs() { paragraphs.push(Paragraph {}) }
-        paragraphs[paragraphs.size - 1].add(gap, text)
-        gap = Gap { has_space: text[text.size - 1].is_space() }
+        paragraphs[paragraphs.size - 1].add(gap, words)
+        gap = Gap {}
+        gap.add(trailing)
       }
     }
   }

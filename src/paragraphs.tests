@@ -1,3 +1,4 @@
+import unicode
 import ./plain_paragraphs
 
 // Joins fragments that are written between bars, with / for a line break and // for a paragraph's.
@@ -37,6 +38,17 @@ test "an empty quotation keeps the spaces on both sides of it" {
   expect joined(`"Type|/|""|/|there."`) == [`"Type "" there."`]
 }
 
+test "a special space or a joiner is kept between two words, and never becomes a plain space" {
+  special = each("\u{a0}", "\u{3000}", "\u{200c}", "\u{200d}")
+  expect joined("a|{special}|b") == ["a{special}b"]
+  expect joined("a{special}|b{special}c|{special}?") == ["a{special}b{special}c{special}?"]
+  expect joined("a|{special}|/|b|//|{special}") == ["a b"]
+}
+
+test "a special space is stray at either end of a paragraph, or beside a plain space" {
+  expect joined("\u{a0}a \u{a0} b\u{3000} c\u{a0}|/|d\u{a0}") == ["a b c d"]
+}
+
 table Sample      | text: Str {
   word            | "word"
   padded          | " two  wörds\t"
@@ -46,21 +58,30 @@ table Sample      | text: Str {
   bracket         | "("
   punctuated      | ") and ( so ["
   space           | " "
+  no_break        | "\u{a0}"
+  oddly_padded    | "\u{a0}1\u{a0}km \u{a0} off\u{3000}"
+  joiner          | "\u{200d}"
   empty           | ""
   line_break      | "/"
   paragraph_break | "//"
   glue            | "<>"
 }
 
+// Which special spaces are kept is left to the tests against the model.
+fn without_spaces(text: Str) -> Text {
+  text.replace(" ", "").replace("\u{a0}", "").replace("\u{3000}", "").replace("\u{200d}", "")
+}
+
 test "paragraphs are clean, and hold all of the text in order" (samples: List<Sample>) {
   paragraphs = joined(samples.map(sample => sample.text).join("|"))
   for text in paragraphs {
-    expect not text.is_empty() and text == text.trim() and not text.contains("  ")
+    expect not text.is_blank() and text == unicode.trim(text) and not text.contains("  ")
+    expect text.split(' ').all(word => word == unicode.trim(word))
   }
 
   written = samples.filter(sample => sample is not :line_break | :paragraph_break | :glue)
-  expect paragraphs.join("").replace(" ", "")
-    == written.map(sample => sample.text).join("").replace(" ", "").replace("\t", "")
+  expect without_spaces(paragraphs.join(""))
+    == without_spaces(written.map(sample => sample.text).join("")).replace("\t", "")
 }
 
 test "words and paragraphs part just where the model's do" (samples: List<Sample>) {

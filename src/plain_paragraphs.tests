@@ -1,5 +1,6 @@
 // A slow model of joining fragments. It remembers nothing about a paragraph but its text, and reads
 // that again wherever two fragments meet.
+import unicode
 import ./paragraphs { Fragment }
 
 pub fn join(fragments: [Fragment]) -> List<Text> {
@@ -15,17 +16,19 @@ pub fn join(fragments: [Fragment]) -> List<Text> {
       continue
     }
 
-    (leading, trailing) = text.cut_text(text.trim())
+    (leading, trailing) = text.cut_text(unicode.trim(text))
     spaces += leading
-    words = text.words().list().join(" ")
+    words = text.words().map(word => unicode.trim(word)).filter(word => word != "").join(" ")
     if breaks.has(:glue) { breaks = [] }
     if paragraphs.is_empty() or breaks.has(:paragraph_break) {
       paragraphs.push(words)
     } else {
       edit paragraph = paragraphs[paragraphs.size - 1]
-      is_spaced = breaks.has(:line_break) or not spaces.is_empty()
-      if is_spaced and not closes_up(paragraph, words) { paragraph += " " }
-      paragraph += words
+      if breaks.has(:line_break) or spaces.has(' ') or spaces.has('\t') {
+        spaces = if closes_up(paragraph, words) { "" } else { " " }
+      }
+
+      paragraph += spaces + words
     }
 
     breaks = []
