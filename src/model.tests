@@ -1,156 +1,200 @@
 // Compares the player with a slow model on generated stories. The model treats a story as nested
 // blocks that it never parses, so it shares nothing with the real code but the rules.
-import random { Rng }
+import random
+import ./author { Bit, Branch, Draft, Question, Row, Step }
 import ./checker
-import ./paragraphs
+import ./paragraphs { Fragment }
+import ./plain_paragraphs
 import ./player { Player }
 import ./story { Story }
 
-const passage_count = 4
+type Ending = menu(List<Text>) | finished | broken_jump(line: Int) | endless
+data Turn { paragraphs: List<Text>, ending: Ending }
 
-// Every line has a word that no other line has.
-type Step =
-  | say(word: Text)
-  | vary(word: Text)
-  | jump(passage: Int)
-  | menu(List<Branch>, rejoin_word: Text?)
+type Outcome = fell_through | jumped(target: Text, line: Int) | out_of_picks
 
-data Branch { word: Text, is_once_only: Bool, needs_passage: Int?, body: List<Step> }
+// No generated turn that does end has anywhere near this many jumps.
+const endless_jumps = 400
 
-data Author { rng: Rng, words_used: Int = 0, source: Text = "" }
-
-fn Author.new_word(edit self) -> Text {
-  @words_used += 1
-  "w{@words_used}"
+// Unlike the player's, these counts never stop growing.
+data Model {
+  picks: List<Int>,
+  turns: List<Turn> = [],
+  told: List<Fragment> = [],
+  visits: Map<Text, Int> = Map(),
+  tellings: Map<Int, Int> = Map(),  // By each phrase's id.
+  taken: Set<Int> = Set(),          // The lines of the choices that have been taken.
+  entered: Set<Text> = Set(),       // The passages that have been played in.
+  jumps_this_turn: Int = 0,
 }
 
-// Writes a random block to `source`, and returns it. Only its last menu may lack a rejoining point.
-fn Author.write_block(edit self, depth: Int) -> List<Step> {
-  var steps = List<Step>()
-  for left in reverse 0..@rng.below(4) {
-    word = @new_word()
-    match @rng.below(if depth <= 3 { 7 } else { 3 }) {
-      0 => {
-        @source += "{word}\n"
-        steps.push(:say(word))
-      }
-      1 => {
-        @source += "\{{word}new|{word}old}\n"
-        steps.push(:vary(word))
-      }
-      2 => {
-        passage = @rng.below(passage_count)
-        @source += "-> p{passage}\n"
-        steps.push(:jump(passage))
-      }
-      else => {
-        branches = List.filled_by(1 + @rng.below(3), _ => @write_branch(depth))
-        rejoins = left > 0 or @rng.below(2) == 0
-        if rejoins { @source += "{"- ".repeat(depth)}{word}\n" }
-        steps.push(:menu(branches, if rejoins { word } else { none }))
-      }
+fn Model.play(edit self, draft: Draft) {
+  var outcome = Outcome.jumped(draft.passages[0].name, 0)
+  while outcome is :jumped(target, line) and target != "END" {
+    passage = draft.passage_with(target) else return @end_turn(:broken_jump(line))
+    @jumps_this_turn += 1
+    if @jumps_this_turn > endless_jumps {
+      @told = []
+      return @end_turn(:endless)
     }
+
+    @entered.add(passage.name)
+    outcome = @play_from(passage.steps, target)
   }
 
-  steps
+  if outcome != :out_of_picks { @end_turn(:finished) }
 }
 
-fn Author.write_branch(edit self, depth: Int) -> Branch {
-  word = @new_word()
-  is_once_only = @rng.below(3) > 0
-  needs_passage: Int? = if @rng.below(4) == 0 { @rng.below(passage_count) } else { none }
-  @source += (if is_once_only { "* " } else { "+ " }).repeat(depth)
-  if needs_passage is some(passage) { @source += "\{p{passage}} " }
-  @source += "{word}\n"
-  Branch { word, is_once_only, needs_passage, body: @write_block(depth + 1) }
+fn Model.end_turn(edit self, ending: Ending) {
+  @turns.push(Turn { paragraphs: plain_paragraphs.join(@told), ending })
+  @told = []
+  @jumps_this_turn = 0
 }
 
-type Outcome = fell_through | jumped(passage: Int) | stopped
+// Plays from the named row to the end of its block, and then the rest of each block around that.
+fn Model.play_from(edit self, steps: [Step], name: Str) -> Outcome {
+  at = steps.find_where(step => author.has_target([step], name)) else panic("it's in these steps")
+  :menu(branches) = steps[at] else return @play_block(steps[at..])
+  for branch in branches {
+    if not author.has_target(branch.body, name) { continue }
+    outcome = @play_from(branch.body, name)
+    if outcome != :fell_through { return outcome }
+  }
 
-// The log has each word that's told, and each menu. It's the model's only memory.
-data Model { picks: List<Int>, log: List<Text> = [], jumps_since_menu: Int = 0 }
+  @play_block(steps[at + 1..])
+}
 
 fn Model.play_block(edit self, steps: [Step]) -> Outcome {
   for step in steps {
-    match step {
-      :say(word) => @log.push(word)
-      :vary(word) => @log.push(if @log.has("{word}new") { "{word}old" } else { "{word}new" })
-      :jump(passage) => return :jumped(passage)
-      :menu(branches, rejoin_word) => {
-        outcome = @play_menu(branches)
-        if outcome != :fell_through { return outcome }
-        if rejoin_word is some(word) { @log.push(word) }
+    outcome = match step {
+      :tell(row) => {
+        if row.starts_paragraph { @told.push(:paragraph_break) }
+        @play_row(row)
       }
+      :menu(branches) => @play_menu(branches)
     }
+
+    if outcome != :fell_through { return outcome }
   }
 
   :fell_through
 }
 
-fn Model.play_menu(edit self, branches: [Branch]) -> Outcome {
-  offered = branches
-    .filter(branch => not (branch.is_once_only and @log.has(branch.word)))
-    .filter(branch => not (branch.needs_passage is some(passage) and not @log.has("p{passage}")))
-  if offered.is_empty() { return :fell_through }
-
-  @log.push("[{offered.map(branch => branch.word).join(",")}]")
-  @jumps_since_menu = 0
-  pick = @picks.pop() else return :stopped
-  taken = offered[pick % offered.size]
-  @log.push(taken.word)
-  @play_block(taken.body)
+fn Model.play_row(edit self, row: Row) -> Outcome {
+  if row.name is some(name) { @visits.increment(name) }
+  telling = @tell(row.text)
+  @told += telling.fragments + [Fragment.line_break]
+  if telling.jump is some(target) { :jumped(target, row.line) } else { :fell_through }
 }
 
-fn model_log(passages: [List<Step>], picks: [Int]) -> List<Text> {
-  var model = Model { picks: picks.reversed() }, outcome = Outcome.jumped(0)
-  while outcome is :jumped(passage) {
-    model.log.push("p{passage}")
-    model.jumps_since_menu += 1
-    if model.jumps_since_menu > 100 {
-      turn_start = (model.log.find_last_where(entry => entry.starts_with("[")) else -1) + 1
-      return model.log[..turn_start] + ["endless"]
-    }
+data Shown { branch: Branch, text: Text, lead: List<Fragment> }
 
-    outcome = model.play_block(passages[passage])
+fn Model.play_menu(edit self, branches: [Branch]) -> Outcome {
+  available = branches
+    .filter(branch => not (branch.is_once_only and @taken.has(branch.row.line)))
+    .filter(branch => not (branch.condition is some(question) and not @answer(question)))
+
+  var menu = List<Shown>()
+  for branch in available {
+    lead = @tell(branch.lead).fragments
+    text = plain_paragraphs.join(lead).join("")
+    if text != "" { menu.push(Shown { branch, text, lead }) }
   }
 
-  model.log
+  if menu.is_empty() {
+    fallback = available.first_where(branch => branch.is_fallback()) else return :fell_through
+    return @play_branch(fallback)
+  }
+
+  @end_turn(:menu(menu.map(shown => shown.text)))
+  pick = @picks.pop() else return :out_of_picks
+  chosen = menu[pick % menu.size]
+  @told = chosen.lead
+  @play_branch(chosen.branch)
 }
 
-fn real_log(parsed: Story, picks: [Int]) -> List<Text> {
-  var reader = Player(parsed), log = List<Text>(), left = picks.reversed()
-  loop {
-    for text in paragraphs.join(reader.told) {
-      for word in text.split(' ') { log.push(word) }
+fn Model.play_branch(edit self, branch: Branch) -> Outcome {
+  @taken.add(branch.row.line)
+  outcome = @play_row(branch.row)
+  if outcome == :fell_through { @play_block(branch.body) } else { outcome }
+}
+
+data Telling { fragments: List<Fragment> = [], jump: Text? = none }
+
+fn Model.tell(edit self, text: [Bit]) -> Telling {
+  var fragments = List<Fragment>()
+  for bit in text {
+    part = match bit {
+      :word(word) => Telling { fragments: [:words(word)] }
+      :jump(target) => Telling { jump: target }
+      :phrase(id, alternatives) => {
+        times = @tellings.get(id) else 0
+        @tellings.increment(id)
+        @tell(alternatives[min(times, alternatives.size - 1)])
+      }
     }
 
-    if reader.problem is not none { log.push("endless") }
-    if reader.menu.is_empty() { return log }
+    fragments += part.fragments
+    if part.jump is not none { return Telling { fragments, jump: part.jump } }
+  }
 
-    log.push("[{reader.menu_texts().join(",")}]")
-    pick = left.pop() else return log
+  Telling { fragments }
+}
+
+fn Model.answer(self, question: Question) -> Bool {
+  match question {
+    :visited(name) => @visits.has(name)
+    :compared(name, symbol, count) => {
+      visits = @visits.get(name) else 0
+      if symbol == "!=" { return visits != count }
+      symbol.has(if visits < count { '<' } else if visits > count { '>' } else { '=' })
+    }
+    :negated(inner) => not @answer(inner)
+    :both(first, second) => @answer(first) and @answer(second)
+    :either(first, second) => @answer(first) or @answer(second)
+  }
+}
+
+fn real_turns(parsed: Story, picks: [Int]) -> List<Turn> {
+  var reader = Player(parsed), turns = List<Turn>(), left = copy picks
+  loop {
+    ending: Ending = match reader.problem {
+      some(problem) if problem.message.starts_with("broken jump") => :broken_jump(problem.line)
+      some(_) => :endless
+      none => if reader.menu.is_empty() { :finished } else { :menu(reader.menu_texts()) }
+    }
+
+    turns.push(Turn { paragraphs: paragraphs.join(reader.told), ending })
+    if reader.menu.is_empty() { return turns }
+    pick = left.pop() else return turns
     reader.choose(pick % reader.menu.size)
   }
 }
 
 test "generated stories play as the model does" {
+  set_time_limit(120s)
+  var endings = List<Ending>()
   for seed in 0..2000 {
-    var author = Author { rng: random.new(seed) }
-    passages = List.filled_by(passage_count, passage => {
-      author.source += "== p{passage}\np{passage}\n"
-      author.write_block(1)
-    })
+    draft = author.draft(seed)
+    var rng = random.new(u64(seed))
+    picks = List<Int>.filled_by(30, _ => rng.below(6))
+    var model = Model { picks }
+    model.play(draft)
 
-    picks = List<Int>.filled_by(30, _ => author.rng.below(6))
-
-    parsed = Story.parse(author.source)
-    log = real_log(parsed, picks)
-    expect (author.source, log) == (author.source, model_log(passages, picks))
+    parsed = Story.parse(draft.source)
+    expect (draft.source, parsed.mistakes) == (draft.source, [])
+    expect (draft.source, real_turns(parsed, picks)) == (draft.source, model.turns)
+    endings += model.turns.map(turn => turn.ending)
 
     // The check never says that nothing leads to a passage that was just played.
     for problem in checker.problems(parsed) {
-      expect problem.message.starts_with("nothing leads to")
-      expect not log.any(word => problem.message.ends_with("'{word}'"))
+      expect not model.entered.any(name => problem.message.ends_with("passage '{name}'"))
     }
   }
+
+  // The stories have to stay varied, or they'd test little.
+  expect endings.count(ending => ending is :menu(_)) > 10_000
+  expect endings.count(ending => ending is :finished) > 100
+  expect endings.count(ending => ending is :broken_jump(_)) > 100
+  expect endings.count(ending => ending is :endless) > 100
 }

@@ -1,0 +1,190 @@
+// Writes random stories, both as source and as nested blocks. The models only read the blocks, so
+// they share nothing with the real parser.
+import random { Rng }
+
+pub data Draft { source: Text, passages: List<Passage> }
+
+// The first step is the heading.
+pub data Passage { name: Text, line: Int, steps: List<Step> }
+
+// A rejoining point is a row, like any other line that isn't a choice.
+pub type Step = tell(Row) | menu(List<Branch>)
+
+pub data Row { line: Int, name: Text?, starts_paragraph: Bool, text: List<Bit> }
+
+pub data Branch {
+  is_once_only: Bool,
+  condition: Question?,
+  lead: List<Bit>,
+  row: Row,  // Its text is told once the choice is taken.
+  body: List<Step>,
+}
+
+pub fn Branch.is_fallback(self) -> Bool { @lead.is_empty() }
+
+pub type Bit = word(Text) | jump(target: Text) | phrase(id: Int, alternatives: List<List<Bit>>)
+
+pub type Question =
+  | visited(name: Text)
+  | compared(name: Text, symbol: Text, count: Int)
+  | negated(Question)
+  | both(Question, Question)
+  | either(Question, Question)
+
+const passage_count = 4
+const max_choice_depth = 3
+
+data Author {
+  rng: Rng,
+  lines: List<Text> = [],
+  last_id: Int = 0,
+  points: List<Text> = [],   // The rejoining points that have been named so far.
+  choices: List<Text> = [],  // Likewise the choices.
+}
+
+pub fn draft(seed: Int) -> Draft {
+  var author = Author { rng: random.new(u64(seed)) }
+  passages = List.filled_by(passage_count, index => author.write_passage("p{index}"))
+  Draft { source: author.lines.join("\n"), passages }
+}
+
+fn Author.one_in(edit self, count: Int) -> Bool { @rng.below(count) == 0 }
+fn Author.one_of(edit self, texts: [Text]) -> Text { texts[@rng.below(texts.size)] }
+
+fn Author.new_id(edit self) -> Int {
+  @last_id += 1
+  @last_id
+}
+
+fn Author.write_passage(edit self, name: Str) -> Passage {
+  @lines.push("== {name}")
+  heading = Row { line: @lines.size, name, starts_paragraph: true, text: [] }
+  var steps = [Step.tell(heading)] + @write_block(1)
+
+  // Most passages end in a jump, so that a game goes on for a while.
+  if not @one_in(4) {
+    steps.push(:tell(@write_row("- ", none, [:jump(@target())])))
+  }
+
+  Passage { name, line: heading.line, steps }
+}
+
+// Only a block's last menu may lack a rejoining point.
+fn Author.write_block(edit self, depth: Int) -> List<Step> {
+  var steps = List<Step>()
+  for left in reverse 0..@rng.below(4) + (if depth == 1 { 1 } else { 0 }) {
+    match @rng.below(if depth <= max_choice_depth { 7 } else { 4 }) {
+      0..=2 => steps.push(:tell(@write_row("", none, @line_text())))
+      3 => steps.push(:tell(@write_rejoin(depth)))
+      else => {
+        steps.push(:menu(List.filled_by(1 + @rng.below(3), _ => @write_branch(depth))))
+        if left > 0 or @one_in(2) { steps.push(:tell(@write_rejoin(depth))) }
+      }
+    }
+  }
+
+  steps
+}
+
+fn Author.write_row(edit self, start: Str, name: Text?, text: [Bit]) -> Row {
+  @lines.push("{start}{spell(text)}")
+  Row { line: @lines.size, name, starts_paragraph: false, text }
+}
+
+fn Author.write_rejoin(edit self, depth: Int) -> Row {
+  name: Text? = if @one_in(2) { "r{@points.size}" } else { none }
+  if name is some(point) { @points.push(point) }
+  text = if @one_in(4) { [] } else { @line_text() }
+  @write_row("- ".repeat(depth) + label(name), name, text)
+}
+
+fn Author.write_branch(edit self, depth: Int) -> Branch {
+  is_once_only = not @one_in(3)
+  name: Text? = if @one_in(4) { "c{@choices.size}" } else { none }
+  if name is some(choice) { @choices.push(choice) }
+  condition: Question? = if @one_in(4) { @question() } else { none }
+  lead = if @one_in(4) { [] } else { @words() }
+
+  var start = (if is_once_only { "* " } else { "+ " }).repeat(depth) + label(name)
+  if condition is some(question) { start += "\{{question.spell()}} " }
+  row = @write_row("{start}{spell(lead)}[]", name, if @one_in(2) { [] } else { @line_text() })
+  Branch { is_once_only, condition, lead, row, body: @write_block(depth + 1) }
+}
+
+fn Author.line_text(edit self) -> List<Bit> {
+  if not @one_in(3) { return @words() }
+  (if @one_in(2) { @words() } else { [] }) + [Bit.jump(@target())]
+}
+
+fn Author.words(edit self) -> List<Bit> {
+  id = @new_id()
+  if @one_in(3) {
+    [:phrase(id, [[:word("new{id}")], [:word("old{id}")]])]
+  } else {
+    [:word("w{id}")]
+  }
+}
+
+// A jump is broken if it names a choice, or a rejoining point that's never written.
+fn Author.target(edit self) -> Text {
+  match @rng.below(30) {
+    0 => "END"
+    1 if not @choices.is_empty() => @one_of(@choices)
+    2..=5 => "r{@points.size + @rng.below(4)}"
+    6..=14 if not @points.is_empty() => @one_of(@points)
+    else => "p{@rng.below(passage_count)}"
+  }
+}
+
+fn Author.question(edit self) -> Question {
+  passages = List<Text>.filled_by(passage_count, index => "p{index}")
+  name = @one_of(passages + @points + @choices)
+  match @rng.below(9) {
+    0 => :negated(@question())
+    1 => :both(@question(), @question())
+    2 => :either(@question(), @question())
+    3 | 4 => :visited(name)
+    else => {
+      // A large number lets a loop run long enough to be suspected, and then end.
+      count = @rng.below(if @one_in(3) { 50 } else { 4 })
+      :compared(name, @one_of(["==", "!=", "<", "<=", ">", ">="]), count)
+    }
+  }
+}
+
+fn label(name: Text?) -> Text {
+  if name is some(given) { "({given}) " } else { "" }
+}
+
+fn spell(text: [Bit]) -> Text { text.map(bit => bit.spell()).join("") }
+
+fn Bit.spell(self) -> Text {
+  match self {
+    :word(word) => word
+    :jump(target) => " -> {target}"
+    :phrase(_, alternatives) => "\{{alternatives.map(inner => spell(inner)).join("|")}}"
+  }
+}
+
+fn Question.spell(self) -> Text {
+  match self {
+    :visited(name) => name
+    :compared(name, symbol, count) => "{name} {symbol} {count}"
+    :negated(inner) => "not {inner.spell()}"
+    :both(first, second) => "({first.spell()} and {second.spell()})"
+    :either(first, second) => "({first.spell()} or {second.spell()})"
+  }
+}
+
+// Whether a jump to this name leads somewhere in these steps.
+pub fn has_target(steps: [Step], name: Str) -> Bool {
+  steps.any(step => match step {
+    :tell(row) => row.name == name
+    :menu(branches) => branches.any(branch => has_target(branch.body, name))
+  })
+}
+
+// Returns the passage that a jump to this name leads into.
+pub fn Draft.passage_with(self, name: Str) -> read Passage? {
+  @passages.first_where(passage => has_target(passage.steps, name))
+}
