@@ -16,13 +16,26 @@ pub data Branch {
   is_once_only: Bool,
   condition: Question?,
   lead: List<Bit>,
+  menu_only: List<Bit>,
   row: Row,  // Its text is told once the choice is taken.
   body: List<Step>,
 }
 
-pub fn Branch.is_fallback(self) -> Bool { @lead.is_empty() }
+pub fn Branch.is_fallback(self) -> Bool { (@lead + @menu_only).all(bit => bit is :space) }
 
-pub type Bit = word(Text) | jump(target: Text) | phrase(id: Int, alternatives: List<List<Bit>>)
+pub type Bit =
+  | word(Text)
+  | space
+  | glue
+  | jump(target: Text)
+  | conditional(Question, List<Bit>, List<Bit>)
+  | phrase(id: Int, Style, alternatives: List<List<Bit>>)
+
+pub table Style | symbol: Str {
+  stopping      | ""
+  cycling       | "&"
+  silent        | "!"
+}
 
 pub type Question =
   | visited(name: Text)
@@ -33,6 +46,7 @@ pub type Question =
 
 const passage_count = 4
 const max_choice_depth = 3
+const max_brace_depth = 2
 
 data Author {
   rng: Rng,
@@ -73,7 +87,7 @@ fn Author.write_passage(edit self, name: Str) -> Passage {
 fn Author.write_block(edit self, depth: Int) -> List<Step> {
   var steps = List<Step>()
   for left in reverse 0..@rng.below(4) + (if depth == 1 { 1 } else { 0 }) {
-    match @rng.below(if depth <= max_choice_depth { 7 } else { 4 }) {
+    match @rng.below(if depth <= max_choice_depth { 8 } else { 4 }) {
       0..=2 => steps.push(:tell(@write_row("", none, @line_text())))
       3 => steps.push(:tell(@write_rejoin(depth)))
       else => {
@@ -87,14 +101,23 @@ fn Author.write_block(edit self, depth: Int) -> List<Step> {
 }
 
 fn Author.write_row(edit self, start: Str, name: Text?, text: [Bit]) -> Row {
-  @lines.push("{start}{spell(text)}")
-  Row { line: @lines.size, name, starts_paragraph: false, text }
+  starts_paragraph = @one_in(5)
+  if starts_paragraph { @lines.push("") }
+  if @one_in(20) { @lines.push("// -> unseen") }
+  @lines.push("{" ".repeat(@rng.below(3))}{start}{spell(text)}")
+  Row { line: @lines.size, name, starts_paragraph, text }
 }
 
 fn Author.write_rejoin(edit self, depth: Int) -> Row {
   name: Text? = if @one_in(2) { "r{@points.size}" } else { none }
   if name is some(point) { @points.push(point) }
-  text = if @one_in(4) { [] } else { @line_text() }
+  var text = if @one_in(4) { [] } else { @line_text() }
+
+  // Some go round on the spot, until their own count of visits lets them out.
+  if name is some(point) and @one_in(8) {
+    text = [Bit.conditional(:compared(point, "<", @rng.below(50)), [:jump(point)], [])] + text
+  }
+
   @write_row("- ".repeat(depth) + label(name), name, text)
 }
 
@@ -103,26 +126,56 @@ fn Author.write_branch(edit self, depth: Int) -> Branch {
   name: Text? = if @one_in(4) { "c{@choices.size}" } else { none }
   if name is some(choice) { @choices.push(choice) }
   condition: Question? = if @one_in(4) { @question() } else { none }
-  lead = if @one_in(4) { [] } else { @words() }
+  lead = if @one_in(3) { [] } else { @words(0, false) }
+  menu_only = if @one_in(4) { @padded(@words(0, false)) } else { [] }
+  text = if @one_in(2) { [] } else { @line_text() }
 
   var start = (if is_once_only { "* " } else { "+ " }).repeat(depth) + label(name)
   if condition is some(question) { start += "\{{question.spell()}} " }
-  row = @write_row("{start}{spell(lead)}[]", name, if @one_in(2) { [] } else { @line_text() })
-  Branch { is_once_only, condition, lead, row, body: @write_block(depth + 1) }
+  start += spell(lead)
+  needs_brackets =
+    not menu_only.is_empty() or not (text is [:jump(_)] or (text is [] and lead is not []))
+  if needs_brackets or @one_in(2) { start += "[{spell(menu_only)}]" }
+  row = @write_row(start, name, text)
+  Branch { is_once_only, condition, lead, menu_only, row, body: @write_block(depth + 1) }
 }
 
 fn Author.line_text(edit self) -> List<Bit> {
-  if not @one_in(3) { return @words() }
-  (if @one_in(2) { @words() } else { [] }) + [Bit.jump(@target())]
+  if not @one_in(4) { return @words(0, true) }
+  (if @one_in(2) { @words(0, true) } else { [] }) + [Bit.jump(@target())]
 }
 
-fn Author.words(edit self) -> List<Bit> {
-  id = @new_id()
-  if @one_in(3) {
-    [:phrase(id, [[:word("new{id}")], [:word("old{id}")]])]
-  } else {
-    [:word("w{id}")]
+// Returns text that doesn't begin or end with a space, since the ends of a line are trimmed.
+fn Author.words(edit self, depth: Int, may_jump: Bool) -> List<Bit> {
+  var text: List<Bit> = [@bit(depth, may_jump)]
+  while @one_in(3) {
+    if not @one_in(3) { text.push(:space) }
+    text.push(@bit(depth, may_jump))
   }
+
+  text
+}
+
+fn Author.padded(edit self, text: [Bit]) -> List<Bit> {
+  List.filled(@rng.below(2), Bit.space) + text + List.filled(@rng.below(2), Bit.space)
+}
+
+fn Author.bit(edit self, depth: Int, may_jump: Bool) -> Bit {
+  match @rng.below(if depth < max_brace_depth { 10 } else { 6 }) {
+    0 => :glue
+    1..=5 => :word("w{@new_id()}")
+    6 | 7 => :conditional(@question(), @alternative(depth, may_jump), @alternative(depth, may_jump))
+    else => {
+      style = Style.all[@rng.below(Style.all.size)]
+      count = @rng.between(if style == :stopping { 2 } else { 1 }, 3)
+      :phrase(@new_id(), style, List.filled_by(count, _ => @alternative(depth, may_jump)))
+    }
+  }
+}
+
+fn Author.alternative(edit self, depth: Int, may_jump: Bool) -> List<Bit> {
+  text = if @one_in(4) { [] } else { @words(depth + 1, may_jump) }
+  if may_jump and @one_in(4) { text + [Bit.jump(@target())] } else { @padded(text) }
 }
 
 // A jump is broken if it names a choice, or a rejoining point that's never written.
@@ -161,8 +214,13 @@ fn spell(text: [Bit]) -> Text { text.map(bit => bit.spell()).join("") }
 fn Bit.spell(self) -> Text {
   match self {
     :word(word) => word
+    :space => " "
+    :glue => "<>"
     :jump(target) => " -> {target}"
-    :phrase(_, alternatives) => "\{{alternatives.map(inner => spell(inner)).join("|")}}"
+    :conditional(question, yes, []) => "\{{question.spell()}:{spell(yes)}}"
+    :conditional(question, yes, no) => "\{{question.spell()}:{spell(yes)}|{spell(no)}}"
+    :phrase(_, style, alternatives) =>
+      "\{{style.symbol}{alternatives.map(inner => spell(inner)).join("|")}}"
   }
 }
 

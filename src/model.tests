@@ -16,6 +16,9 @@ type Outcome = fell_through | jumped(target: Text, line: Int) | out_of_picks
 // No generated turn that does end has anywhere near this many jumps.
 const endless_jumps = 400
 
+// By now the player has begun to watch for an endless loop.
+const long_loop_jumps = 20
+
 // Unlike the player's, these counts never stop growing.
 data Model {
   picks: List<Int>,
@@ -26,6 +29,7 @@ data Model {
   taken: Set<Int> = Set(),          // The lines of the choices that have been taken.
   entered: Set<Text> = Set(),       // The passages that have been played in.
   jumps_this_turn: Int = 0,
+  long_loops: Int = 0,  // How many turns went round for a long time, and then ended.
 }
 
 fn Model.play(edit self, draft: Draft) {
@@ -47,6 +51,7 @@ fn Model.play(edit self, draft: Draft) {
 
 fn Model.end_turn(edit self, ending: Ending) {
   @turns.push(Turn { paragraphs: plain_paragraphs.join(@told), ending })
+  if ending != :endless and @jumps_this_turn > long_loop_jumps { @long_loops += 1 }
   @told = []
   @jumps_this_turn = 0
 }
@@ -97,7 +102,7 @@ fn Model.play_menu(edit self, branches: [Branch]) -> Outcome {
   var menu = List<Shown>()
   for branch in available {
     lead = @tell(branch.lead).fragments
-    text = plain_paragraphs.join(lead).join("")
+    text = plain_paragraphs.join(lead + @tell(branch.menu_only).fragments).join("")
     if text != "" { menu.push(Shown { branch, text, lead }) }
   }
 
@@ -127,10 +132,18 @@ fn Model.tell(edit self, text: [Bit]) -> Telling {
     part = match bit {
       :word(word) => Telling { fragments: [:words(word)] }
       :jump(target) => Telling { jump: target }
-      :phrase(id, alternatives) => {
+      :space => Telling { fragments: [:words(" ")] }
+      :glue => Telling { fragments: [:glue] }
+      :conditional(question, yes, no) => @tell(if @answer(question) { yes } else { no })
+      :phrase(id, style, alternatives) => {
         times = @tellings.get(id) else 0
         @tellings.increment(id)
-        @tell(alternatives[min(times, alternatives.size - 1)])
+        match style {
+          _ if times < alternatives.size => @tell(alternatives[times])
+          :stopping => @tell(alternatives[alternatives.size - 1])
+          :cycling => @tell(alternatives[times % alternatives.size])
+          :silent => Telling {}
+        }
       }
     }
 
@@ -173,7 +186,7 @@ fn real_turns(parsed: Story, picks: [Int]) -> List<Turn> {
 
 test "generated stories play as the model does" {
   set_time_limit(120s)
-  var endings = List<Ending>()
+  var endings = List<Ending>(), long_loops = 0
   for seed in 0..2000 {
     draft = author.draft(seed)
     var rng = random.new(u64(seed))
@@ -185,6 +198,7 @@ test "generated stories play as the model does" {
     expect (draft.source, parsed.mistakes) == (draft.source, [])
     expect (draft.source, real_turns(parsed, picks)) == (draft.source, model.turns)
     endings += model.turns.map(turn => turn.ending)
+    long_loops += model.long_loops
 
     // The check never says that nothing leads to a passage that was just played.
     for problem in checker.problems(parsed) {
@@ -197,4 +211,5 @@ test "generated stories play as the model does" {
   expect endings.count(ending => ending is :finished) > 100
   expect endings.count(ending => ending is :broken_jump(_)) > 100
   expect endings.count(ending => ending is :endless) > 100
+  expect long_loops > 20
 }
