@@ -57,8 +57,8 @@ fn exits(checked: Story, at: Size) -> List<Size> {
   line = checked.lines[at]
 
   // A broken jump leads nowhere, and is listed by `broken_jumps`.
-  var next =
-    prose.jumps(line.text).filter_map(target => checked.destination(line, target) catch _ { none })
+  var next = prose.reachable_jumps(line.text)
+    .filter_map(target => checked.destination(line, target) catch _ { none })
   if not prose.always_jumps(line.text) and checked.flow.next[at] is some(below) { next.push(below) }
   next
 }

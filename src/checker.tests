@@ -32,3 +32,10 @@ test "a passage that may be reached isn't listed" {
   expect listed(["-> middle", "== a", "- (middle)"]).is_empty()
   expect listed([]).is_empty()
 }
+
+test "a jump that another always gets ahead of leads nowhere, and can still be broken" {
+  first = each(`{a: -> END|-> END} -> a`, `{x|{&-> END}{-> a|y}}`)
+  expect listed([first, "== a"]) == ["2: nothing leads to the passage 'a'"]
+  expect listed([`{&-> END} -> a`]) == ["1: broken jump: nothing is named 'a'"]
+  expect listed([each(`{a: -> END} -> a`, `{!-> END} -> a`), "== a"]).is_empty()
+}

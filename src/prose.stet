@@ -174,15 +174,29 @@ pub fn jumps(pieces: [Piece]) -> List<Text> {
   targets
 }
 
+// Like `jumps`, but leaves out those that an earlier jump always gets ahead of.
+pub fn reachable_jumps(pieces: [Piece]) -> List<Text> {
+  var targets = List<Text>()
+  for piece in pieces {
+    if piece is :jump(target) { targets.push(target) }
+    for inner in piece.alternatives() { targets.append(reachable_jumps(inner)) }
+    if piece.always_jumps() { break }
+  }
+
+  targets
+}
+
 // Whether the text ends in a jump, whichever alternatives are told.
-pub fn always_jumps(pieces: [Piece]) -> Bool {
-  pieces.any(piece => match piece {
+pub fn always_jumps(pieces: [Piece]) -> Bool { pieces.any(piece => piece.always_jumps()) }
+
+fn Piece.always_jumps(self) -> Bool {
+  match self {
     :jump(_) => true
     :words(_) | :glue => false
     :phrase(phrase, _) if phrase.order == :once => false
     :conditional(_, alternatives) | :phrase(_, alternatives) =>
       alternatives.all(inner => always_jumps(inner))
-  })
+  }
 }
 
 // Returns all that the conditions in this text ask.
