@@ -31,8 +31,10 @@
 - A turn that would loop for ever is stopped with an error, and its text isn't shown. That's found in
   play and not by the check. A loop has no limit otherwise, so one that counts visits up to a huge
   number takes the time and memory that it needs.
-- The check follows the story from its start. It supposes that any condition may go either way, and
-  that once-only choices may run out. Jumps on a line that it can't parse aren't seen until it's mended.
+- The check follows the story from its start. It supposes that any condition may go either way, that
+  a phrase may tell any of its alternatives, and that once-only choices may run out. A jump that can't
+  be reached even so, such as a fallback's beside a choice that's always offered, leads nowhere.
+  Jumps on a line that it can't parse aren't seen until it's mended.
 - Where two fragments meet, there's no space before closing punctuation or after opening punctuation,
   if it stands alone. So `, slowly` closes up, and `.5` doesn't.
 - A special space, such as a no-break one, is kept between two words. It's dropped beside a plain

@@ -47,9 +47,19 @@ fn successors(checked: Story, at: Size) -> List<Size> {
   if checked.lines[at].role is not :choice(_) { return exits(checked, at) }
 
   menu = flow.menu(checked.marks, at)
-  var next = menu.flat_map(choice => exits(checked, choice))
-  may_run_out = not menu.any(choice => checked.choice_at(choice).is_always_available())
-  if may_run_out and checked.flow.rejoins[at] is some(point) { next.push(point) }
+  offered = menu.filter(line => checked.choice_at(line).may_be_offered())
+  var next = offered.flat_map(line => exits(checked, line))
+  if offered.any(line => checked.choice_at(line).is_always_offered()) { return next }
+
+  // The menu may run out, and then its first available fallback is taken.
+  for line in menu {
+    choice = checked.choice_at(line)
+    if not choice.is_fallback() { continue }
+    next.append(exits(checked, line))
+    if choice.is_permanent() { return next }
+  }
+
+  if checked.flow.rejoins[at] is some(point) { next.push(point) }
   next
 }
 

@@ -39,3 +39,22 @@ test "a jump that another always gets ahead of leads nowhere, and can still be b
   expect listed([`{&-> END} -> a`]) == ["1: broken jump: nothing is named 'a'"]
   expect listed([each(`{a: -> END} -> a`, `{!-> END} -> a`), "== a"]).is_empty()
 }
+
+test "a fallback leads nowhere if its menu never runs out, or another always comes first" {
+  first = each("+ Stop. -> END", `+ {Stop.|Halt.} -> END`, "+ -> END")
+  expect listed([first, each("* -> a", "- -> a"), "== a"])
+    == ["3: nothing leads to the passage 'a'"]
+  expect listed([each("* Stop. -> END", "* -> END", `+ {a} -> END`), "+ -> a", "== a"]).is_empty()
+  expect listed(["+ -> END", "* Go. -> a", "== a"]).is_empty()
+}
+
+test "a choice that never has words to show leads nowhere" {
+  expect listed([each("* <> -> a", `* [{ |}] -> a`), "== a"])
+    == ["2: nothing leads to the passage 'a'"]
+  expect listed([`* [{|Go.}] -> a`, "== a"]).is_empty()
+}
+
+test "a mistake in a choice doesn't cut off its branch, or the choices beside it" {
+  expect listed(["+ [Go", "-> a", "+ Stop. -> END", "== a"]) == ["1: a [ has no ] to close it"]
+  expect listed(["+ [Go", "* -> a", "== a"]) == ["1: a [ has no ] to close it"]
+}

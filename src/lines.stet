@@ -28,10 +28,14 @@ pub fn Choice.is_fallback(self) -> Bool {
   (@lead + @menu_only).all(piece => piece is :words(text) and text.is_blank())
 }
 
-// Whether the choice keeps its menu from running out, whatever has happened.
-pub fn Choice.is_always_available(self) -> Bool {
-  has_words = (@lead + @menu_only).any(piece => piece is :words(text) and not text.is_blank())
-  not @is_once_only and @condition is none and (has_words or @is_fallback())
+// Whether the choice is never spent, and never ruled out by a condition.
+pub fn Choice.is_permanent(self) -> Bool { not @is_once_only and @condition is none }
+
+// A choice is only offered while it has words to show.
+pub fn Choice.may_be_offered(self) -> Bool { prose.may_have_words(@lead + @menu_only) }
+
+pub fn Choice.is_always_offered(self) -> Bool {
+  @is_permanent() and prose.always_has_words(@lead + @menu_only)
 }
 
 pub fn Line.mark(self) -> Mark {
@@ -78,15 +82,22 @@ pub fn Line.parse(edit self, source: Str) {
 }
 
 fn Line.parse_choice(edit self, edit input: Scanner, marks: Str) {
-  choice = Choice { depth: marks.size, is_once_only: marks.has('*') }
-  @role = :choice(choice)
+  // If the line has a mistake, the check sees a choice that may or may not be offered.
+  @role = :choice(Choice { depth: marks.size, is_once_only: true, lead: [:words("?")] })
   @name = read_label(edit input)
   if marks.has('*') and marks.has('+') { fail BadLine { message: "a choice can't mix * and +" } }
   condition = prose.read_choice_condition(edit input)
   if input.is_at_end() { fail BadLine { message: "a choice needs text or a jump" } }
 
   text = prose.parse_choice(edit input)
-  @role = :choice(Choice { ..choice, condition, lead: text.lead, menu_only: text.menu_only })
+  @role = :choice(Choice {
+    depth: marks.size,
+    is_once_only: marks.has('*'),
+    condition,
+    lead: text.lead,
+    menu_only: text.menu_only,
+  })
+
   @text = text.after
 }
 

@@ -199,6 +199,25 @@ fn Piece.always_jumps(self) -> Bool {
   }
 }
 
+// Whether the text has words to show, whichever alternatives are told.
+pub fn always_has_words(pieces: [Piece]) -> Bool {
+  pieces.any(piece => match piece {
+    :words(text) => not text.is_blank()
+    :jump(_) | :glue => false
+    :phrase(phrase, _) if phrase.order == :once => false
+    :conditional(_, alternatives) | :phrase(_, alternatives) =>
+      alternatives.all(inner => always_has_words(inner))
+  })
+}
+
+// Whether some of its alternatives would give the text words to show.
+pub fn may_have_words(pieces: [Piece]) -> Bool {
+  pieces.any(piece => match piece {
+    :words(text) => not text.is_blank()
+    else => piece.alternatives().any(inner => may_have_words(inner))
+  })
+}
+
 // Returns all that the conditions in this text ask.
 pub fn visit_tests(pieces: [Piece]) -> List<VisitTest> {
   var tests = List<VisitTest>()
