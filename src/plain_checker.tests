@@ -1,0 +1,141 @@
+// Compares the check with a slow model on generated stories. The model walks a story's blocks again
+// and again, trying every way to tell each line, until it finds no new place to jump to.
+import ./author { Bit, Branch, Draft, Row, Step }
+import ./checker
+import ./story { Problem, Story }
+
+// One way for a text to come out.
+data Telling { has_words: Bool = false, jump: Text? = none }
+
+fn tellings(text: [Bit]) -> List<Telling> {
+  bit = text.first() else return [Telling {}]
+  firsts: List<Telling> = match bit {
+    :word(_) => [Telling { has_words: true }]
+    :space | :glue => [Telling {}]
+    :jump(target) => [Telling { jump: target }]
+    :conditional(_, yes, no) => tellings(yes) + tellings(no)
+    :phrase(_, :silent, alternatives) =>
+      alternatives.flat_map(inner => tellings(inner)) + [Telling {}]
+    :phrase(_, _, alternatives) => alternatives.flat_map(inner => tellings(inner))
+  }
+
+  rests = tellings(text[1..])
+  var ways = List<Telling>()
+  for first in firsts {
+    for rest in rests {
+      both = Telling { has_words: first.has_words or rest.has_words, jump: rest.jump }
+      ways.push_unique(if first.jump is none { both } else { first })
+    }
+  }
+
+  ways
+}
+
+type Standing = offered | standing_by | absent
+
+// Returns each way that a choice may stand when the story comes to its menu.
+fn standings(branch: Branch) -> List<Standing> {
+  var ways = tellings(branch.lead + branch.menu_only).map(telling => {
+    if telling.has_words {
+      Standing.offered
+    } else if branch.is_fallback() {
+      :standing_by
+    } else {
+      :absent
+    }
+  })
+
+  if branch.is_once_only or branch.condition is not none { ways.push(:absent) }
+  ways
+}
+
+// Each method is told whether the story may arrive from above, and returns whether it may go on
+// below.
+data Walk { targets: Set<Text> }
+
+fn Walk.block(edit self, steps: [Step], arrives: Bool) -> Bool {
+  var goes_on = arrives
+  for step in steps {
+    goes_on = match step {
+      :tell(row) => @row(row, goes_on or (row.name is some(name) and @targets.has(name)))
+      :menu(branches) => @menu(branches, goes_on)
+    }
+  }
+
+  goes_on
+}
+
+fn Walk.row(edit self, row: Row, arrives: Bool) -> Bool {
+  if not arrives { return false }
+  ways = tellings(row.text)
+  @targets.extend(ways.filter_map(way => way.jump))
+  ways.any(way => way.jump is none)
+}
+
+fn Walk.menu(edit self, branches: [Branch], arrives: Bool) -> Bool {
+  var goes_on = false
+  var passes_over =
+    arrives and branches.all(branch => standings(branch).any(way => way != :offered))
+  for branch in branches {
+    ways = standings(branch)
+    is_taken = (arrives and ways.has(:offered)) or (passes_over and ways.has(:standing_by))
+    enters_body = @row(branch.row, is_taken)
+    if @block(branch.body, enters_body) { goes_on = true }
+    if not ways.has(:absent) { passes_over = false }
+  }
+
+  goes_on or passes_over
+}
+
+fn unreached_passages(draft: Draft) -> List<Problem> {
+  var walk = Walk { targets: Set.of([draft.passages[0].name]) }, known = 0
+  while walk.targets.size > known {
+    known = walk.targets.size
+    for passage in draft.passages { _ = walk.block(passage.steps, false) }
+  }
+
+  draft.passages
+    .filter(passage => not walk.targets.any(name => author.has_target(passage.steps, name)))
+    .map(passage => Problem {
+      line: passage.line,
+      message: "nothing leads to the passage '{passage.name}'",
+    })
+}
+
+// Finds the jumps by their arrows in the source, where nothing can hide one.
+fn broken_jumps(draft: Draft) -> List<Problem> {
+  var found = List<Problem>()
+  for index, line in draft.source.lines() {
+    if line.starts_with("//") { continue }
+    for after_arrow in line.split_text("-> ").list()[1..] {
+      target = after_arrow.cut('|').0.cut('}').0
+      if target == "END" or draft.passage_with(target) is not none { continue }
+      reason = if draft.source.contains("({target}) ") {
+        "'{target}' is a choice, and not a passage or a rejoining point"
+      } else {
+        "nothing is named '{target}'"
+      }
+
+      found.push_unique(Problem { line: index + 1, message: "broken jump: {reason}" })
+    }
+  }
+
+  found
+}
+
+test "the check lists just what the model does, in generated stories" {
+  set_time_limit(120s)
+  var broken_count = 0, unreached_count = 0
+  for seed in 0..2000 {
+    draft = author.draft(seed)
+    broken = broken_jumps(draft)
+    unreached = unreached_passages(draft)
+    expect (draft.source, checker.problems(Story.parse(draft.source)))
+      == (draft.source, (broken + unreached).sorted_by(problem => problem.line))
+    broken_count += broken.size
+    unreached_count += unreached.size
+  }
+
+  // The stories have to stay varied, or they'd test little.
+  expect broken_count > 500 and 1000 < unreached_count < 5000
+}
