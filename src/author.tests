@@ -48,6 +48,9 @@ const passage_count = 4
 const max_choice_depth = 3
 const max_brace_depth = 2
 
+// These make choices that have the same text, or that look like something else in a saved list.
+const awkward_words: List<Text> = ["1", "2", "2.", "q", "//", "日本\u{a0}é"]
+
 data Author {
   rng: Rng,
   lines: List<Text> = [],
@@ -163,7 +166,8 @@ fn Author.padded(edit self, text: [Bit]) -> List<Bit> {
 fn Author.bit(edit self, depth: Int, may_jump: Bool) -> Bit {
   match @rng.below(if depth < max_brace_depth { 10 } else { 6 }) {
     0 => :glue
-    1..=5 => :word("w{@new_id()}")
+    1 => :word(@one_of(awkward_words))
+    2..=5 => :word("w{@new_id()}")
     6 | 7 => :conditional(@question(), @alternative(depth, may_jump), @alternative(depth, may_jump))
     else => {
       style = Style.all[@rng.below(Style.all.size)]
@@ -213,7 +217,7 @@ fn spell(text: [Bit]) -> Text { text.map(bit => bit.spell()).join("") }
 
 fn Bit.spell(self) -> Text {
   match self {
-    :word(word) => word
+    :word(word) => if word == "//" { `\//` } else { word }
     :space => " "
     :glue => "<>"
     :jump(target) => " -> {target}"

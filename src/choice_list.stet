@@ -68,3 +68,9 @@ test "the text finds a choice that has moved, and the number settles a tie" {
   expect Pick.both(1, "Hide").index_in(menu) is none
   expect Pick.number(each(-1, 0, 4)).index_in(menu) is none
 }
+
+test "a saved choice reads back as it was written" (index: u16, words: List<Text>) {
+  // A menu shows its words with single spaces between them.
+  text = "{words.join(" ")} .".words().list().join(" ")
+  expect parse(format_pick(index, text)) == [Entry { line: 1, pick: :both(Int(index) + 1, text) }]
+}

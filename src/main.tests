@@ -1,8 +1,11 @@
 // These tests run the real main on a simulated machine.
+import random
 import server/scenarios {
   CommandResult, becomes_true, check_all_or_nothing, read_file, run_command, start_command,
   write_file,
 }
+import ./author
+import ./model
 
 const gate = """
   A guard blocks
@@ -107,6 +110,63 @@ test "a saved game can be resumed and replayed" with scenarios {
     expect resumed == CommandResult { stdout: opening + after_wave + after_leave }
     expect read_file("game") == "1. Wave.\n2. Leave\n"
     expect run_command("replay gate game") == resumed
+  })
+}
+
+// A game of a generated story, as the model plays it. The transcript isn't wrapped.
+data Game { source: Text, transcript: Text = "", numbers: List<Text> = [], saved: List<Text> = [] }
+
+fn generated_game(seed: Int) -> Game {
+  draft = author.draft(seed)
+  var game = Game { source: draft.source }, rng = random.new(u64(seed))
+  picks = List<Int>.filled_by(12, _ => rng.below(6))
+  for at, turn in model.turns(draft, picks) {
+    for paragraph in turn.paragraphs { game.transcript += "{paragraph}\n\n" }
+    :menu(texts) = turn.ending else break
+    for index, text in texts { game.transcript += "  {index + 1}. {text}\n" }
+    game.transcript += "\n"
+
+    number = ((picks.get(at) else break) % texts.size) + 1
+    game.transcript += "> {number}\n\n"
+    game.numbers.push("{number}\n")
+    game.saved.push("{number}. {texts[number - 1]}\n")
+  }
+
+  game
+}
+
+test "a generated game has one transcript, whether it's typed, replayed or resumed" with scenarios {
+  set_time_limit(120s)
+  first_seed = 20 * each(0..10)
+  with_tool(() => {
+    for seed in first_seed..first_seed + 20 {
+      game = generated_game(seed)
+      write_file("story", game.source)
+      write_file("list", game.numbers.join(""))
+      expect run_command("replay story list --width 0").stdout == game.transcript
+
+      width = "--width {seed % 40}"
+      replayed = run_command("replay story list {width}")
+      typed = run_command("play story {width}", input: game.numbers.join(""))
+      expect typed.stdout == replayed.stdout and typed.exit_code == replayed.exit_code
+      expect typed.stderr
+        == replayed.stderr.trim_prefix("story: the choices ran out before the end\n")
+      expect run_command("play story {width}", input: game.saved.join("")) == typed
+
+      // The reader stops after every few choices, and later goes on from her save.
+      write_file("game", "")
+      var made = 0
+      for sitting in game.numbers.chunks(1 + seed % 5) {
+        resumed = run_command("play story --save game {width}", input: sitting.join(""))
+        made += sitting.size
+        expect typed.stdout.starts_with(resumed.stdout)
+        expect made < game.numbers.size or resumed == typed
+        expect read_file("game") == game.saved[..made].join("")
+      }
+
+      expect run_command("play story --save game {width}") == typed
+      expect run_command("replay story game {width}") == replayed
+    }
   })
 }
 

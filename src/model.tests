@@ -8,8 +8,8 @@ import ./plain_paragraphs
 import ./player { Player }
 import ./story { Story }
 
-type Ending = menu(List<Text>) | finished | broken_jump(line: Int) | endless
-data Turn { paragraphs: List<Text>, ending: Ending }
+pub type Ending = menu(List<Text>) | finished | broken_jump(line: Int) | endless
+pub data Turn { paragraphs: List<Text>, ending: Ending }
 
 type Outcome = fell_through | jumped(target: Text, line: Int) | out_of_picks
 
@@ -30,6 +30,13 @@ data Model {
   entered: Set<Text> = Set(),       // The passages that have been played in.
   jumps_this_turn: Int = 0,
   long_loops: Int = 0,  // How many turns went round for a long time, and then ended.
+}
+
+// Each pick is an index, which is wrapped round to fit its menu.
+pub fn turns(draft: Draft, picks: [Int]) -> List<Turn> {
+  var model = Model { picks: picks.reversed() }
+  model.play(draft)
+  model.turns
 }
 
 fn Model.play(edit self, draft: Draft) {
@@ -169,7 +176,7 @@ fn Model.answer(self, question: Question) -> Bool {
 }
 
 fn real_turns(parsed: Story, picks: [Int]) -> List<Turn> {
-  var reader = Player(parsed), turns = List<Turn>(), left = copy picks
+  var reader = Player(parsed), played = List<Turn>(), left = picks.reversed()
   loop {
     ending: Ending = match reader.problem {
       some(problem) if problem.message.starts_with("broken jump") => :broken_jump(problem.line)
@@ -177,9 +184,9 @@ fn real_turns(parsed: Story, picks: [Int]) -> List<Turn> {
       none => if reader.menu.is_empty() { :finished } else { :menu(reader.menu_texts()) }
     }
 
-    turns.push(Turn { paragraphs: paragraphs.join(reader.told), ending })
-    if reader.menu.is_empty() { return turns }
-    pick = left.pop() else return turns
+    played.push(Turn { paragraphs: paragraphs.join(reader.told), ending })
+    if reader.menu.is_empty() { return played }
+    pick = left.pop() else return played
     reader.choose(pick % reader.menu.size)
   }
 }
@@ -191,7 +198,7 @@ test "generated stories play as the model does" {
     draft = author.draft(seed)
     var rng = random.new(u64(seed))
     picks = List<Int>.filled_by(30, _ => rng.below(6))
-    var model = Model { picks }
+    var model = Model { picks: picks.reversed() }
     model.play(draft)
 
     parsed = Story.parse(draft.source)
