@@ -19,7 +19,7 @@ spec fn closes(mark: Mark, depth: Int) -> Bool {
 }
 
 // Whether `choice..end` is a choice and everything that is nested under it.
-spec fn is_branch(marks: [Mark], choice: Int, end: Int) -> Bool {
+pub spec fn is_branch(marks: [Mark], choice: Int, end: Int) -> Bool {
   0 <= choice < end <= marks.size
     and marks[choice] is :choice(depth)
     and (end == marks.size or closes(marks[end], depth))
@@ -42,9 +42,33 @@ spec fn can_rejoin(marks: [Mark], choice: Int, point: Int) -> Bool {
 
 // Whether `point` is the first place where the choice can rejoin, or none if there is no such
 // place.
-spec fn is_next_rejoin(marks: [Mark], choice: Int, point: Size?) -> Bool {
+pub spec fn is_next_rejoin(marks: [Mark], choice: Int, point: Size?) -> Bool {
   (if point is some(found) { can_rejoin(marks, choice, found) })
     and every earlier in 0..(point else marks.size) { not can_rejoin(marks, choice, earlier) }
+}
+
+spec fn is_last_of_branch(marks: [Mark], line: Int) -> Bool {
+  any choice in 0..marks.size { is_branch(marks, choice, line + 1) }
+}
+
+// Whether going down from one line to another enters no branch that begins in between.
+pub spec fn enters_no_branch(marks: [Mark], from: Int, to: Size?) -> Bool {
+  if to is some(line) {
+    every choice in from + 1..line {
+      every end in line + 1..=marks.size { not is_branch(marks, choice, end) }
+    }
+  }
+}
+
+// Whether the line is a choice at the same depth as `first`, with only other such choices and their
+// branches in between.
+pub spec fn is_in_menu(marks: [Mark], first: Int, line: Int) -> Bool {
+  0 <= first <= line < marks.size
+    and marks[first] is :choice(depth)
+    and marks[line] == marks[first]
+    and every passed in first..line {
+      marks[passed] == marks[first] or not closes(marks[passed], depth)
+    }
 }
 
 // Returns the first line after the choice that isn't nested under it.
@@ -96,6 +120,26 @@ pub fn Flow.new(marks: [Mark]) -> Flow {
     }
   }
 
+  // So does a menu that has nothing to offer.
+  claim every choice in 0..marks.size {
+    if marks[choice] is :choice(_) { is_next_rejoin(marks, choice, result.rejoins[choice]) }
+  }
+
+  // Any other line goes on to the one below it, if its passage has one.
+  claim every at in 0..marks.size {
+    if not is_last_of_branch(marks, at) and marks.get(at + 1) is not none | some(:heading) {
+      result.next[at] is some(below) and below == at + 1
+    }
+  }
+
+  // The story never runs into a branch, or into a menu below its first choice.
+  claim every at in 0..marks.size {
+    enters_no_branch(marks, at, result.next[at])
+      and if result.next[at] is some(line) and marks.get(line) is some(:choice(_)) {
+        line == at + 1 and not is_last_of_branch(marks, at)
+      }
+  }
+
   // Without a jump, the story never goes backward, or strays into another passage.
   claim every at in 0..marks.size { stays_in_passage(marks, at, result.next[at]) }
 
@@ -106,6 +150,10 @@ pub fn Flow.new(marks: [Mark]) -> Flow {
       every last in 0..marks.size {
         if is_branch(marks, done, last + 1) { ends_branch[last] }
       }
+    }
+
+    invariant every last in 0..marks.size {
+      if ends_branch[last] { is_last_of_branch(marks, last) }
     }
 
     if mark is :choice(depth) { ends_branch[branch_end(marks, choice, depth) - 1] = true }
@@ -129,6 +177,9 @@ spec fn stays_in_passage(marks: [Mark], from: Int, to: Size?) -> Bool {
 
 // Returns the choices that are offered together, given the first of them.
 pub fn menu(marks: [Mark], first: Size) -> List<Size> {
+  claim every line: Size { result.has(line) == is_in_menu(marks, first, line) }
+  claim every at in 1..result.size { result[at - 1] < result[at] }
+
   var choices = List<Size>(), at = first
   :choice(depth) = marks[first] else panic("a menu begins with a choice")
   while marks.get(at) == :choice(depth) {
