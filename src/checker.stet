@@ -46,7 +46,7 @@ fn unreached_passages(checked: Story) -> List<Problem> {
 fn successors(checked: Story, at: Size) -> List<Size> {
   if checked.lines[at].role is not :choice(_) { return exits(checked, at) }
 
-  menu = flow.menu(checked.marks, at)
+  menu = flow.menu(checked.flow.marks, at)
   offered = menu.filter(line => checked.choice_at(line).may_be_offered())
   var next = offered.flat_map(line => exits(checked, line))
   if offered.any(line => checked.choice_at(line).is_always_offered()) { return next }

@@ -3,11 +3,43 @@
 
 pub type Mark = heading | prose | choice(depth: Size) | rejoin(depth: Size)
 
-// In both lists, none means that the story ends.
-pub data Flow {
-  next: List<Size?>,     // For each line, the line that is played after it.
-  rejoins: List<Size?>,  // For each choice, the rejoining point of its branch.
+// In `next` and `rejoins`, none means that the story ends.
+pub type Flow {
+  pub readonly marks: List<Mark>,
+  pub readonly next: List<Size?>,     // For each line, the line that is played after it.
+  pub readonly rejoins: List<Size?>,  // For each choice, the rejoining point of its branch.
 }
+  claim @next.size == @marks.size and @rejoins.size == @marks.size
+
+  // After its last line, a branch continues at the next rejoining point at its depth or shallower.
+  claim every choice in 0..@marks.size {
+    every last in 0..@marks.size {
+      if is_branch(@marks, choice, last + 1) { is_next_rejoin(@marks, choice, @next[last]) }
+    }
+  }
+
+  // So does a menu that has nothing to offer.
+  claim every choice in 0..@marks.size {
+    if @marks[choice] is :choice(_) { is_next_rejoin(@marks, choice, @rejoins[choice]) }
+  }
+
+  // Any other line goes on to the one below it, if its passage has one.
+  claim every at in 0..@marks.size {
+    if not is_last_of_branch(@marks, at) and @marks.get(at + 1) is not none | some(:heading) {
+      @next[at] is some(below) and below == at + 1
+    }
+  }
+
+  // The story never runs into a branch, or into a menu below its first choice.
+  claim every at in 0..@marks.size {
+    enters_no_branch(@marks, at, @next[at])
+      and if @next[at] is some(line) and @marks.get(line) is some(:choice(_)) {
+        line == at + 1 and not is_last_of_branch(@marks, at)
+      }
+  }
+
+  // Without a jump, the story never goes backward, or strays into another passage.
+  claim every at in 0..@marks.size { stays_in_passage(@marks, at, @next[at]) }
 
 // Whether a branch of this depth stops just above the mark.
 spec fn closes(mark: Mark, depth: Int) -> Bool {
@@ -111,37 +143,7 @@ fn find_rejoins(marks: [Mark]) -> List<Size?> {
 }
 
 pub fn Flow.new(marks: [Mark]) -> Flow {
-  claim result.next.size == marks.size and result.rejoins.size == marks.size
-
-  // After its last line, a branch continues at the next rejoining point at its depth or shallower.
-  claim every choice in 0..marks.size {
-    every last in 0..marks.size {
-      if is_branch(marks, choice, last + 1) { is_next_rejoin(marks, choice, result.next[last]) }
-    }
-  }
-
-  // So does a menu that has nothing to offer.
-  claim every choice in 0..marks.size {
-    if marks[choice] is :choice(_) { is_next_rejoin(marks, choice, result.rejoins[choice]) }
-  }
-
-  // Any other line goes on to the one below it, if its passage has one.
-  claim every at in 0..marks.size {
-    if not is_last_of_branch(marks, at) and marks.get(at + 1) is not none | some(:heading) {
-      result.next[at] is some(below) and below == at + 1
-    }
-  }
-
-  // The story never runs into a branch, or into a menu below its first choice.
-  claim every at in 0..marks.size {
-    enters_no_branch(marks, at, result.next[at])
-      and if result.next[at] is some(line) and marks.get(line) is some(:choice(_)) {
-        line == at + 1 and not is_last_of_branch(marks, at)
-      }
-  }
-
-  // Without a jump, the story never goes backward, or strays into another passage.
-  claim every at in 0..marks.size { stays_in_passage(marks, at, result.next[at]) }
+  claim result.marks == marks
 
   rejoins = find_rejoins(marks)
   var ends_branch = List.filled(marks.size, false)
@@ -165,7 +167,7 @@ pub fn Flow.new(marks: [Mark]) -> Flow {
     else => at + 1
   })
 
-  Flow { next, rejoins }
+  Flow { marks, next, rejoins }
 }
 
 spec fn stays_in_passage(marks: [Mark], from: Int, to: Size?) -> Bool {

@@ -77,7 +77,7 @@ fn Player.open_menu(edit self, first: Size) -> Size? {
   claim if succeeds and result is not none { @menu.is_empty() }
 
   available =
-    flow.menu(@story.marks, first).filter(line => not @spent.has(line) and @is_allowed(line))
+    flow.menu(@story.flow.marks, first).filter(line => not @spent.has(line) and @is_allowed(line))
   @offer(available)
   if not @menu.is_empty() { return none }
 

@@ -1,6 +1,6 @@
 // Parses a whole story. Other modules refer to a line by its index in `lines`.
 import unicode
-import ./flow { Flow, Mark }
+import ./flow { Flow }
 import ./lines { Choice, Line }
 import ./syntax
 
@@ -9,12 +9,20 @@ pub data Problem { line: Int, message: Text }
 
 pub type Story {
   pub readonly lines: List<Line>,  // Blank lines and comments are left out.
-  pub readonly marks: List<Mark>,
   pub readonly flow: Flow,
   pub readonly names: Map<Text, Size>,
   pub readonly horizons: Map<Text, Int>,  // The largest number that each name is compared with.
   pub readonly mistakes: List<Problem>,   // A story that has any isn't fit to play.
 }
+  // The flow was worked out from these lines.
+  claim @flow.marks.size == @lines.size
+  claim every at in 0..@lines.size { @flow.marks[at] == @lines[at].mark() }
+
+  // Each name leads to a line that has it, and no line's name is left out.
+  claim every name, at in @names { at < @lines.size and @lines[at].name == name }
+  claim every line in @lines {
+    if line.name is some(name) { @names.has(name) }
+  }
 
 pub fn Story.parse(source: Str) -> Story {
   var mistakes = List<Problem>()
@@ -25,14 +33,7 @@ pub fn Story.parse(source: Str) -> Story {
   mistakes.sort_by(mistake => mistake.line)
 
   marks = parsed.map(line => line.mark())
-  Story {
-    lines: parsed,
-    flow: Flow(marks),
-    marks,
-    names,
-    horizons: find_horizons(parsed),
-    mistakes,
-  }
+  Story { lines: parsed, flow: Flow(marks), names, horizons: find_horizons(parsed), mistakes }
 }
 
 fn parse_lines(source: Str, edit mistakes: List<Problem>) -> List<Line> {
@@ -89,6 +90,11 @@ fn check_depths(parsed: [Line], edit mistakes: List<Problem>) {
 }
 
 fn index_names(parsed: [Line], edit mistakes: List<Problem>) -> Map<Text, Size> {
+  claim every name, at in result { at < parsed.size and parsed[at].name == name }
+  claim every line in parsed {
+    if line.name is some(name) { result.has(name) }
+  }
+
   var names = Map<Text, Size>()
   for at, line in parsed {
     name = line.name else continue
@@ -128,8 +134,21 @@ pub fn Story.choice_at(self, line: Size) -> read Choice {
   choice
 }
 
+// Whether a jump may name this: the end, a passage or a rejoining point.
+pub spec fn Story.is_jump_target(self, name: Str) -> Bool {
+  name == syntax.end_name
+    or (@names.get(name) is some(at)
+      and @lines.get(at) is some(line)
+      and line.role is not :choice(_))
+}
+
 // Returns where a jump on this line leads, or none if it ends the story. Fails if it's broken.
 pub fn Story.destination(self, from: Line, target: Str) -> Size? {
+  claim succeeds == @is_jump_target(target)
+  claim if succeeds {
+    result == if target == syntax.end_name { none } else { @names.get(target) }
+  }
+
   if target == syntax.end_name { return none }
   at = @names.get(target)
     else fail Problem { line: from.number, message: "broken jump: nothing is named '{target}'" }

@@ -5,7 +5,7 @@ fn mistakes(source: Str) -> List<Text> {
 test "depth comes from the marks, and not from indentation" {
   story = Story.parse("=== a ===\n    * A\n** B\n+ + +[C]\n- - (b)\n-\n*sigh*\n-5 out\n* *so*")
   expect story.mistakes.is_empty()
-  expect story.marks == [
+  expect story.flow.marks == [
     :heading,
     :choice(1),
     :choice(2),
