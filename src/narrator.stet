@@ -19,6 +19,8 @@ pub fn Narrator.count_visit(edit self, name: Str, horizon: Int) {
 
 // Stops at the first jump that it reaches, and returns its target.
 pub fn Narrator.tell(edit self, line: Size, pieces: [Piece], edit told: List<Fragment>) -> Text? {
+  claim if result is some(target) { prose.has_jump(pieces, target) }
+
   for piece in pieces {
     match piece {
       :words(text) => told.push(:words(text))

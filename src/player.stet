@@ -4,6 +4,7 @@ import ./loops { LoopWatch }
 import ./narrator { Narrator }
 import ./paragraphs { Fragment }
 import ./story { Problem, Story }
+import ./trail { Step }
 
 // A choice as it stands in a menu. `lead` is the part of its text that is told if it's taken.
 pub data Offer { line: Size, text: Text, lead: List<Fragment> }
@@ -15,9 +16,18 @@ pub type Player {
   pub readonly problem: Problem? = none,   // What stopped the story, unless it reached an end.
   pub readonly spent: Set<Size> = Set(),   // The once-only choices that have been taken.
   narrator: Narrator = Narrator(),
+  pub readonly steps: ProofOnly<List<Step>> = proof_only([]),
 }
+  // Each line that's told is the one that the story leads to, and so is each choice on the menu.
+  claim trail.is_trail(@story, @steps)
+  claim every offer in @menu {
+    trail.place_after(@story, @steps.last()) is some(first)
+      and flow.is_in_menu(@story.flow.marks, first, offer.line)
+  }
+
   // A spent choice is never on the menu, and it stays spent.
   claim every offer in @menu { not @spent.has(offer.line) }
+  claim every method { (old @steps).is_prefix_of(@steps) }
   claim every method {
     every line in old @spent { @spent.has(line) }
   }
@@ -26,9 +36,25 @@ spec fn is_once_only(story: Story, line: Int) -> Bool {
   0 <= line < story.lines.size and story.lines[line].role is :choice(choice) and choice.is_once_only
 }
 
+spec fn Player.place(self) -> Size? { trail.place_after(@story, @steps.last()) }
+
+// Whether the story is at this position, or gets there by passing over an empty menu.
+spec fn Player.is_at(self, position: Size?) -> Bool {
+  position == @place()
+    or (@place() is some(first)
+      and @story.flow.marks.get(first) is some(:choice(_))
+      and position == @story.flow.rejoins[first])
+}
+
+// A turn only stops at a menu, at a problem, or where the story ends.
+spec fn Player.has_finished_turn(self) -> Bool {
+  not @menu.is_empty() or @problem is not none or trail.may_end(@story, @place())
+}
+
 // Plays up to the first menu.
 pub fn Player.new(story: Story) -> Player uses nothing {
   require story.mistakes.is_empty()
+  claim result.has_finished_turn()
 
   var player = Player { story }
   if not story.lines.is_empty() {
@@ -44,6 +70,10 @@ pub fn Player.menu_texts(self) -> List<Text> { @menu.map(offer => offer.text) }
 pub fn Player.choose(edit self, index: Size) uses nothing {
   require index < @menu.size
 
+  // The choice is the next line that's told.
+  claim @steps.get((old @steps).size) is some(step) and step.line == (old @menu)[index].line
+  claim @has_finished_turn()
+
   // Taking a once-only choice spends it.
   claim if is_once_only(old @story, (old @menu)[index].line) { @spent.has((old @menu)[index].line) }
 
@@ -54,12 +84,15 @@ pub fn Player.choose(edit self, index: Size) uses nothing {
 }
 
 fn Player.play_from(edit self, start: Size?) {
-  proved require @menu.is_empty()
+  proved require @menu.is_empty() and start == @place()
+  claim if succeeds { @has_finished_turn() }
 
   var position = start, watch = LoopWatch()
   while position is some(at) {
     invariant every line in old @spent { @spent.has(line) }
     invariant position is none or @menu.is_empty()
+    invariant not @menu.is_empty() or @is_at(position)
+    invariant (old @steps).is_prefix_of(@steps)
 
     position = if @story.lines[at].role is :choice(_) { @open_menu(at) } else { @play_line(at) }
 
@@ -73,8 +106,9 @@ fn Player.play_from(edit self, start: Size?) {
 
 // Offers the menu that begins at this line. If it's empty, returns the line to play instead.
 fn Player.open_menu(edit self, first: Size) -> Size? {
-  proved require @menu.is_empty()
+  proved require @menu.is_empty() and @place() == first
   claim if succeeds and result is not none { @menu.is_empty() }
+  claim if succeeds and @menu.is_empty() { @is_at(result) }
 
   available =
     flow.menu(@story.flow.marks, first).filter(line => not @spent.has(line) and @is_allowed(line))
@@ -95,6 +129,9 @@ fn Player.is_allowed(self, line: Size) -> Bool {
 // Puts each of these choices on the menu, unless it has no text to show.
 fn Player.offer(edit self, available: [Size]) {
   proved require every line in available { not @spent.has(line) }
+  proved require every line in available {
+    @place() is some(first) and flow.is_in_menu(@story.flow.marks, first, line)
+  }
 
   for line in available {
     choice = @story.choice_at(line)
@@ -109,8 +146,10 @@ fn Player.offer(edit self, available: [Size]) {
 fn Player.take_choice(edit self, line: Size) -> Size? {
   // No once-only choice is taken twice, not even a fallback, which is never on a menu.
   proved require not @spent.has(line)
-  proved require @menu.is_empty()
+  proved require @menu.is_empty() and trail.may_tell(@story, @place(), line)
   claim if is_once_only(old @story, line) { @spent.has(line) }
+  claim @steps.get((old @steps).size) is some(step) and step.line == line
+  claim if succeeds { result == @place() }
 
   if @story.choice_at(line).is_once_only { @spent.add(line) }
   @play_line(line)
@@ -118,6 +157,10 @@ fn Player.take_choice(edit self, line: Size) -> Size? {
 
 // Tells a line's text, and returns the line to play next.
 fn Player.play_line(edit self, at: Size) -> Size? {
+  proved require @menu.is_empty() and trail.may_tell(@story, @place(), at)
+  claim @steps.get((old @steps).size) is some(step) and step.line == at
+  claim if succeeds { result == @place() }
+
   line = @story.lines[at]
   if line.name is some(name) and @story.horizons.get(name) is some(horizon) {
     @narrator.count_visit(name, horizon)
@@ -126,6 +169,7 @@ fn Player.play_line(edit self, at: Size) -> Size? {
   if line.starts_paragraph and line.role is not :choice(_) { @told.push(:paragraph_break) }
   jump = @narrator.tell(at, line.text, edit @told)
   @told.push(:line_break)
+  @steps = proof_only(@steps + [Step { line: at, jump }])
 
   if jump is some(target) { @story.destination(line, target) } else { @story.flow.next[at] }
 }

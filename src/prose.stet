@@ -163,6 +163,19 @@ fn Piece.alternatives(self) -> [List<Piece>] {
   }
 }
 
+// Whether a jump to this name is written anywhere in the text.
+pub spec fn has_jump(pieces: [Piece], target: Str) -> Bool {
+  any piece in pieces {
+    match piece {
+      :words(_) | :glue => false
+      :jump(name) => name == target
+      :conditional(_, alternatives) | :phrase(_, alternatives) => any inner in alternatives {
+        has_jump(inner, target)
+      }
+    }
+  }
+}
+
 // Returns the target of every jump, however deeply it's nested.
 pub fn jumps(pieces: [Piece]) -> List<Text> {
   var targets = List<Text>()
