@@ -25,6 +25,16 @@ pub type Player {
       and flow.is_in_menu(@story.flow.marks, first, offer.line)
   }
 
+  // Just the once-only choices that have been told are spent, and none is told twice.
+  claim every line: Size {
+    @spent.has(line) == (is_once_only(@story, line) and any step in @steps { step.line == line })
+  }
+  claim every at, step in @steps {
+    every earlier in 0..at {
+      if is_once_only(@story, step.line) { @steps[earlier].line != step.line }
+    }
+  }
+
   // A spent choice is never on the menu, and it stays spent.
   claim every offer in @menu { not @spent.has(offer.line) }
   claim every method { (old @steps).is_prefix_of(@steps) }
@@ -80,7 +90,7 @@ pub fn Player.choose(edit self, index: Size) uses nothing {
   offer = @menu[index]
   @menu = []
   @told = offer.lead
-  @play_from(@take_choice(offer.line)) catch e { @problem = e }
+  @play_from(@play_line(offer.line)) catch e { @problem = e }
 }
 
 fn Player.play_from(edit self, start: Size?) {
@@ -116,7 +126,7 @@ fn Player.open_menu(edit self, first: Size) -> Size? {
   if not @menu.is_empty() { return none }
 
   match available.first_where(line => @story.choice_at(line).is_fallback()) {
-    some(fallback) => @take_choice(fallback)
+    some(fallback) => @play_line(fallback)
     none => @story.flow.rejoins[first]
   }
 }
@@ -142,26 +152,18 @@ fn Player.offer(edit self, available: [Size]) {
   }
 }
 
-// Enters a choice's branch, and returns the line to play next.
-fn Player.take_choice(edit self, line: Size) -> Size? {
-  // No once-only choice is taken twice, not even a fallback, which is never on a menu.
-  proved require not @spent.has(line)
-  proved require @menu.is_empty() and trail.may_tell(@story, @place(), line)
-  claim if is_once_only(old @story, line) { @spent.has(line) }
-  claim @steps.get((old @steps).size) is some(step) and step.line == line
-  claim if succeeds { result == @place() }
-
-  if @story.choice_at(line).is_once_only { @spent.add(line) }
-  @play_line(line)
-}
-
-// Tells a line's text, and returns the line to play next.
+// Tells a line's text, which for a choice takes it, and returns the line to play next.
 fn Player.play_line(edit self, at: Size) -> Size? {
+  // No once-only choice is taken twice, not even a fallback, which is never on a menu.
+  proved require not @spent.has(at)
+  claim if is_once_only(old @story, at) { @spent.has(at) }
+
   proved require @menu.is_empty() and trail.may_tell(@story, @place(), at)
   claim @steps.get((old @steps).size) is some(step) and step.line == at
   claim if succeeds { result == @place() }
 
   line = @story.lines[at]
+  if line.role is :choice(choice) and choice.is_once_only { @spent.add(at) }
   if line.name is some(name) and @story.horizons.get(name) is some(horizon) {
     @narrator.count_visit(name, horizon)
   }
