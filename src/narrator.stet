@@ -20,6 +20,17 @@ pub fn Narrator.count_visit(edit self, name: Str, horizon: Int) {
 // Stops at the first jump that it reaches, and returns its target.
 pub fn Narrator.tell(edit self, line: Size, pieces: [Piece], edit told: List<Fragment>) -> Text? {
   claim if result is some(target) { prose.has_jump(pieces, target) }
+  claim identical(@visits, old @visits)
+
+  // It adds the text's own words, and never breaks a paragraph.
+  claim every fragment in old told { told.has(fragment) }
+  claim if result is none {
+    every piece in pieces {
+      if piece is :words(text) { told.has(:words(text)) }
+    }
+  }
+
+  claim told.has(:paragraph_break) == (old told).has(:paragraph_break)
 
   for piece in pieces {
     match piece {

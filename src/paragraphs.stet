@@ -64,9 +64,18 @@ fn Paragraph.add(edit self, gap: Gap, words: Str) {
   }
 }
 
+pub spec fn has_words(fragments: [Fragment]) -> Bool {
+  any fragment in fragments { fragment is :words(text) and not text.is_blank() }
+}
+
 pub fn join(fragments: [Fragment]) -> List<Text> {
+  claim result.is_empty() == not has_words(fragments)
+  claim if not fragments.has(:paragraph_break) { result.size <= 1 }
+
   var paragraphs = List<Paragraph>(), gap = Gap {}
-  for fragment in fragments {
+  for at, fragment in fragments {
+    invariant paragraphs.is_empty() == not has_words(fragments[..at])
+
     match fragment {
       :line_break => gap.has_line_break = true
       :paragraph_break => gap.has_paragraph_break = true

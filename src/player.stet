@@ -3,6 +3,7 @@ import ./flow
 import ./loops { LoopWatch }
 import ./narrator { Narrator }
 import ./paragraphs { Fragment }
+import ./prose
 import ./story { Problem, Story }
 import ./trail { Step }
 
@@ -59,6 +60,16 @@ spec fn Player.is_at(self, position: Size?) -> Bool {
 // A turn only stops at a menu, at a problem, or where the story ends.
 spec fn Player.has_finished_turn(self) -> Bool {
   not @menu.is_empty() or @problem is not none or trail.may_end(@story, @place())
+}
+
+spec fn Player.offers(self, line: Size) -> Bool {
+  any offer in @menu { offer.line == line }
+}
+
+spec fn always_has_text(story: Story, line: Size) -> Bool {
+  line < story.lines.size
+    and story.lines[line].role is :choice(choice)
+    and (prose.has_fixed_words(choice.lead) or prose.has_fixed_words(choice.menu_only))
 }
 
 // Plays up to the first menu.
@@ -120,6 +131,25 @@ fn Player.open_menu(edit self, first: Size) -> Size? {
   claim if succeeds and result is not none { @menu.is_empty() }
   claim if succeeds and @menu.is_empty() { @is_at(result) }
 
+  // It offers the choices that aren't spent and whose conditions hold, in the order they're
+  // written.
+  claim every offer in @menu { (old self).is_allowed(offer.line) }
+  claim every line: Size {
+    if flow.is_in_menu(@story.flow.marks, first, line)
+        and always_has_text(@story, line)
+        and not (old @spent).has(line)
+        and (old self).is_allowed(line) {
+      @offers(line)
+    }
+  }
+
+  claim every at in 1..@menu.size { @menu[at - 1].line < @menu[at].line }
+
+  // A choice is only taken without asking if it's a fallback whose condition holds.
+  claim if @steps.get((old @steps).size) is some(step) {
+    @story.choice_at(step.line).is_fallback() and (old self).is_allowed(step.line)
+  }
+
   available =
     flow.menu(@story.flow.marks, first).filter(line => not @spent.has(line) and @is_allowed(line))
   @offer(available)
@@ -143,7 +173,26 @@ fn Player.offer(edit self, available: [Size]) {
     @place() is some(first) and flow.is_in_menu(@story.flow.marks, first, line)
   }
 
-  for line in available {
+  proved require @menu.is_empty()
+  proved require every at in 1..available.size { available[at - 1] < available[at] }
+  claim identical(@narrator.visits, old @narrator.visits)
+  claim every offer in @menu { available.has(offer.line) }
+  claim every line in available {
+    if always_has_text(@story, line) { @offers(line) }
+  }
+
+  claim every at in 1..@menu.size { @menu[at - 1].line < @menu[at].line }
+
+  for at, line in available {
+    invariant identical(@narrator.visits, old @narrator.visits)
+    invariant every offer in @menu { available[..at].has(offer.line) }
+    invariant if @menu.last() is some(offer) { at > 0 and offer.line <= available[at - 1] }
+    invariant every done in available[..at] {
+      if always_has_text(@story, done) { @offers(done) }
+    }
+
+    invariant every later in 1..@menu.size { @menu[later - 1].line < @menu[later].line }
+
     choice = @story.choice_at(line)
     var lead = List<Fragment>(), menu_only = List<Fragment>()
     _ = @narrator.tell(line, choice.lead, edit lead)

@@ -176,6 +176,12 @@ pub spec fn has_jump(pieces: [Piece], target: Str) -> Bool {
   }
 }
 
+// Whether the text has words outside any braces, and no jump to cut it short.
+pub spec fn has_fixed_words(pieces: [Piece]) -> Bool {
+  (any piece in pieces { piece is :words(text) and not text.is_blank() })
+    and every target: Text { not has_jump(pieces, target) }
+}
+
 // Returns the target of every jump, however deeply it's nested.
 pub fn jumps(pieces: [Piece]) -> List<Text> {
   var targets = List<Text>()
