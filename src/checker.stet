@@ -1,19 +1,47 @@
 // Finds a story's problems without playing it.
 import graph
 import ./flow
+import ./lines { Line }
 import ./prose
 import ./story { Problem, Story }
 
+// Whether the text of this line has no broken jump but those that were found.
+spec fn lists_broken_jumps(found: [Problem], checked: Story, line: Line) -> Bool {
+  every target: Text {
+    if prose.has_jump(line.text, target) and checked.destination(line, target) fails problem {
+      found.has(problem)
+    }
+  }
+}
+
 // Returns the mistakes, the broken jumps and the passages that nothing leads to, in order of line.
 pub fn problems(checked: Story) -> List<Problem> {
+  // Every broken jump is listed, wherever it is.
+  claim every line in checked.lines { lists_broken_jumps(result, checked, line) }
+
   found = checked.mistakes + broken_jumps(checked) + unreached_passages(checked)
   found.sorted_by(problem => problem.line)
 }
 
 fn broken_jumps(checked: Story) -> List<Problem> {
+  claim every line in checked.lines { lists_broken_jumps(result, checked, line) }
+
   var found = List<Problem>()
-  for line in checked.lines {
-    for target in Set.of(prose.jumps(line.text)) {
+  for at, line in checked.lines {
+    invariant every done in checked.lines[..at] { lists_broken_jumps(found, checked, done) }
+
+    spec earlier = found
+    targets = Set.of(prose.jumps(line.text))
+    for target in targets {
+      invariant every problem in earlier { found.has(problem) }
+      invariant every done: Text {
+        if prose.has_jump(line.text, done)
+            and not _rest.has(done)
+            and checked.destination(line, done) fails problem {
+          found.has(problem)
+        }
+      }
+
       _ = checked.destination(line, target) catch problem { found.push(problem) }
     }
   }

@@ -184,6 +184,8 @@ pub spec fn has_fixed_words(pieces: [Piece]) -> Bool {
 
 // Returns the target of every jump, however deeply it's nested.
 pub fn jumps(pieces: [Piece]) -> List<Text> {
+  claim every target: Text { result.has(target) == has_jump(pieces, target) }
+
   var targets = List<Text>()
   for piece in pieces {
     if piece is :jump(target) { targets.push(target) }
@@ -195,6 +197,8 @@ pub fn jumps(pieces: [Piece]) -> List<Text> {
 
 // Like `jumps`, but leaves out those that an earlier jump always gets ahead of.
 pub fn reachable_jumps(pieces: [Piece]) -> List<Text> {
+  claim every target in result { has_jump(pieces, target) }
+
   var targets = List<Text>()
   for piece in pieces {
     if piece is :jump(target) { targets.push(target) }

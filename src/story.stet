@@ -145,6 +145,7 @@ pub spec fn Story.is_jump_target(self, name: Str) -> Bool {
 // Returns where a jump on this line leads, or none if it ends the story. Fails if it's broken.
 pub fn Story.destination(self, from: Line, target: Str) -> Size? {
   claim succeeds == @is_jump_target(target)
+  claim if fails problem { problem.line == from.number }
   claim if succeeds {
     result == if target == syntax.end_name { none } else { @names.get(target) }
   }
