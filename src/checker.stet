@@ -14,10 +14,53 @@ spec fn lists_broken_jumps(found: [Problem], checked: Story, line: Line) -> Bool
   }
 }
 
+spec fn is_in_passage(checked: Story, heading: Int, line: Int) -> Bool {
+  0 <= heading <= line < checked.flow.marks.size
+    and every passed in heading + 1..=line { checked.flow.marks[passed] is not :heading }
+}
+
+// Whether this line begins a passage that doesn't begin the story, and that no jump from outside it
+// leads into.
+spec fn is_orphan(checked: Story, heading: Int) -> Bool {
+  heading > 0
+    and checked.flow.marks.get(heading) is some(:heading)
+    and every from, line in checked.lines {
+      every name, to in checked.names {
+        if prose.has_jump(line.text, name) and is_in_passage(checked, heading, to) {
+          is_in_passage(checked, heading, from)
+        }
+      }
+    }
+}
+
+spec fn lists_passage(found: [Problem], heading: Line) -> Bool {
+  if heading.name is some(name) {
+    any problem in found {
+      problem.line == heading.number and problem.message == "nothing leads to the passage '{name}'"
+    }
+  }
+}
+
+// Whether none of the lines in `next` is in an orphan, unless the line that they follow is.
+spec fn enters_no_orphan(checked: Story, from: Size, next: [Size]) -> Bool {
+  every heading in 0..checked.lines.size {
+    every to in next {
+      if is_orphan(checked, heading) and is_in_passage(checked, heading, to) {
+        is_in_passage(checked, heading, from)
+      }
+    }
+  }
+}
+
 // Returns the mistakes, the broken jumps and the passages that nothing leads to, in order of line.
 pub fn problems(checked: Story) -> List<Problem> {
   // Every broken jump is listed, wherever it is.
   claim every line in checked.lines { lists_broken_jumps(result, checked, line) }
+
+  // So is every passage that no other one jumps to.
+  claim every at, line in checked.lines {
+    if is_orphan(checked, at) { lists_passage(result, line) }
+  }
 
   found = checked.mistakes + broken_jumps(checked) + unreached_passages(checked)
   found.sorted_by(problem => problem.line)
@@ -51,12 +94,26 @@ fn broken_jumps(checked: Story) -> List<Problem> {
 
 // A passage counts as reached if any of its lines is, since a jump can lead into the middle of it.
 fn unreached_passages(checked: Story) -> List<Problem> {
+  claim every at, line in checked.lines {
+    if is_orphan(checked, at) { lists_passage(result, line) }
+  }
+
   if checked.lines.is_empty() { return [] }
-  start: List<Size> = [0]
-  reached = graph.reachable(start, at => successors(checked, at))
+  reached = reached_lines(checked)
 
   var found = List<Problem>(), is_reached = false
   for at, line in reverse checked.lines {
+    invariant every done in at..checked.lines.size {
+      if is_orphan(checked, done) { lists_passage(found, checked.lines[done]) }
+    }
+
+    invariant if is_reached {
+      any below in at..checked.lines.size {
+        reached.has(below)
+          and every passed in at..=below { checked.flow.marks[passed] is not :heading }
+      }
+    }
+
     if reached.has(at) { is_reached = true }
     if line.role is not :heading { continue }
     if not is_reached and line.name is some(name) {
@@ -69,18 +126,44 @@ fn unreached_passages(checked: Story) -> List<Problem> {
   found
 }
 
+fn reached_lines(checked: Story) -> Set<Size> {
+  claim every heading in 0..checked.lines.size {
+    if is_orphan(checked, heading) {
+      every line in result { not is_in_passage(checked, heading, line) }
+    }
+  }
+
+  start: List<Size> = [0]
+  reached = graph.reachable(start, at => successors(checked, at))
+
+  // The first line to be reached in an orphan would have to follow one outside it.
+  prove every heading in 0..checked.lines.size {
+    if is_orphan(checked, heading) {
+      reached.keys().find_where(line => is_in_passage(checked, heading, line)) is none
+    }
+  }
+
+  reached
+}
+
 // Returns the lines that may be played after this one. A story only comes to a choice at the top of
 // its menu, so that line stands for the whole menu.
 fn successors(checked: Story, at: Size) -> List<Size> {
+  claim enters_no_orphan(checked, at, result)
+
   if checked.lines[at].role is not :choice(_) { return exits(checked, at) }
 
   menu = flow.menu(checked.flow.marks, at)
+  prove enters_no_orphan(checked, at, menu)
   offered = menu.filter(line => checked.choice_at(line).may_be_offered())
   var next = offered.flat_map(line => exits(checked, line))
+  prove enters_no_orphan(checked, at, next)
   if offered.any(line => checked.choice_at(line).is_always_offered()) { return next }
 
   // The menu may run out, and then its first available fallback is taken.
   for line in menu {
+    invariant enters_no_orphan(checked, at, next)
+
     choice = checked.choice_at(line)
     if not choice.is_fallback() { continue }
     next.append(exits(checked, line))
@@ -92,6 +175,8 @@ fn successors(checked: Story, at: Size) -> List<Size> {
 }
 
 fn exits(checked: Story, at: Size) -> List<Size> {
+  claim enters_no_orphan(checked, at, result)
+
   line = checked.lines[at]
 
   // A broken jump leads nowhere, and is listed by `broken_jumps`.
