@@ -33,6 +33,14 @@ pub fn Pick.index_in(self, menu: [Text]) -> Size? {
     if result is some(index) { menu[index] == text } else { not menu.has(text) }
   }
 
+  // A typed number, and the entry that's saved for it, find the same choice, even among twins.
+  claim every index, shown in menu {
+    if (self is :number(number) and number == index + 1)
+        or (self is :both(saved, text) and saved == index + 1 and text == shown) {
+      result == index
+    }
+  }
+
   match self {
     :number(number) => if 1 <= number <= menu.size { number - 1 } else { none }
     :both(number, text) if 1 <= number <= menu.size and menu[number - 1] == text => number - 1
