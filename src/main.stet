@@ -11,6 +11,10 @@ import ./transcript { Width }
 
 const default_width = 72
 
+// A save is the only file that's ever written, and `resume` is the only way to open one.
+claim never uses files except [files.read, SaveFile.append]
+claim never uses SaveFile.open except [resume]
+
 // Plays a branching story that's written in a text file.
 type Command =
   | play(story: cli.File, Play)                         // play a story, asking for each choice
@@ -60,6 +64,13 @@ fn resume(
   list_file: cli.File,
   width: Width,
 ) -> SaveFile {
+  // Choices are never saved in the story's own file.
+  claim before SaveFile.open(path) {
+    any io.is_same_file(first, second) returned false {
+      first == story_file.path() and second == path
+    }
+  }
+
   if io.is_same_file(story_file.path(), list_file.path()) {
     fail Refusal { report: "story: choices can't be saved in the story's own file" }
   }

@@ -11,21 +11,27 @@ pub fn SaveFile.open(path: Path) -> SaveFile {
   var save = SaveFile { path, contents }
 
   // An interrupted game may have left its last choice unsynced, and this one will rely on it.
-  if not contents.is_empty() { save.write(contents) }
+  if not contents.is_empty() { save.append("") }
   save
 }
 
 pub fn SaveFile.add(edit self, index: Size, text: Str) {
   separator = if @contents.is_empty() or @contents.ends_with("\n") { "" } else { "\n" }
-  @write("{@contents}{separator}{choice_list.format_pick(index, text)}\n")
+  @append("{separator}{choice_list.format_pick(index, text)}\n")
 }
 
 // Fails if something else has changed the file, since two games' choices make no sense together.
-fn SaveFile.write(edit self, contents: Str) {
+fn SaveFile.append(edit self, addition: Str) {
+  claim never uses files except [io.update]
+  claim io.update.calls.size <= 1
+
   io.update(@path, had => {
+    // All that the file holds is kept, whoever wrote it.
+    claim if succeeds { result.starts_with(had else []) }
+
     if (had else []) != @contents.bytes { fail io.error(@path, :changed) }
-    copy contents.bytes
+    concat([@contents, addition])
   })
 
-  @contents = contents
+  @contents += addition
 }

@@ -24,6 +24,16 @@ printf 'Hello.\n\n  1. Wave.\n\n> 1\n\nWave. Bye.\n\n' > expected
 expect_exit 0 "$PROGRAM" replay hello.story choices
 diff expected out
 
+# A link to the story is still the story.
+cp hello.story before
+ln hello.story hard
+ln -s hello.story soft
+for link in hard soft; do
+  expect_exit 1 "$PROGRAM" play hello.story --save "$link" < choices
+  expect_text err "the story's own file"
+  cmp before hello.story
+done
+
 expect_exit 2 "$PROGRAM" replay missing choices
 expect_text err 'no such file or folder'
 
