@@ -70,9 +70,7 @@ fn broken_jumps(checked: Story) -> List<Problem> {
   claim every line in checked.lines { lists_broken_jumps(result, checked, line) }
 
   var found = List<Problem>()
-  for at, line in checked.lines {
-    invariant every done in checked.lines[..at] { lists_broken_jumps(found, checked, done) }
-
+  for line in checked.lines {
     spec earlier = found
     targets = Set.of(prose.jumps(line.text))
     for target in targets {
@@ -103,10 +101,6 @@ fn unreached_passages(checked: Story) -> List<Problem> {
 
   var found = List<Problem>(), is_reached = false
   for at, line in reverse checked.lines {
-    invariant every done in at..checked.lines.size {
-      if is_orphan(checked, done) { lists_passage(found, checked.lines[done]) }
-    }
-
     invariant if is_reached {
       any below in at..checked.lines.size {
         reached.has(below)
@@ -162,8 +156,6 @@ fn successors(checked: Story, at: Size) -> List<Size> {
 
   // The menu may run out, and then its first available fallback is taken.
   for line in menu {
-    invariant enters_no_orphan(checked, at, next)
-
     choice = checked.choice_at(line)
     if not choice.is_fallback() { continue }
     next.append(exits(checked, line))

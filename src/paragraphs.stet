@@ -76,6 +76,11 @@ pub fn join(fragments: [Fragment]) -> List<Text> {
   for at, fragment in fragments {
     invariant paragraphs.is_empty() == not has_words(fragments[..at])
 
+    // The proof is found without this, but only by a long search.
+    invariant if not fragments.has(:paragraph_break) {
+      paragraphs.size <= 1 and not gap.has_paragraph_break
+    }
+
     match fragment {
       :line_break => gap.has_line_break = true
       :paragraph_break => gap.has_paragraph_break = true

@@ -113,7 +113,6 @@ fn Player.play_from(edit self, start: Size?) {
     invariant every line in old @spent { @spent.has(line) }
     invariant position is none or @menu.is_empty()
     invariant not @menu.is_empty() or @is_at(position)
-    invariant (old @steps).is_prefix_of(@steps)
 
     position = if @story.lines[at].role is :choice(_) { @open_menu(at) } else { @play_line(at) }
 
