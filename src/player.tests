@@ -127,3 +127,8 @@ test "spaces that the writer can't see don't hide a choice" {
   expect turn("\u{a0}\u{3000}* A") == "[A]"
   expect turn("* [ ] Fallback.") == "Fallback."
 }
+
+test "a long run of jumps back, each to another line, isn't taken for a loop" {
+  chain = List<Text>.filled_by(100, at => "- (r{at + 1}) -> r{at}")
+  expect turn("-> r100\n- (r0) Done. -> END\n{chain.join("\n")}") == "Done."
+}
