@@ -59,18 +59,43 @@ a line that has a blank line above it.
 
 ## What's proved, and what's tested
 
-Proved:
-- Given a story's marks, the place worked out for each branch to continue is the next rejoining point
-  at its depth or shallower, in the same passage and outside other choices' branches. It's the end
-  only if there is none. Reading the marks, and going to that place, are only tested.
-- A once-only choice is never offered or taken again once it has been taken. That `*` is read as
-  once-only, and that the other choices are still offered, are only tested.
-- Looking up a saved choice's text in a menu gives a choice with just that text, and finds one
-  whenever there is one. Reading the list is only tested.
+The proofs begin with a story's parsed lines, and end with which lines are told and offered. Reading
+the file, and turning those lines into printed text, are only tested.
 
-The compiler checks that the code which plays a story and lays out its transcript can't use the
-clock, random numbers or anything else outside it. That `play` and `replay` agree is tested.
+Proved, for every story and every run of choices:
+- **Branches rejoin.** When a branch ends without a jump, the next line told is the next rejoining
+  point at its depth or shallower, in the same passage and outside other choices' branches. The story
+  ends there only if there is none. A branch is never entered but by its own choice or by a jump.
+- **The player goes where the story leads.** The choice that's picked is the one that's told. A jump
+  is only taken if it's written on the line just told, and goes to the line with that name. A turn
+  only stops at a menu, at an end or with an error. Which of a line's jumps is reached, if any, and
+  that an error is a real one, are only tested.
+- **Menus.** A menu offers only its own choices, in order, and only those whose conditions hold. It
+  leaves out none of those that isn't spent, if it has words outside braces. Only a fallback is taken
+  without asking. Working out a condition, which fallback is taken, choices whose words are all in
+  braces, and that the parser keeps jumps out of a menu's text, are only tested.
+- **A once-only choice** is never offered or told again once it has been taken, and no other choice
+  is ever spent. That `*` is read as once-only is only tested.
+- **The check** lists every broken jump in the text that the lines tell, however deep in braces, and
+  every passage, but one that begins the story, that no jump from outside it leads into. That it also
+  lists passages whose jumps can't be reached, and lists nothing wrongly, is only tested.
+- **A saved choice.** Looking up a choice's text in a menu gives a choice with just that text, and
+  finds one whenever there is one. Its number, alone or with its text, gives that very choice. Writing
+  and reading the list are only tested.
+- **Saving** only adds to the end of what it finds in the file, and a save is only opened once it's
+  been found not to be the story's own file. Surviving a crash, and two games at once, are only tested.
 
-The rest is only tested: parsing, conditions, phrases, paragraphs, the check, noticing endless loops,
-and saving, which is tried with crashes and with two games at once. The player is also compared with
-a separate model on 2,000 generated stories.
+The compiler checks that nothing else writes a file, and that the code which plays a story and lays
+out its transcript can't use the clock, random numbers or anything else outside it. Indexes and
+arithmetic that it can't prove safe are checked at run time.
+
+Tested against separate, slow models:
+- The player, on 2,000 generated stories, paragraph by paragraph. They mix nested choices, fallbacks,
+  named places, conditions, every kind of phrase, jumps in braces, glue, blank lines, broken jumps,
+  and loops that do and don't end.
+- All that the check lists, on the same stories.
+- The transcript, on 200 of them, through the real commands. It has to be the same whether the
+  choices are typed, replayed, or saved and resumed in several sittings.
+- Paragraphs, on drawn fragments, with every space and break compared, and wrapping, on drawn words.
+
+Mistakes in a story, comments and the command line are tested by examples.
