@@ -132,3 +132,18 @@ test "a long run of jumps back, each to another line, isn't taken for a loop" {
   chain = List<Text>.filled_by(100, at => "- (r{at + 1}) -> r{at}")
   expect turn("-> r100\n- (r0) Done. -> END\n{chain.join("\n")}") == "Done."
 }
+
+test "a jump into the middle of a passage is a visit to it, unless it comes from inside" {
+  source = [
+    "-> stairs",
+    "== hall",
+    `- (stairs) {hall == 0: Never here.}{hall == 1: First time.}{hall == 2: Back again.}`,
+    "+ [Stay] -> stairs",
+    "+ [Go round] -> yard",
+    "== yard",
+    "-> stairs",
+  ].join("\n")
+  expect turn(source) == "First time. / [Stay] / [Go round]"
+  expect turn(source, [1]) == "First time. / [Stay] / [Go round]"
+  expect turn(source, [1, 2]) == "Back again. / [Stay] / [Go round]"
+}
