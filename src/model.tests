@@ -27,7 +27,7 @@ data Model {
   visits: Map<Text, Int> = Map(),
   tellings: Map<Int, Int> = Map(),  // By each phrase's id.
   taken: Set<Int> = Set(),          // The lines of the choices that have been taken.
-  entered: Set<Text> = Set(),       // The passages that have been played in.
+  entered: List<Text> = [],         // The passage that each jump has led into.
   jumps_this_turn: Int = 0,
   long_loops: Int = 0,  // How many turns went round for a long time, and then ended.
 }
@@ -49,7 +49,12 @@ fn Model.play(edit self, draft: Draft) {
       return @end_turn(:endless)
     }
 
-    @entered.add(passage.name)
+    // Coming from elsewhere is a visit, by whichever door. The heading counts its own.
+    if @entered.last() != passage.name and target != passage.name {
+      @visits.increment(passage.name)
+    }
+
+    @entered.push(passage.name)
     outcome = @play_from(passage.steps, target)
   }
 
@@ -206,6 +211,11 @@ test "generated stories play as the model does" {
     expect (draft.source, real_turns(parsed, picks)) == (draft.source, model.turns)
     endings += model.turns.map(turn => turn.ending)
     long_loops += model.long_loops
+
+    // A passage has been visited just if some of it has been played.
+    for passage in draft.passages {
+      expect model.visits.has(passage.name) == model.entered.has(passage.name)
+    }
 
     // The check never says that nothing leads to a passage that was just played.
     for problem in checker.problems(parsed) {
