@@ -26,7 +26,8 @@
 - A jump to a named choice is broken, since it could take a once-only choice again.
 - A jump to a named rejoining point may lead into a branch, without taking the choice above it.
 - A blank line above a choice doesn't begin a paragraph, so a fallback's text runs on from the last.
-- A visit counts as it begins, so inside a passage its own count is at least 1.
+- A visit counts as it begins, so inside a passage its own count is at least 1. A jump to one of its
+  rejoining points is a visit to the passage too, if it comes from outside.
 - A menu with nothing to offer and no fallback continues at its rejoining point.
 - A phrase moves on only when it's told. In a choice's menu text, that's each time it's offered. A
   choice whose text comes out empty isn't offered.

@@ -8,6 +8,7 @@ import ./syntax { BadLine }
 pub data Line {
   number: Int,
   starts_paragraph: Bool,
+  passage: Text? = none,  // The name of the passage that the line is in.
   role: Role = :prose,
   name: Text? = none,
   text: List<Piece> = [],  // For a choice, this is the part that's only told once it's taken.

@@ -212,14 +212,28 @@ fn Player.play_line(edit self, at: Size) -> Size? {
 
   line = @story.lines[at]
   if line.role is :choice(choice) and choice.is_once_only { @spent.add(at) }
-  if line.name is some(name) and @story.horizons.get(name) is some(horizon) {
-    @narrator.count_visit(name, horizon)
-  }
+  @count_visit(line.name)
 
   if line.starts_paragraph and line.role is not :choice(_) { @told.push(:paragraph_break) }
   jump = @narrator.tell(at, line.text, edit @told)
   @told.push(:line_break)
   @steps = proof_only(@steps + [Step { line: at, jump }])
 
-  if jump is some(target) { @story.destination(line, target) } else { @story.flow.next[at] }
+  target = jump else return @story.flow.next[at]
+  next = try @story.destination(line, target)
+
+  // A jump from outside visits a passage even if it skips the heading.
+  landing = @story.lines[next]
+  if landing.role is not :heading and landing.passage != line.passage {
+    @count_visit(landing.passage)
+  }
+
+  next
+}
+
+// Visits are only counted for the names that some condition asks about.
+fn Player.count_visit(edit self, place: Text?) {
+  if place is some(name) and @story.horizons.get(name) is some(horizon) {
+    @narrator.count_visit(name, horizon)
+  }
 }

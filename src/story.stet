@@ -37,7 +37,7 @@ pub fn Story.parse(source: Str) -> Story {
 }
 
 fn parse_lines(source: Str, edit mistakes: List<Problem>) -> List<Line> {
-  var parsed = List<Line>(), follows_blank = false
+  var parsed = List<Line>(), follows_blank = false, passage: Text? = none
   for index, whole in source.lines() {
     if whole.is_blank() { follows_blank = true }
     content = unicode.trim(without_comment(whole))
@@ -53,6 +53,8 @@ fn parse_lines(source: Str, edit mistakes: List<Problem>) -> List<Line> {
       mistakes.push(Problem { line: line.number, message })
     }
 
+    if line.role is :heading { passage = line.name }
+    line.passage = passage
     parsed.push(line)
     follows_blank = false
   }
