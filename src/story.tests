@@ -63,3 +63,13 @@ test "very deep nesting is a mistake, and not a crash" {
   expect mistakes(each(`{a:`.repeat(5000), `{` + "(".repeat(5000) + ":"))
     == ["1: this line is nested more than 100 deep"]
 }
+
+test "a special space doesn't turn a choice, a rejoining point or a heading into prose" {
+  story = Story.parse("*\u{a0}A\n\u{200b}* B\n-\u{3000}Then.\n\u{feff}// note\n\u{feff}== b")
+  expect story.flow.marks == [:choice(1), :choice(1), :rejoin(1), :heading]
+}
+
+test "a zero-width character doesn't part marks from a word, and isn't taken out of prose" {
+  source = each("*\u{200b}sigh*", "\u{200d}a\u{200d}")
+  expect Story.parse(source).lines.map(line => line.text) == [[:words(source)]]
+}
