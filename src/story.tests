@@ -1,3 +1,6 @@
+import ./author
+import ./prose
+
 fn mistakes(source: Str) -> List<Text> {
   Story.parse(source).mistakes.map(mistake => "{mistake.line}: {mistake.message}")
 }
@@ -72,4 +75,23 @@ test "a special space doesn't turn a choice, a rejoining point or a heading into
 test "a zero-width character doesn't part marks from a word, and isn't taken out of prose" {
   source = each("*\u{200b}sigh*", "\u{200d}a\u{200d}")
   expect Story.parse(source).lines.map(line => line.text) == [[:words(source)]]
+}
+
+test "a story that looks the same has the same marks, names, jumps and conditions" {
+  set_time_limit(120s)
+  space =
+    each("\t", "\u{a0}", "\u{202f}", "\u{3000}", "\u{200b} ", " \u{feff}", "\u{2060} \u{200d}")
+  for seed in 0..100 {
+    written = author.draft(seed).source.lines()
+    source = written.map(line => if line == "" { " " } else { " {line} // -> note" }).join("\n")
+    plain = Story.parse(source)
+    odd = Story.parse(source.replace(" ", space))
+    expect odd.flow.marks == plain.flow.marks and odd.mistakes.is_empty()
+    for at, line in odd.lines {
+      twin = plain.lines[at]
+      expect line.name == twin.name and line.starts_paragraph == twin.starts_paragraph
+      expect prose.jumps(line.text) == prose.jumps(twin.text)
+      expect line.visit_tests() == twin.visit_tests()
+    }
+  }
 }
