@@ -42,6 +42,8 @@
   if it stands alone. So `, slowly` closes up, and `.5` doesn't.
 - A special space, such as a no-break one, is kept between two words. It's dropped beside a plain
   space and at the ends of a paragraph, and so is a zero-width character that's alone in its fragment.
+- Around marks, names, conditions, jumps and comments, any kind of space counts as a plain one, and
+  zero-width characters are skipped.
 - A list that runs out before the story does is fine: replay stops at that menu, and says so on
   standard error. A choice that isn't on its menu, or comes after the end, is an error.
 - A list may have blank lines, and lines that begin with `//`.

@@ -52,7 +52,7 @@ pub fn Condition.tests(self) -> List<VisitTest> {
 pub fn parse(source: Str) -> Condition {
   var input = scan.new(source)
   condition = parse_any(edit input)
-  if input.skip_to_token() is not none { fail expected(input, "'and', 'or' or a comparison") }
+  if not input.rest.is_blank() { fail expected(input, "'and', 'or' or a comparison") }
   condition
 }
 
@@ -72,9 +72,9 @@ fn parse_term(edit input: Scanner) -> Condition {
   max_depth syntax.max_nesting
 
   if eat_keyword(edit input, "not") { return :negation(parse_term(edit input)) }
-  if not input.eat_token("(") { return :visits(parse_test(edit input)) }
+  if not syntax.eat_symbol(edit input, "(") { return :visits(parse_test(edit input)) }
   inner = parse_any(edit input)
-  if not input.eat_token(")") { fail expected(input, "a )") }
+  if not syntax.eat_symbol(edit input, ")") { fail expected(input, "a )") }
   inner
 }
 
@@ -82,7 +82,7 @@ fn parse_test(edit input: Scanner) -> VisitTest {
   name = syntax.read_name(edit input)
   if name.is_empty() { fail expected(input, "a name") }
   for comparison in Comparison.all {
-    if not input.eat_token(comparison.symbol) { continue }
+    if not syntax.eat_symbol(edit input, comparison.symbol) { continue }
     count = syntax.read_name(edit input).to_int() else fail expected(input, "a number of visits")
     return VisitTest { name, comparison, count }
   }

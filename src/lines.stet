@@ -1,5 +1,6 @@
 // Parses one line of a story: the marks that begin it, its name, and its text.
 import scan { Scanner }
+import unicode
 import ./conditions { Condition, VisitTest }
 import ./flow { Mark }
 import ./prose { Piece }
@@ -63,7 +64,7 @@ pub fn Line.visit_tests(self) -> List<VisitTest> {
 // if this fails, so that one mistake doesn't make the lines below look wrong too.
 pub fn Line.parse(edit self, source: Str) {
   var input = scan.new(source)
-  if source.starts_with("==") {
+  if unicode.trim_where(source, c => syntax.is_blank(c)).starts_with("==") {
     @role = :heading
     @starts_paragraph = true
     @name = parse_heading(source)
@@ -102,10 +103,8 @@ fn Line.parse_choice(edit self, edit input: Scanner, marks: Str) {
   @text = text.after
 }
 
-const heading_padding = ascii_set("= \t")
-
 fn parse_heading(source: Str) -> Text {
-  var input = scan.new(source.trim_chars(heading_padding))
+  var input = scan.new(unicode.trim_where(source, c => c == '=' or syntax.is_blank(c)))
   name = syntax.read_name(edit input)
   if name.is_empty() or not input.is_at_end() {
     fail BadLine { message: "a passage needs a name that has only letters, digits and _" }
@@ -121,10 +120,11 @@ fn read_marks(edit input: Scanner, symbols: Str) -> Text? {
   var marks = ""
   loop {
     var ahead = input
+    syntax.skip_blanks(edit ahead)
     run = ahead.eat_chars_while(c => symbols.chars.any(symbol => symbol == c))
-    if run.is_empty() or ahead.peek() is not none | some(' ' | '\t' | '[' | '{') { break }
+    has_space = ahead.eat_chars_while(c => syntax.is_blank(c)).chars.any(c => c.is_space())
+    if run.is_empty() or not (has_space or ahead.peek() is none | some('[' | '{')) { break }
     marks.add(run)
-    _ = ahead.skip_to_token()
     input = ahead
   }
 
@@ -136,10 +136,10 @@ fn read_label(edit input: Scanner) -> Text? {
   var ahead = input
   if not ahead.eat("(") { return none }
   name = syntax.read_name(edit ahead)
-  if name.is_empty() or not ahead.eat_token(")") { return none }
+  if name.is_empty() or not syntax.eat_symbol(edit ahead, ")") { return none }
 
   syntax.check_name(name)
-  _ = ahead.skip_to_token()
+  syntax.skip_blanks(edit ahead)
   input = ahead
   name
 }

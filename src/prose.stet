@@ -108,7 +108,7 @@ pub fn read_choice_condition(edit input: Scanner) -> Condition? {
   var ahead = input
   if not ahead.eat(`{`) or ahead.peek() is some('&' | '!') { return none }
   condition = try read_condition(edit ahead, `}`)
-  _ = ahead.skip_to_token()
+  syntax.skip_blanks(edit ahead)
   input = ahead
   condition
 }
@@ -132,7 +132,7 @@ fn is_at_stop(input: Scanner, stops: Str) -> Bool {
 fn parse_jump(edit input: Scanner, stops: Str) -> Piece {
   target = syntax.read_name(edit input)
   if target.is_empty() { fail BadLine { message: "-> needs a name to jump to" } }
-  _ = input.skip_to_token()
+  syntax.skip_blanks(edit input)
   if not is_at_stop(input, stops) {
     fail BadLine { message: "nothing can follow the jump to '{target}'" }
   }

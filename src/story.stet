@@ -41,7 +41,7 @@ fn parse_lines(source: Str, edit mistakes: List<Problem>) -> List<Line> {
   for index, whole in source.lines() {
     if whole.is_blank() { follows_blank = true }
     content = unicode.trim(without_comment(whole))
-    if content.is_empty() { continue }
+    if content.is_blank() { continue }
 
     var line = Line { number: index + 1, starts_paragraph: follows_blank }
     line.parse(content) catch e {
@@ -64,10 +64,10 @@ fn parse_lines(source: Str, edit mistakes: List<Problem>) -> List<Line> {
 
 // A comment has to begin a word, so that a web address can be part of the prose.
 fn without_comment(line: Str) -> Str {
-  for at in 0..line.size {
-    if line.bytes[at..].starts_with("//") and (at == 0 or line[at - 1].is_space()) {
-      return line[..at]
-    }
+  var begins_word = true
+  for (at, c) in unicode.char_indices(line) {
+    if begins_word and line.bytes[at..].starts_with("//") { return line[..at] }
+    begins_word = syntax.is_blank(c)
   }
 
   line

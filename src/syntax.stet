@@ -11,9 +11,23 @@ pub const end_name = "END"
 // How deeply braces or parentheses may nest in one line, so that parsing can't overflow the stack.
 pub const max_nesting = 100
 
-// Reads the name that comes next, after any spaces. It's empty if there is none.
+// Any kind of space, or a zero-width character, as in `Str.is_blank`. A writer can't tell these
+// apart, so parsers skip them by the functions below. A Scanner's own only skip ASCII spaces.
+pub fn is_blank(c: Char) -> Bool {
+  c.is_space() or c is '\u{200b}'..='\u{200d}' | '\u{2060}' | '\u{feff}'
+}
+
+pub fn skip_blanks(edit input: Scanner) { _ = input.eat_chars_while(c => is_blank(c)) }
+
+// Reads the symbol if it comes next, after any blanks.
+pub fn eat_symbol(edit input: Scanner, symbol: Str) -> Bool {
+  skip_blanks(edit input)
+  input.eat(symbol)
+}
+
+// Reads the name that comes next, after any blanks. It's empty if there is none.
 pub fn read_name(edit input: Scanner) -> Text {
-  _ = input.skip_to_token()
+  skip_blanks(edit input)
   input.eat_chars_while(c => c == '_' or unicode.is_letter(c) or unicode.is_digit(c))
 }
 
