@@ -58,3 +58,8 @@ test "a mistake in a choice doesn't cut off its branch, or the choices beside it
   expect listed(["+ [Go", "-> a", "+ Stop. -> END", "== a"]) == ["1: a [ has no ] to close it"]
   expect listed(["+ [Go", "* -> a", "== a"]) == ["1: a [ has no ] to close it"]
 }
+
+test "a control character is listed, in a comment or beside another mistake" {
+  expect listed([each("// Title\rHello.\r-> nowhere", "\{\u{1b}[2J: a}")])
+    == ["1: this line has a control character in it"]
+}
