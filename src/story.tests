@@ -95,3 +95,15 @@ test "a story that looks the same has the same marks, names, jumps and condition
     }
   }
 }
+
+test "any control character, at any place in a line, is that line's one mistake" {
+  for line in ["", "== a ==", `* (a) {a} Go[.] -> END // note`, `{a b: c}`] {
+    for code in 0..=159 {
+      if code is 9 | 10 | 32..=126 { continue }
+      for at in 0..=line.size {
+        expect mistakes("{line[..at]}{Char(u8(code))}{line[at..]} ")
+          == ["1: this line has a control character in it"]
+      }
+    }
+  }
+}
