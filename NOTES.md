@@ -48,5 +48,5 @@
   standard error. A choice that isn't on its menu, or comes after the end, is an error.
 - A list may have blank lines, and lines that begin with `//`.
 - A game stops with an error if something else changes its save file.
-- Files are UTF-8. A story may have no control characters but tabs. Braces, and a condition's
-  parentheses, nest at most 100 deep.
+- Files are UTF-8. A story may have no control characters but tabs, even in its comments. Braces,
+  and a condition's parentheses, nest at most 100 deep.

@@ -77,10 +77,6 @@ pub fn Line.parse(edit self, source: Str) {
   } else {
     @text = prose.parse(edit input)
   }
-
-  if source.chars.any(c => c != '\t' and Int(c) is 0..=31 | 127..=159) {
-    fail BadLine { message: "this line has a control character in it" }
-  }
 }
 
 fn Line.parse_choice(edit self, edit input: Scanner, marks: Str) {

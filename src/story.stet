@@ -39,6 +39,11 @@ pub fn Story.parse(source: Str) -> Story {
 fn parse_lines(source: Str, edit mistakes: List<Problem>) -> List<Line> {
   var parsed = List<Line>(), follows_blank = false, passage: Text? = none
   for index, whole in source.lines() {
+    has_control = whole.chars.any(c => c != '\t' and Int(c) is 0..=31 | 127..=159)
+    if has_control {
+      mistakes.push(Problem { line: index + 1, message: "this line has a control character in it" })
+    }
+
     if whole.is_blank() { follows_blank = true }
     content = unicode.trim(without_comment(whole))
     if content.is_blank() { continue }
@@ -50,7 +55,8 @@ fn parse_lines(source: Str, edit mistakes: List<Problem>) -> List<Line> {
         TooDeep(_) => "this line is nested more than {syntax.max_nesting} deep"
       }
 
-      mistakes.push(Problem { line: line.number, message })
+      // A message may quote the line, and mustn't send a control character to the terminal.
+      if not has_control { mistakes.push(Problem { line: line.number, message }) }
     }
 
     if line.role is :heading { passage = line.name }
