@@ -63,3 +63,11 @@ test "a control character is listed, in a comment or beside another mistake" {
   expect listed([each("// Title\rHello.\r-> nowhere", "\{\u{1b}[2J: a}")])
     == ["1: this line has a control character in it"]
 }
+
+test "a mistake doesn't hide the jumps on its line" {
+  expect listed([`Hi {a -> b`, "== b", "-> c", "== c", `} \-> x -> y`]) == [
+    `1: a { has no } to close it`,
+    `5: a } has no { to open it`,
+    "5: broken jump: nothing is named 'y'",
+  ]
+}
