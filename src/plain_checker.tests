@@ -139,3 +139,24 @@ test "the check lists just what the model does, in generated stories" {
   // The stories have to stay varied, or they'd test little.
   expect broken_count > 500 and 1000 < unreached_count < 5000
 }
+
+test "a mistake on any line hides no broken jump, and cuts off no passage" {
+  set_time_limit(120s)
+  slips: List<Text> = [` }`, ` {`, ` \`, " ->"]
+  for seed in 0..30 {
+    draft = author.draft(seed)
+    broken = broken_jumps(draft)
+    unreached = unreached_passages(draft)
+    for at, line in draft.source.lines() {
+      // A heading with a mistake has no name, so the jumps to it really are broken.
+      if line == "" or line.starts_with("//") or line.starts_with("==") { continue }
+      var written = draft.source.lines().map(other => "{other}")
+      written[at] += slips[(seed + at) % slips.size]
+      damaged = Story.parse(written.join("\n"))
+      expect damaged.mistakes.map(mistake => mistake.line) == [at + 1]
+
+      found = checker.problems(damaged)
+      expect found.filter(problem => not (damaged.mistakes + unreached).has(problem)) == broken
+    }
+  }
+}
