@@ -37,7 +37,7 @@
 - The check follows the story from its start. It supposes that any condition may go either way, that
   a phrase may tell any of its alternatives, and that once-only choices may run out. A jump that can't
   be reached even so, such as a fallback's beside a choice that's always offered, leads nowhere.
-  Jumps on a line that it can't parse aren't seen until it's mended.
+  A line that it can't parse may take any jump that's written on it, or none.
 - Where two fragments meet, there's no space before closing punctuation or after opening punctuation,
   if it stands alone. So `, slowly` closes up, and `.5` doesn't.
 - A special space, such as a no-break one, is kept between two words. It's dropped beside a plain

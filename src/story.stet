@@ -2,6 +2,7 @@
 import unicode
 import ./flow { Flow }
 import ./lines { Choice, Line }
+import ./prose
 import ./syntax
 
 // Something for the writer to mend, on the line with this number.
@@ -50,6 +51,7 @@ fn parse_lines(source: Str, edit mistakes: List<Problem>) -> List<Line> {
 
     var line = Line { number: index + 1, starts_paragraph: follows_blank }
     line.parse(content) catch e {
+      line.text = prose.salvage_jumps(content)
       message: Text = match e {
         syntax.BadLine(bad) => bad.message
         TooDeep(_) => "this line is nested more than {syntax.max_nesting} deep"

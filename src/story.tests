@@ -1,5 +1,4 @@
 import ./author
-import ./prose
 
 fn mistakes(source: Str) -> List<Text> {
   Story.parse(source).mistakes.map(mistake => "{mistake.line}: {mistake.message}")
