@@ -91,6 +91,17 @@ test "a wrong answer is asked again, and the reader can quit" with scenarios {
   })
 }
 
+test "a choice that begins with a number can be listed or typed by its text" with scenarios {
+  with_tool(() => {
+    write_file("story", "* -1\n* +1\n* 1984\n* 1066. Hastings")
+    text = each("+1", "-1", "1984", "1066. Hastings")
+    write_file("list", text)
+    replayed = run_command("replay story list")
+    expect replayed.exit_code == 0 and replayed.stdout.ends_with("\n\n{text}\n\n")
+    expect run_command("play story", input: text) == replayed
+  })
+}
+
 test "a terminal shows the prompt before it waits" with scenarios {
   with_tool(() => {
     process = start_command("play gate", has_terminal: true)
