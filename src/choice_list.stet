@@ -82,3 +82,16 @@ test "a saved choice reads back as it was written" (index: u16, words: List<Text
   text = "{words.join(" ")} .".words().list().join(" ")
   expect parse(format_pick(index, text)) == [Entry { line: 1, pick: :both(Int(index) + 1, text) }]
 }
+
+test "a choice's text finds it, unless it's also a choice's number or saved entry" {
+  texts: List<Text> = ["Go", "1", "2", "3", "0", "-1", "+1", "01", "1.", "1. Go", "2. Go", "3. Go"]
+  for first in texts {
+    for second in texts {
+      menu: List<Text> = [first, second]
+      for text in menu {
+        numbered = ["1", "2"].find(text) else menu.find_where(other => text.ends_with(". {other}"))
+        expect (menu, parse_pick(text).index_in(menu)) == (menu, numbered else menu.find(text))
+      }
+    }
+  }
+}
