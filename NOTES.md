@@ -46,6 +46,8 @@
   zero-width characters are skipped.
 - A list that runs out before the story does is fine: replay stops at that menu, and says so on
   standard error. A choice that isn't on its menu, or comes after the end, is an error.
+- In a list, `2` or `2. Go` is first read as a number or a saved choice. If that finds nothing, it's
+  read as a choice's own text. `02` and `+2` are always text.
 - A list may have blank lines, and lines that begin with `//`.
 - A game stops with an error if something else changes its save file.
 - Files are UTF-8. A story may have no control characters but tabs, even in its comments. Braces,

@@ -18,10 +18,22 @@ pub fn parse(source: Str) -> List<Entry> {
 pub fn parse_pick(content: Str) -> Pick {
   (digits, rest) = content.cut_text(". ")
   number = digits.to_int() else return :text(content)
+
+  // No menu numbers a choice as +1 or 007.
+  if digits != "{number}" { return :text(content) }
   if rest is some(text) { :both(number, text.trim()) } else { :number(number) }
 }
 
 pub fn format_pick(index: Size, text: Str) -> Text { "{index + 1}. {text}" }
+
+// A choice's own text may look like a number, or begin with one.
+fn Pick.whole_text(self) -> Text {
+  match self {
+    :number(number) => "{number}"
+    :text(text) => text
+    :both(number, text) => "{number}. {text}"
+  }
+}
 
 // Returns the pick's index in a menu. The text counts for more than the number, so that a list
 // still takes the same path after the writer has added or moved choices.
@@ -30,8 +42,12 @@ pub fn Pick.index_in(self, menu: [Text]) -> Size? {
 
   // A choice that was saved with its text is never mistaken for one that says something else.
   claim if self is :text(text) | :both(_, text) {
-    if result is some(index) { menu[index] == text } else { not menu.has(text) }
+    wanted = if menu.has(text) { text } else { @whole_text() }
+    if result is some(index) { menu[index] == wanted } else { not menu.has(wanted) }
   }
+
+  // No choice's own text is refused.
+  claim if menu.has(@whole_text()) { result is not none }
 
   // A typed number, and the entry that's saved for it, find the same choice, even among twins.
   claim every index, shown in menu {
@@ -42,9 +58,10 @@ pub fn Pick.index_in(self, menu: [Text]) -> Size? {
   }
 
   match self {
-    :number(number) => if 1 <= number <= menu.size { number - 1 } else { none }
+    :number(number) if 1 <= number <= menu.size => number - 1
     :both(number, text) if 1 <= number <= menu.size and menu[number - 1] == text => number - 1
-    :text(text) | :both(_, text) => menu.find(text)
+    :both(_, text) if menu.has(text) => menu.find(text)
+    else => menu.find(@whole_text())
   }
 }
 
