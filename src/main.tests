@@ -91,6 +91,16 @@ test "a wrong answer is asked again, and the reader can quit" with scenarios {
   })
 }
 
+test "q quits, even if a choice says the same" with scenarios {
+  with_tool(() => {
+    word = each("q", "quit")
+    write_file("story", "* {word}")
+    expect run_command("play story --save game", input: "{word}\n")
+      == CommandResult { stdout: "  1. {word}\n\n" }
+    expect read_file("game") is none
+  })
+}
+
 test "a choice that begins with a number can be listed or typed by its text" with scenarios {
   with_tool(() => {
     write_file("story", "* -1\n* +1\n* 1984\n* 1066. Hastings")
