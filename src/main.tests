@@ -174,11 +174,11 @@ test "a generated game has one transcript, whether it's typed, replayed or resum
         == replayed.stderr.trim_prefix("story: the choices ran out before the end\n")
       expect run_command("play story {width}", input: game.saved.join("")) == typed
 
-      // The reader stops after every few choices, and later goes on from her save.
+      // The reader quits after every few choices, and later goes on from her save.
       write_file("game", "")
       var made = 0
       for sitting in game.numbers.chunks(1 + seed % 5) {
-        resumed = run_command("play story --save game {width}", input: sitting.join(""))
+        resumed = run_command("play story --save game {width}", input: sitting.join("") + "q\n")
         made += sitting.size
         expect typed.stdout.starts_with(resumed.stdout)
         expect made < game.numbers.size or resumed == typed
