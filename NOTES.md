@@ -48,6 +48,7 @@
   standard error. A choice that isn't on its menu, or comes after the end, is an error.
 - In a list, `2` or `2. Go` is first read as a number or a saved choice. If that finds nothing, it's
   read as a choice's own text. `02` and `+2` are always text.
+- An answer that's typed is read like a line of a list, but `q` and `quit` always quit.
 - A list may have blank lines, and lines that begin with `//`.
 - A game stops with an error if something else changes its save file.
 - Files are UTF-8. A story may have no control characters but tabs, even in its comments. Braces,

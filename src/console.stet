@@ -15,12 +15,12 @@ pub fn ask(edit input: io.Reader, menu: [Text]) -> Size? {
     }
 
     typed = line.utf8_lossy()
+    if typed.trim() is "q" | "quit" { return none }
     if choice_list.parse_pick(typed.trim()).index_in(menu) is some(index) {
       print(if is_echoed { "\n" } else { transcript.answer(index) })
       return index
     }
 
-    if typed.trim() is "q" | "quit" { return none }
     io.print_error("Type a number from 1 to {menu.size}, or q to quit.")
   }
 }
