@@ -71,3 +71,7 @@ test "a mistake doesn't hide the jumps on its line" {
     "5: broken jump: nothing is named 'y'",
   ]
 }
+
+test "a name can have vowel signs and accents, however they're encoded" {
+  expect listed(["-> किला", "== किला", "-> บ้าน", "- (บ้าน) -> caf\u{e9}", "== cafe\u{301}"]) == []
+}
