@@ -106,3 +106,13 @@ test "any control character, at any place in a line, is that line's one mistake"
     }
   }
 }
+
+test "every letter, mark and digit can be in a name, which is the same in either normal form" {
+  for code in 128..0x3100 {
+    c = Char.of(u32(code)) else continue
+    category = unicode.category(c).label
+    if category[0] is not 'L' | 'M' and category != "Nd" { continue }
+    story = Story.parse("- ({unicode.nfd("a{c}")}) \{{unicode.nfc("a{c}")}: Hi.}")
+    expect (c, story.names.size, story.mistakes) == (c, 1, [])
+  }
+}
