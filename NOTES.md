@@ -23,6 +23,7 @@
 - A story with a mistake in it (bad syntax, a skipped depth, a repeated name, or a condition on an
   unknown name) isn't played. A broken jump only stops it when it's reached, so drafts can be played.
 - Names are case-sensitive, and shared by the whole file. `END`, `and`, `or` and `not` are reserved.
+- A name has letters of any script, with their accents however they're encoded, digits and `_`.
 - A jump to a named choice is broken, since it could take a once-only choice again.
 - A jump to a named rejoining point may lead into a branch, without taking the choice above it.
 - A blank line above a choice doesn't begin a paragraph, so a fallback's text runs on from the last.

@@ -25,10 +25,18 @@ pub fn eat_symbol(edit input: Scanner, symbol: Str) -> Bool {
   input.eat(symbol)
 }
 
-// Reads the name that comes next, after any blanks. It's empty if there is none.
+// Reads the name that comes next, after any blanks. It's empty if there is none. An accent may be
+// stored with its letter or after it, so the name is put in one normal form.
 pub fn read_name(edit input: Scanner) -> Text {
   skip_blanks(edit input)
-  input.eat_chars_while(c => c == '_' or unicode.is_letter(c) or unicode.is_digit(c))
+  unicode.nfc(input.eat_chars_while(c => is_name_char(c)))
+}
+
+fn is_name_char(c: Char) -> Bool {
+  c == '_'
+    or unicode.is_letter(c)
+    or unicode.is_digit(c)
+    or unicode.category(c) is :nonspacing_mark | :spacing_mark | :enclosing_mark
 }
 
 // Fails unless a passage, a choice or a rejoining point may have this name.
