@@ -116,3 +116,7 @@ test "every letter, mark and digit can be in a name, which is the same in either
     expect (c, story.names.size, story.mistakes) == (c, 1, [])
   }
 }
+
+test "a condition can have 100 parentheses round it" {
+  expect mistakes("- (a) \{{"(".repeat(100)}a{")".repeat(100)}: b}") == []
+}
