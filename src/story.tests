@@ -120,3 +120,17 @@ test "every letter, mark and digit can be in a name, which is the same in either
 test "a condition can have 100 parentheses round it" {
   expect mistakes("- (a) \{{"(".repeat(100)}a{")".repeat(100)}: b}") == []
 }
+
+test "each kind of nesting is refused just when it's more than 100 deep" {
+  for depth in 0..=102 {
+    nests: List<Text> = [
+      `{a:`.repeat(depth) + `}`.repeat(depth),
+      `{&`.repeat(depth) + `}`.repeat(depth),
+      `{` + "(".repeat(depth) + "a" + ")".repeat(depth) + `:}`,
+      `{` + "not ".repeat(depth) + `a:}`,
+    ]
+    for nest in nests {
+      expect (depth, mistakes("- (a) {nest}").is_empty()) == (depth, depth <= 100)
+    }
+  }
+}
