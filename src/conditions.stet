@@ -69,7 +69,7 @@ fn parse_all(edit input: Scanner) -> Condition {
 }
 
 fn parse_term(edit input: Scanner) -> Condition {
-  max_depth syntax.max_nesting
+  max_depth syntax.max_nesting + 1  // The name in the middle is a term too.
 
   if eat_keyword(edit input, "not") { return :negation(parse_term(edit input)) }
   if not syntax.eat_symbol(edit input, "(") { return :visits(parse_test(edit input)) }
