@@ -33,6 +33,12 @@ test "punctuation closes up where fragments meet" {
   expect joined("Quoi ? Only|/|.5 left") == ["Quoi ? Only .5 left"]
 }
 
+test "punctuation that touches a word in the next fragment keeps the space before it" {
+  expect joined("A| .|38| revolver") == ["A .38 revolver"]
+  expect joined("She waits.|/|...|and| waits.") == ["She waits. ...and waits."]
+  expect joined(`A 6" nail.|/|"|Ouch|," he says.`) == [`A 6" nail. "Ouch," he says.`]
+}
+
 test "an empty quotation keeps the spaces on both sides of it" {
   expect joined(`He said ""|/|and left.`) == [`He said "" and left.`]
   expect joined(`"Type|/|""|/|there."`) == [`"Type "" there."`]
