@@ -111,3 +111,13 @@ test "each mark of punctuation closes up on its own side" {
   for mark in "([“‘¿¡".chars { expect joined("a|/|{mark}|/|z") == ["a {mark}z"] }
   for mark in ",.;:!?…)]”’".chars { expect joined("a|/|{mark}|/|z") == ["a{mark} z"] }
 }
+
+test "cutting a word in two, as braces do, changes nothing" (before: List<Sample>) {
+  start = before.map(sample => sample.text).join("|")
+  parts: List<Text> = ["a", ",", "...", "(", ")", "\"", "'", "’"]
+  for left in parts {
+    for right in parts {
+      expect joined("{start}|/|{left}|{right}|/|z") == joined("{start}|/|{left}{right}|/|z")
+    }
+  }
+}

@@ -1,5 +1,5 @@
-// A slow model of joining fragments. It remembers nothing about a paragraph but its text, and reads
-// that again wherever two fragments meet.
+// A slow model of joining fragments. It writes out each paragraph with a newline wherever a space
+// parts two fragments, and then reads it again at each of those, to see whether the space stays.
 import unicode
 import ./paragraphs { Fragment }
 
@@ -24,10 +24,7 @@ pub fn join(fragments: [Fragment]) -> List<Text> {
       paragraphs.push(words)
     } else {
       edit paragraph = paragraphs[paragraphs.size - 1]
-      if breaks.has(:line_break) or spaces.has(' ') or spaces.has('\t') {
-        spaces = if closes_up(paragraph, words) { "" } else { " " }
-      }
-
+      if breaks.has(:line_break) or spaces.has(' ') or spaces.has('\t') { spaces = "\n" }
       paragraph += spaces + words
     }
 
@@ -35,7 +32,17 @@ pub fn join(fragments: [Fragment]) -> List<Text> {
     spaces = trailing else ""
   }
 
-  paragraphs
+  paragraphs.map(paragraph => close_seams(paragraph))
+}
+
+fn close_seams(paragraph: Str) -> Text {
+  var closed = ""
+  for part in paragraph.split('\n') {
+    if closed != "" and not closes_up(closed, part) { closed += " " }
+    closed += part
+  }
+
+  closed
 }
 
 // Whether the word on the left is all opening punctuation, or the one on the right all closing.
