@@ -24,44 +24,54 @@ fn Gap.add(edit self, blanks: Str) {
 fn Gap.separates_paragraphs(self) -> Bool { @has_paragraph_break and not @has_glue }
 fn Gap.separates_words(self) -> Bool { @has_space or (@has_line_break and not @has_glue) }
 
-// A straight quotation mark opens or closes according to how many came before it.
-data Paragraph { text: Text = "", is_quote_open: Bool = false, ends_with_opener: Bool = false }
+// A word may run on over several fragments.
+data Word { text: Text, begins_fragment: Bool }
+data Paragraph { words: List<Word> = [] }
 
 // Of two straight quotation marks in one word, one opens and the other closes.
-fn has_quote_pair(word: Str) -> Bool { word.count("\"") > 1 }
+fn Word.has_quote_pair(self) -> Bool { @text.count("\"") > 1 }
 
-fn Paragraph.is_opener(self, word: Str) -> Bool {
-  word.chars.all(c => c is '(' | '[' | '“' | '‘' | '¿' | '¡' or (c == '"' and not @is_quote_open))
-    and not has_quote_pair(word)
+fn Word.is_opener(self, is_quote_open: Bool) -> Bool {
+  @text.chars.all(c => c is '(' | '[' | '“' | '‘' | '¿' | '¡' or (c == '"' and not is_quote_open))
+    and not @has_quote_pair()
 }
 
-fn Paragraph.is_closer(self, word: Str) -> Bool {
-  word.chars.all(c => {
+fn Word.is_closer(self, is_quote_open: Bool) -> Bool {
+  @text.chars.all(c => {
     c is ',' | '.' | ';' | ':' | '!' | '?' | '…' | ')' | ']' | '”' | '’'
-      or (c == '"' and @is_quote_open)
-  }) and not has_quote_pair(word)
+      or (c == '"' and is_quote_open)
+  }) and not @has_quote_pair()
+}
+
+fn Paragraph.add(edit self, gap: Gap, fragment: Str) {
+  var begins_fragment = true
+  for padded in fragment.words() {
+    text = unicode.trim(padded)
+    if text.is_empty() { continue }
+    if begins_fragment and not gap.separates_words() and not @words.is_empty() {
+      @words[@words.size - 1].text += gap.special + text
+    } else {
+      @words.push(Word { text, begins_fragment })
+    }
+
+    begins_fragment = false
+  }
 }
 
 // Punctuation only closes up where two fragments meet. Inside one, the writer's spacing stands.
-fn Paragraph.add(edit self, gap: Gap, words: Str) {
-  if not @text.is_empty() and not gap.separates_words() and not gap.special.is_empty() {
-    @text.add(gap.special)
-    @ends_with_opener = false
+fn Paragraph.spaced(self) -> Text {
+  var text = "", follows_opener = false, is_quote_open = false
+  for word in @words {
+    closes_up = word.begins_fragment and (follows_opener or word.is_closer(is_quote_open))
+    if not closes_up and not text.is_empty() { text.push(' ') }
+    text.add(word.text)
+    follows_opener = word.is_opener(is_quote_open)
+
+    // A straight quotation mark opens or closes according to how many came before it.
+    if word.text.count("\"") % 2 == 1 { is_quote_open = not is_quote_open }
   }
 
-  var is_first = true
-  for padded in words.words() {
-    word = unicode.trim(padded)
-    if word.is_empty() { continue }
-    closes_up = is_first and (not gap.separates_words() or @ends_with_opener or @is_closer(word))
-    is_new_word = @text.is_empty() or not closes_up
-    if is_new_word and not @text.is_empty() { @text.push(' ') }
-    @text.add(word)
-
-    @ends_with_opener = (is_new_word or @ends_with_opener) and @is_opener(word)
-    if word.count("\"") % 2 == 1 { @is_quote_open = not @is_quote_open }
-    is_first = false
-  }
+  text
 }
 
 pub spec fn has_words(fragments: [Fragment]) -> Bool {
@@ -98,5 +108,5 @@ pub fn join(fragments: [Fragment]) -> List<Text> {
     }
   }
 
-  paragraphs.map(paragraph => paragraph.text)
+  paragraphs.map(paragraph => paragraph.spaced())
 }
