@@ -39,6 +39,12 @@ test "punctuation that touches a word in the next fragment keeps the space befor
   expect joined(`A 6" nail.|/|"|Ouch|," he says.`) == [`A 6" nail. "Ouch," he says.`]
 }
 
+test "the end of a quotation closes up, in single quotes or wherever it was opened" {
+  expect joined("'Hello |,' she says.") == ["'Hello,' she says."]
+  expect joined(`I think |," you say.`) == [`I think," you say.`]
+  expect joined("「你好|/|。」") == ["「你好。」"]
+}
+
 test "an empty quotation keeps the spaces on both sides of it" {
   expect joined(`He said ""|/|and left.`) == [`He said "" and left.`]
   expect joined(`"Type|/|""|/|there."`) == [`"Type "" there."`]
