@@ -113,9 +113,20 @@ test "any three fragments between two words are joined as the model joins them" 
   }
 }
 
+const closing_samples = ",.;:!?…)]”’。、，；：！？」』）।\u{60c}\u{61b}\u{61f}"
+
 test "each mark of punctuation closes up on its own side" {
-  for mark in "([“‘¿¡".chars { expect joined("a|/|{mark}|/|z") == ["a {mark}z"] }
-  for mark in ",.;:!?…)]”’".chars { expect joined("a|/|{mark}|/|z") == ["a{mark} z"] }
+  for mark in "([“‘¿¡„「『（".chars { expect joined("a|/|{mark}|/|z") == ["a {mark}z"] }
+  for mark in closing_samples.chars { expect joined("a|/|{mark}|/|z") == ["a{mark} z"] }
+}
+
+test "closing punctuation closes up, whichever quotation mark follows it" {
+  start = each("a", `"a`, `"a" b`, "'a")
+  for mark in closing_samples.chars {
+    for quote in `"'“”‘’«»‹›`.chars {
+      expect joined("{start}|/|{mark}{quote}|/|z") == ["{start}{mark}{quote} z"]
+    }
+  }
 }
 
 test "cutting a word in two, as braces do, changes nothing" (before: List<Sample>) {

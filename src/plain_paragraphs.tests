@@ -45,12 +45,18 @@ fn close_seams(paragraph: Str) -> Text {
   closed
 }
 
-// Whether the word on the left is all opening punctuation, or the one on the right all closing.
+// Whether the word on the left is all opening punctuation, or the one on the right is closing
+// punctuation that only has more of it, or quotation marks, after it.
 fn closes_up(left: Str, right: Str) -> Bool {
   words = curl_quotes("{left} {right}").split(' ').list()
   seam = left.count(" ")
-  words[seam].chars.all(c => "([“‘¿¡".char_list().has(c))
-    or words[seam + 1].chars.all(c => ",.;:!?…)]”’".char_list().has(c))
+  closing = ",.;:!?…)]”’。、，；：！？」』）।\u{60c}\u{61b}\u{61f}".char_list()
+  next = words[seam + 1].char_list()
+  is_quotation = right.starts_with("\"") and right.cut(' ').0.count("\"") > 1
+  words[seam].chars.all(c => "([“‘¿¡„「『（".char_list().has(c))
+    or (not is_quotation
+      and closing.has(next[0])
+      and next.all(c => (closing + "'“‘«»‹›".char_list()).has(c)))
 }
 
 // Straight quotation marks open and close by turns.
