@@ -40,7 +40,7 @@
   be reached even so, such as a fallback's beside a choice that's always offered, leads nowhere.
   A line that it can't parse may take any jump that's written on it, or none.
 - Where two fragments meet, there's no space before closing punctuation or after opening punctuation,
-  if it stands alone. So `, slowly` closes up, and `.5` doesn't.
+  if it stands alone. So `, slowly` and `,'` close up, and `.5` and `.{38|45}` don't.
 - A special space, such as a no-break one, is kept between two words. It's dropped beside a plain
   space and at the ends of a paragraph, and so is a zero-width character that's alone in its fragment.
 - Around marks, names, conditions, jumps and comments, any kind of space counts as a plain one, and

@@ -28,19 +28,32 @@ fn Gap.separates_words(self) -> Bool { @has_space or (@has_line_break and not @h
 data Word { text: Text, begins_fragment: Bool }
 data Paragraph { words: List<Word> = [] }
 
+fn is_opening(c: Char) -> Bool {
+  c is '(' | '[' | '“' | '‘' | '„' | '¿' | '¡' | '「' | '『' | '（'
+}
+
+fn is_closing(c: Char) -> Bool {
+  c is ',' | '.' | ';' | ':' | '!' | '?' | '…' | ')' | ']' | '”' | '’'
+    or c is '。' | '、' | '，' | '；' | '：' | '！' | '？' | '」' | '』' | '）' | '।'
+    or c is '\u{60c}' | '\u{61b}' | '\u{61f}'  // Arabic's comma, semicolon and question mark.
+}
+
+fn is_quote(c: Char) -> Bool {
+  c is '"' | '\'' | '“' | '”' | '‘' | '’' | '«' | '»' | '‹' | '›'
+}
+
 // Of two straight quotation marks in one word, one opens and the other closes.
 fn Word.has_quote_pair(self) -> Bool { @text.count("\"") > 1 }
 
 fn Word.is_opener(self, is_quote_open: Bool) -> Bool {
-  @text.chars.all(c => c is '(' | '[' | '“' | '‘' | '¿' | '¡' or (c == '"' and not is_quote_open))
-    and not @has_quote_pair()
+  @text.chars.all(c => is_opening(c) or (c == '"' and not is_quote_open)) and not @has_quote_pair()
 }
 
+// Any quotation mark closes if it comes after closing punctuation, as in `,'` or `.»`.
 fn Word.is_closer(self, is_quote_open: Bool) -> Bool {
-  @text.chars.all(c => {
-    c is ',' | '.' | ';' | ':' | '!' | '?' | '…' | ')' | ']' | '”' | '’'
-      or (c == '"' and is_quote_open)
-  }) and not @has_quote_pair()
+  (closing, _) = unicode.split_prefix_where(@text, c => is_closing(c))
+  closes_quote = @text.starts_with("\"") and is_quote_open and not @has_quote_pair()
+  (not closing.is_empty() or closes_quote) and @text.chars.all(c => is_closing(c) or is_quote(c))
 }
 
 fn Paragraph.add(edit self, gap: Gap, fragment: Str) {
