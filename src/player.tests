@@ -117,6 +117,12 @@ test "an endless loop is reported" {
   expect turn(`- (a) {&x|y|z} {&p|q} {a > 500: late} -> a`) == "1: {message}"
 }
 
+test "an endless loop is reported promptly, whatever counts or cycles go on inside it" {
+  cycles = [2, 3, 5, 7, 11, 13, 17, 19, 23].map(size => "\{&{"w|".repeat(size - 1)}}").join(" ")
+  source = each("- (a) {cycles} -> a", "- (a) -> a\n== draft\n* \{a > 999999999} Not yet.")
+  expect turn(source) == "1: the story loops here for ever, with no choice to offer"
+}
+
 test "a long loop that does end is played" {
   expect turn(`- (a) {a < 5000: -> a} Done.`) == "Done."
   expect turn(`- (a) {&` + "|".repeat(200) + `Done. -> END} -> a`) == "Done."
