@@ -230,3 +230,20 @@ test "generated stories play as the model does" {
   expect endings.count(ending => ending is :endless) > 100
   expect long_loops > 20
 }
+
+test "silent cycles, and conditions that are never reached, change no game" {
+  cycles = [2, 3, 5, 7, 11, 13, 17, 19, 23].map(size => "\{&{"|".repeat(size - 1)}}").join("")
+  picks = List<Int>.filled_by(30, at => at)
+  first_seed = 20 * each(0..10)
+  for seed in first_seed..first_seed + 20 {
+    var quiet = author.draft(seed).source
+    for index in 0..4 {
+      quiet = quiet.replace("== p{index}\n", "== p{index}\n// cycles\n")
+    }
+
+    parsed = Story.parse(quiet)
+    questions = parsed.names.keys().map(name => "\{{name} > 999999999: -> END}").join("")
+    busy = "{quiet.replace("// cycles", cycles)}\n== unreached\n{questions}"
+    expect real_turns(Story.parse(busy), picks) == real_turns(parsed, picks)
+  }
+}

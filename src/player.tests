@@ -126,6 +126,10 @@ test "an endless loop is reported promptly, whatever counts or cycles go on insi
 test "a long loop that does end is played" {
   expect turn(`- (a) {a < 5000: -> a} Done.`) == "Done."
   expect turn(`- (a) {&` + "|".repeat(200) + `Done. -> END} -> a`) == "Done."
+  expect turn("- (a)\n* \{a == 200} Go.\n- -> a") == "[Go.]"
+  expect turn("- (a)\n+ [] \{a == 200: Done. -> END}\n- -> a") == "Done."
+  expect turn("- (a)\n* \{{"|".repeat(200)}Go.}\n- -> a") == "[Go.]"
+  expect turn("- (a)\n* [\{&\{a == 200: Go.}}]\n- -> a") == "[Go.]"
   expect turn("- (a)\n" + "* -> a\n".repeat(100) + "- Done.") == "Done."
 }
 
