@@ -33,8 +33,8 @@
 - A phrase moves on only when it's told. In a choice's menu text, that's each time it's offered. A
   choice whose text comes out empty isn't offered.
 - A turn that would loop for ever is stopped with an error, and its text isn't shown. That's found in
-  play and not by the check. A loop has no limit otherwise, so one that counts visits up to a huge
-  number takes the time and memory that it needs.
+  play and not by the check. A loop has no limit otherwise, so one whose own jumps or choices wait
+  on a huge count, or on many cycles at once, takes the time and memory that it needs.
 - The check follows the story from its start. It supposes that any condition may go either way, that
   a phrase may tell any of its alternatives, and that once-only choices may run out. A jump that can't
   be reached even so, such as a fallback's beside a choice that's always offered, leads nowhere.

@@ -19,7 +19,6 @@ const endless_jumps = 400
 // By now the player has begun to watch for an endless loop.
 const long_loop_jumps = 20
 
-// Unlike the player's, these counts never stop growing.
 data Model {
   picks: List<Int>,
   turns: List<Turn> = [],

@@ -1,4 +1,5 @@
 // Turns a line's text into fragments, going by what has happened so far.
+import ./conditions { Condition }
 import ./paragraphs { Fragment }
 import ./prose { Order, Piece }
 
@@ -10,11 +11,25 @@ pub type Narrator {
 
 pub fn Narrator.new() -> Narrator { Narrator {} }
 
-// Counting stops just past the horizon, where no condition can tell the difference. That leaves a
-// story only so many states, so that an endless loop has to repeat one.
-pub fn Narrator.count_visit(edit self, name: Str, horizon: Int) {
-  edit visits = @visits.get_or_insert(name, 0)
-  if visits <= horizon { visits += 1 }
+pub fn Narrator.count_visit(edit self, name: Str) { @visits.increment(name) }
+
+// Whether the two agree on this condition, and still will after the same further visits.
+pub fn Narrator.answers_like(self, other: Narrator, condition: Condition) -> Bool {
+  condition.tests().all(test => {
+    mine = @visits.get(test.name) else 0
+    theirs = other.visits.get(test.name) else 0
+    mine == theirs or min(mine, theirs) > test.count
+  })
+}
+
+// Likewise, whether they agree on which of this piece's alternatives to tell.
+pub fn Narrator.picks_like(self, other: Narrator, line: Size, piece: Piece) -> Bool {
+  match piece {
+    :words(_) | :glue | :jump(_) => true
+    :conditional(condition, _) => @answers_like(other, condition)
+    :phrase(phrase, _) =>
+      @positions.get((line, phrase.offset)) == other.positions.get((line, phrase.offset))
+  }
 }
 
 // Stops at the first jump that it reaches, and returns its target.

@@ -108,7 +108,7 @@ fn Player.play_from(edit self, start: Size?) {
   proved require @menu.is_empty() and start == @place()
   claim if succeeds { @has_finished_turn() }
 
-  var position = start, watch = LoopWatch()
+  var position = start, watch = LoopWatch(@story)
   while position is some(at) {
     invariant every line in old @spent { @spent.has(line) }
     invariant position is none or @menu.is_empty()
@@ -116,7 +116,7 @@ fn Player.play_from(edit self, start: Size?) {
 
     position = if @story.lines[at].role is :choice(_) { @open_menu(at) } else { @play_line(at) }
 
-    if position is some(next) and next <= at and watch.is_endless(next, @spent.size, @narrator) {
+    if position is some(next) and watch.is_endless(at, next, @spent.size, @narrator) {
       @told = []
       message = "the story loops here for ever, with no choice to offer"
       fail Problem { line: @story.lines[at].number, message }
@@ -212,7 +212,7 @@ fn Player.play_line(edit self, at: Size) -> Size? {
 
   line = @story.lines[at]
   if line.role is :choice(choice) and choice.is_once_only { @spent.add(at) }
-  @count_visit(line.name)
+  if line.name is some(name) { @narrator.count_visit(name) }
 
   if line.starts_paragraph and line.role is not :choice(_) { @told.push(:paragraph_break) }
   jump = @narrator.tell(at, line.text, edit @told)
@@ -224,16 +224,9 @@ fn Player.play_line(edit self, at: Size) -> Size? {
 
   // A jump from outside visits a passage even if it skips the heading.
   landing = @story.lines[next]
-  if landing.role is not :heading and landing.passage != line.passage {
-    @count_visit(landing.passage)
+  if landing.role is not :heading and landing.passage is some(passage) and line.passage != passage {
+    @narrator.count_visit(passage)
   }
 
   next
-}
-
-// Visits are only counted for the names that some condition asks about.
-fn Player.count_visit(edit self, place: Text?) {
-  if place is some(name) and @story.horizons.get(name) is some(horizon) {
-    @narrator.count_visit(name, horizon)
-  }
 }

@@ -173,7 +173,7 @@ fn parse_words(edit input: Scanner, stops: Str) -> Text {
 }
 
 // Returns the text that a piece may choose from.
-fn Piece.alternatives(self) -> [List<Piece>] {
+pub fn Piece.alternatives(self) -> [List<Piece>] {
   match self {
     :words(_) | :glue | :jump(_) => []
     :conditional(_, alternatives) | :phrase(_, alternatives) => alternatives

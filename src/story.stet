@@ -12,8 +12,7 @@ pub type Story {
   pub readonly lines: List<Line>,  // Blank lines and comments are left out.
   pub readonly flow: Flow,
   pub readonly names: Map<Text, Size>,
-  pub readonly horizons: Map<Text, Int>,  // The largest number that each name is compared with.
-  pub readonly mistakes: List<Problem>,   // A story that has any isn't fit to play.
+  pub readonly mistakes: List<Problem>,  // A story that has any isn't fit to play.
 }
   // The flow was worked out from these lines.
   claim @flow.marks.size == @lines.size
@@ -34,7 +33,7 @@ pub fn Story.parse(source: Str) -> Story {
   mistakes.sort_by(mistake => mistake.line)
 
   marks = parsed.map(line => line.mark())
-  Story { lines: parsed, flow: Flow(marks), names, horizons: find_horizons(parsed), mistakes }
+  Story { lines: parsed, flow: Flow(marks), names, mistakes }
 }
 
 fn parse_lines(source: Str, edit mistakes: List<Problem>) -> List<Line> {
@@ -127,16 +126,6 @@ fn check_conditions(parsed: [Line], names: Map<Text, Size>, edit mistakes: List<
       mistakes.push(Problem { line: line.number, message })
     }
   }
-}
-
-fn find_horizons(parsed: [Line]) -> Map<Text, Int> {
-  var horizons = Map<Text, Int>()
-  for test in parsed.flat_map(line => line.visit_tests()) {
-    edit horizon = horizons.get_or_insert(test.name, 0)
-    horizon = max(horizon, test.count)
-  }
-
-  horizons
 }
 
 pub fn Story.choice_at(self, line: Size) -> read Choice {
