@@ -26,6 +26,10 @@ pub type Player {
       and flow.is_in_menu(@story.flow.marks, first, offer.line)
   }
 
+  // The menu is in the order that it's written, and its conditions hold.
+  claim every at in 1..@menu.size { @menu[at - 1].line < @menu[at].line }
+  claim every offer in @menu { @is_allowed(offer.line) }
+
   // Just the once-only choices that have been told are spent, and none is told twice.
   claim every line: Size {
     @spent.has(line) == (is_once_only(@story, line) and any step in @steps { step.line == line })
@@ -54,12 +58,35 @@ spec fn Player.is_at(self, position: Size?) -> Bool {
   position == @place()
     or (@place() is some(first)
       and @story.flow.marks.get(first) is some(:choice(_))
-      and position == @story.flow.rejoins[first])
+      and position == @story.flow.rejoins[first]
+      and every line: Size { not @must_offer(line) })
 }
 
-// A turn only stops at a menu, at a problem, or where the story ends.
+// A turn only stops at a problem, at a menu that leaves nothing out, or where the story ends.
 spec fn Player.has_finished_turn(self) -> Bool {
-  not @menu.is_empty() or @problem is not none or trail.may_end(@story, @place())
+  if @problem is none {
+    (not @menu.is_empty() or trail.may_end(@story, @place())) and every line: Size {
+      if @must_offer(line) { @offers(line) }
+    }
+  }
+}
+
+// Whether the story has come to this choice's menu, and nothing can keep the choice off it.
+spec fn Player.must_offer(self, line: Size) -> Bool {
+  @place() is some(first)
+    and flow.is_in_menu(@story.flow.marks, first, line)
+    and always_has_text(@story, line)
+    and not @spent.has(line)
+    and @is_allowed(line)
+}
+
+// Whether every choice that has been told, from this step on, is a fallback.
+spec fn Player.only_falls_back(self, from: Int) -> Bool {
+  every at, step in @steps {
+    if at >= from and @story.lines.get(step.line) is some(line) and line.role is :choice(choice) {
+      choice.is_fallback()
+    }
+  }
 }
 
 spec fn Player.offers(self, line: Size) -> Bool {
@@ -75,7 +102,7 @@ spec fn always_has_text(story: Story, line: Size) -> Bool {
 // Plays up to the first menu.
 pub fn Player.new(story: Story) -> Player uses nothing {
   require story.mistakes.is_empty()
-  claim result.has_finished_turn()
+  claim result.has_finished_turn() and result.only_falls_back(0)
 
   var player = Player { story }
   if not story.lines.is_empty() {
@@ -93,7 +120,7 @@ pub fn Player.choose(edit self, index: Size) uses nothing {
 
   // The choice is the next line that's told.
   claim @steps.get((old @steps).size) is some(step) and step.line == (old @menu)[index].line
-  claim @has_finished_turn()
+  claim @has_finished_turn() and @only_falls_back((old @steps).size + 1)
 
   // Taking a once-only choice spends it.
   claim if is_once_only(old @story, (old @menu)[index].line) { @spent.has((old @menu)[index].line) }
@@ -107,6 +134,7 @@ pub fn Player.choose(edit self, index: Size) uses nothing {
 fn Player.play_from(edit self, start: Size?) {
   proved require @menu.is_empty() and start == @place()
   claim if succeeds { @has_finished_turn() }
+  claim @only_falls_back((old @steps).size)
 
   var position = start, watch = LoopWatch(@story)
   while position is some(at) {
@@ -129,29 +157,35 @@ fn Player.open_menu(edit self, first: Size) -> Size? {
   proved require @menu.is_empty() and @place() == first
   claim if succeeds and result is not none { @menu.is_empty() }
   claim if succeeds and @menu.is_empty() { @is_at(result) }
-
-  // It offers the choices that aren't spent and whose conditions hold, in the order they're
-  // written.
-  claim every offer in @menu { (old self).is_allowed(offer.line) }
-  claim every line: Size {
-    if flow.is_in_menu(@story.flow.marks, first, line)
-        and always_has_text(@story, line)
-        and not (old @spent).has(line)
-        and (old self).is_allowed(line) {
-      @offers(line)
-    }
-  }
-
-  claim every at in 1..@menu.size { @menu[at - 1].line < @menu[at].line }
+  claim if not @menu.is_empty() { @has_finished_turn() }
 
   // A choice is only taken without asking if it's a fallback whose condition holds.
   claim if @steps.get((old @steps).size) is some(step) {
     @story.choice_at(step.line).is_fallback() and (old self).is_allowed(step.line)
   }
 
-  available =
-    flow.menu(@story.flow.marks, first).filter(line => not @spent.has(line) and @is_allowed(line))
+  claim @steps.size <= (old @steps).size + 1
+
+  choices = flow.menu(@story.flow.marks, first)
+  prove every line: Size {
+    if @must_offer(line) { choices.has(line) }
+  }
+
+  available = choices.filter(line => not @spent.has(line) and @is_allowed(line))
+  prove every line: Size {
+    if @must_offer(line) { available.has(line) }
+  }
+
+  spec before = self
   @offer(available)
+  prove every line: Size {
+    if @must_offer(line) { before.must_offer(line) }
+  }
+
+  prove every line: Size {
+    if @must_offer(line) { @offers(line) }
+  }
+
   if not @menu.is_empty() { return none }
 
   match available.first_where(line => @story.choice_at(line).is_fallback()) {
@@ -167,7 +201,7 @@ fn Player.is_allowed(self, line: Size) -> Bool {
 
 // Puts each of these choices on the menu, unless it has no text to show.
 fn Player.offer(edit self, available: [Size]) {
-  proved require every line in available { not @spent.has(line) }
+  proved require every line in available { not @spent.has(line) and @is_allowed(line) }
   proved require every line in available {
     @place() is some(first) and flow.is_in_menu(@story.flow.marks, first, line)
   }
@@ -179,8 +213,6 @@ fn Player.offer(edit self, available: [Size]) {
   claim every line in available {
     if always_has_text(@story, line) { @offers(line) }
   }
-
-  claim every at in 1..@menu.size { @menu[at - 1].line < @menu[at].line }
 
   for at, line in available {
     invariant identical(@narrator.visits, old @narrator.visits)
@@ -205,6 +237,10 @@ fn Player.play_line(edit self, at: Size) -> Size? {
   // No once-only choice is taken twice, not even a fallback, which is never on a menu.
   proved require not @spent.has(at)
   claim if is_once_only(old @story, at) { @spent.has(at) }
+
+  // No menu is passed over while it has something to offer.
+  proved require @story.flow.marks.get(at) is some(:choice(_))
+    or every line: Size { not @must_offer(line) }
 
   proved require @menu.is_empty() and trail.may_tell(@story, @place(), at)
   claim @steps.get((old @steps).size) is some(step) and step.line == at
