@@ -24,10 +24,12 @@ pub fn SaveFile.add(edit self, index: Size, text: Str) {
 fn SaveFile.append(edit self, addition: Str) {
   claim never uses files except [io.update]
   claim io.update.calls.size <= 1
+  claim if succeeds { io.update returned _ }
 
   io.update(@path, had => {
-    // All that the file holds is kept, whoever wrote it.
+    // All that the file holds is kept, whoever wrote it, and the addition comes after it.
     claim if succeeds { result.starts_with(had else []) }
+    claim if succeeds { result[(had else []).size..] == addition.bytes }
 
     if (had else []) != @contents.bytes { fail io.error(@path, :changed) }
     concat([@contents, addition])
