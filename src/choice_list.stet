@@ -4,7 +4,7 @@ import ./story { Problem }
 pub data Entry { line: Int, pick: Pick }
 pub type Pick = number(Int) | text(Text) | both(Int, Text)
 
-pub fn parse(source: Str) -> List<Entry> {
+pub fn parse(source: Str) -> List<Entry> uses nothing {
   var entries = List<Entry>()
   for index, whole in source.trim_prefix("\u{feff}").lines() {
     content = whole.trim()

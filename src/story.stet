@@ -24,7 +24,7 @@ pub type Story {
     if line.name is some(name) { @names.has(name) }
   }
 
-pub fn Story.parse(source: Str) -> Story {
+pub fn Story.parse(source: Str) -> Story uses nothing {
   var mistakes = List<Problem>()
   parsed = parse_lines(source.trim_prefix("\u{feff}"), edit mistakes)
   check_depths(parsed, edit mistakes)
