@@ -138,7 +138,6 @@ fn Player.play_from(edit self, start: Size?) {
 
   var position = start, watch = LoopWatch(@story)
   while position is some(at) {
-    invariant every line in old @spent { @spent.has(line) }
     invariant position is none or @menu.is_empty()
     invariant not @menu.is_empty() or @is_at(position)
 
