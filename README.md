@@ -52,10 +52,11 @@ problem in the story or the list, and 2 for a wrong option or a file that can't 
 
 Braces can hold jumps and other braces. A condition is a name, which holds once that place has been
 visited, or a count of visits such as `gate >= 2`, with `==`, `!=`, `<`, `<=`, `>` or `>=`. Combine
-them with `not`, `and`, `or` and parentheses.
+them with `not`, `and`, `or` and parentheses. Spaces inside braces are part of the text, so write
+`door{many:s}` to add to a word.
 
 Lines run together into one paragraph. A new one begins at a passage, after a choice is made, and at
-a line that has a blank line above it.
+any line but a choice that has a blank line above it.
 
 ## What's proved, and what's tested
 
@@ -71,9 +72,10 @@ Proved, for every story and every run of choices:
   only stops at a menu, at an end or with an error. Which of a line's jumps is reached, if any, and
   that an error is a real one, are only tested.
 - **Menus.** A menu offers only its own choices, in order, and only those whose conditions hold. It
-  leaves out none of those that isn't spent, if it has words outside braces. Only a fallback is taken
-  without asking. Working out a condition, which fallback is taken, choices whose words are all in
-  braces, and that the parser keeps jumps out of a menu's text, are only tested.
+  leaves out none of those that isn't spent, if it has words outside braces, and is never passed
+  over while it has such a choice. Only a fallback is taken without asking. Counting visits, working
+  out a condition, whether a fallback is taken and which, choices whose words are all in braces, and
+  that the parser keeps jumps out of a menu's text, are only tested.
 - **A once-only choice** is never offered or told again once it has been taken, and no other choice
   is ever spent. That `*` is read as once-only is only tested.
 - **The check** lists every broken jump in the text that the lines tell, however deep in braces, and
@@ -81,21 +83,24 @@ Proved, for every story and every run of choices:
   lists passages whose jumps can't be reached, and lists nothing wrongly, is only tested.
 - **A saved choice.** Looking up a choice's text in a menu gives a choice with just that text, and
   finds one whenever there is one. Its number, alone or with its text, gives that very choice. Writing
-  and reading the list are only tested.
-- **Saving** only adds to the end of what it finds in the file, and a save is only opened once it's
-  been found not to be the story's own file. Surviving a crash, and two games at once, are only tested.
+  and reading the list, which includes telling a number from a text, are only tested.
+- **Saving** adds just what it's given to the end of what it finds in the file, and a save is only
+  opened once it's been found not to be the story's own file. That each choice is saved, surviving a
+  crash, and two games at once, are only tested.
 
-The compiler checks that nothing else writes a file, and that the code which plays a story and lays
-out its transcript can't use the clock, random numbers or anything else outside it. Indexes and
-arithmetic that it can't prove safe are checked at run time.
+The compiler checks that nothing else writes a file, and that the code which parses a story, plays it
+and lays out its transcript can't use the clock, random numbers or anything else outside it. Indexes
+and arithmetic that it can't prove safe are checked at run time.
 
 Tested against separate, slow models:
 - The player, on 2,000 generated stories, paragraph by paragraph. They mix nested choices, fallbacks,
   named places, conditions, every kind of phrase, jumps in braces, glue, blank lines, broken jumps,
   and loops that do and don't end.
-- All that the check lists, on the same stories.
+- All that the check lists, on the same stories. On 30 of them, a mistake on any line but a heading
+  has to hide no broken jump, and cut off no passage.
 - The transcript, on 200 of them, through the real commands. It has to be the same whether the
   choices are typed, replayed, or saved and resumed in several sittings.
 - Paragraphs, on drawn fragments, with every space and break compared, and wrapping, on drawn words.
 
-Mistakes in a story, comments and the command line are tested by examples.
+The example story is also checked and played with random slips in it. The messages for mistakes, and
+the command line, are tested by examples.
