@@ -1,32 +1,12 @@
 # Notes
 
 ## Open questions about the spec
-- **Can a branch rejoin inside another choice's branch?** Read to the letter, "the next rejoining
-  point at its depth or shallower" sends a `* *` branch under choice A to a `- -` under choice B, and
-  the reader sees text for a choice that she didn't take. Here the branches that weren't taken are
-  skipped whole, with the rejoining points inside them.
-- **What if the passage has no such rejoining point?** The story ends there. It never runs on into
-  the next passage.
-- **What can a "simple condition" ask?** How often a passage, a named choice or a named rejoining
-  point has been visited. There are no variables.
 - **Should a turn have a limit?** It has none, so a loop whose own jumps or choices wait on a huge
   count, or on many cycles at once, can use up the memory. A limit would stop some loops that do end.
-- **Should the check look further?** It doesn't list a loop that becomes endless once its choices are
-  spent, or a passage behind a condition that can never hold, as in `* {vault} Go -> vault`. It could
-  warn of those, with some false alarms.
 - **Should an endless turn show its text?** It shows only the error, so the last choice's text isn't
   seen. It could show the text as far as the loop.
-- **May a jump lead into a branch?** A jump to a named rejoining point may, without taking the choice
-  above it. It could be listed as broken.
-- **Does a blank line above a fallback begin a paragraph?** It's taken for the menu's layout, so the
-  fallback's text runs on from the last.
-- **Is the space in `{met: Hello}` text?** It is, so `door{many: s}` gives "door s". Dropping it would
-  change stories that rely on it.
 - **Do marks need a space before `{` or `[`?** They don't, so `*{key} Go` is a choice. But so is
   `*{sigh|yawn}*`, and `-{5|6} degrees` is a rejoining point, unless the line begins with `\`.
-- **Which quotation marks and scripts matter?** `'`, `«` and `»` may open or close, so a space beside
-  one stays, unless closing punctuation begins its word. Chinese and Japanese lines are joined with a
-  space, and only wrap at spaces. To do better, a story would have to name its language.
 
 ## Rules that must always hold
 1. A branch that ends without a jump continues at the next rejoining point at its depth or
@@ -42,10 +22,19 @@
   unknown name) isn't played. A broken jump only stops it when it's reached, so drafts can be played.
 - Names are case-sensitive, and shared by the whole file. `END`, `and`, `or` and `not` are reserved.
 - A name has letters of any script, with their accents however they're encoded, digits and `_`.
-- A jump to a named choice is broken, since it could take a once-only choice again.
-- A visit counts as it begins, so inside a passage its own count is at least 1. A jump to one of its
-  rejoining points is a visit to the passage too, if it comes from outside.
+- A branch never rejoins inside another choice's branch. The branches that weren't taken are skipped
+  whole, with the rejoining points inside them.
+- If its passage has no rejoining point for a branch, the story ends there. It never runs on into the
+  next passage.
+- A jump to a named choice is broken, since it could take a once-only choice again. A jump to a named
+  rejoining point may lead into a branch, without taking the choice above it.
+- A condition asks how often a passage, a named choice or a named rejoining point has been visited.
+  There are no variables.
+- A visit counts as it begins, so inside a passage its own count is at least 1. A jump from outside
+  into the middle of a passage is a visit to it too.
 - A menu with nothing to offer and no fallback continues at its rejoining point.
+- A blank line above a fallback is the menu's layout, so the fallback's text runs on from the last.
+- A space inside braces is text, so `door{many: s}` gives "door s".
 - A phrase moves on only when it's told. In a choice's menu text, that's each time it's offered. A
   choice whose text comes out empty isn't offered.
 - A turn that would loop for ever is stopped with an error, once all that steers it has repeated.
@@ -53,8 +42,12 @@
   a phrase may tell any of its alternatives, and that once-only choices may run out. A jump that can't
   be reached even so, such as a fallback's beside a choice that's always offered, leads nowhere.
   A line that it can't parse may take any jump that's written on it, or none.
+- The check gives no false alarms, so it looks no further. It doesn't list a loop, or a passage behind
+  a condition that can never hold, as in `* {vault} Go -> vault`.
 - Where two fragments meet, there's no space before closing punctuation or after opening punctuation,
   if it stands alone. So `, slowly` and `,'` close up, and `.5` and `.{38|45}` don't.
+- `'`, `«` and `»` may open or close, so a space beside one stays, unless closing punctuation begins
+  its word. Chinese and Japanese lines are joined with a space, and only wrap at spaces.
 - A special space, such as a no-break one, is kept between two words. It's dropped beside a plain
   space and at the ends of a paragraph, and so is a zero-width character that's alone in its fragment.
 - Around marks, names, conditions, jumps and comments, any kind of space counts as a plain one, and

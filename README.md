@@ -58,6 +58,12 @@ them with `not`, `and`, `or` and parentheses. Spaces inside braces are part of t
 Lines run together into one paragraph. A new one begins at a passage, after a choice is made, and at
 any line but a choice that has a blank line above it.
 
+## Loops
+
+**check** doesn't find loops, or conditions that can never hold, so play the story too. A menu that
+you return to needs a `+` choice or a way out, such as a fallback that jumps elsewhere. Otherwise the
+story goes round for ever once its `*` choices are used up.
+
 ## What's proved, and what's tested
 
 The proofs begin with a story's parsed lines, and end with which lines are told and offered. Reading
