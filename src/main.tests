@@ -242,6 +242,55 @@ test "check lists the problems, and exits with 1 if there are any" with scenario
   })
 }
 
+const touching = `the marks touch a brace: put a space after them, or \ before them`
+
+test "marks that touch a brace are a mistake, and the story isn't played" with scenarios {
+  with_tool(() => {
+    write_file(
+      "story",
+      [
+        "=== yard ===",
+        "It is",
+        `-{5|6} degrees.`,
+        `*{yard} Go -> gate`,
+        "+ Stay",
+        `* *{sigh|yawn}* he says.`,
+        "=== gate ===",
+        "Out.",
+      ].join("\n"),
+    )
+    expect run_command("check story") == CommandResult {
+      exit_code: 1,
+      stdout: "story:3: {touching}\nstory:4: {touching}\nstory:6: {touching}\n",
+    }
+
+    write_file("story", "It is\n-\{5|6} degrees.\n")
+    expect run_command(each("play story", "replay story list"))
+      == CommandResult { exit_code: 1, stderr: "story:2: {touching}\n" }
+  })
+}
+
+test "a space or a backslash says whether marks before a brace are text" with scenarios {
+  with_tool(() => {
+    write_file(
+      "story",
+      [
+        "=== yard ===",
+        "It is",
+        `\-{5|6} degrees.`,
+        `\*{sigh|yawn}* he says.`,
+        "*[Stay] You stay.",
+        `* {yard} Go.`,
+        `* -{5|6} degrees?`,
+      ].join("\n"),
+    )
+    expect run_command("play story", input: "1\n") == CommandResult {
+      stdout: "It is -5 degrees. *sigh* he says.\n\n  1. Stay\n  2. Go.\n  3. -5 degrees?\n\n"
+        + "> 1\n\nYou stay.\n\n",
+    }
+  })
+}
+
 const example_story: [u8] = embed "../examples/lighthouse.story"
 const example_choices: [u8] = embed "../examples/lighthouse.choices"
 const example_transcript: [u8] = embed "../examples/lighthouse.transcript"
