@@ -1,5 +1,6 @@
 // Compares the check with a slow model on generated stories. The model walks a story's blocks again
 // and again, trying every way to tell each line, until it finds no new place to jump to.
+import random
 import ./author { Bit, Branch, Draft, Row, Step }
 import ./checker
 import ./story { Problem, Story }
@@ -158,5 +159,43 @@ test "a mistake on any line hides no broken jump, and cuts off no passage" {
       found = checker.problems(damaged)
       expect found.filter(problem => not (damaged.mistakes + unreached).has(problem)) == broken
     }
+  }
+}
+
+const mark_chars = ascii_set("*+-")
+
+// Puts a brace against the line's own marks, or against more that are meant as its first word.
+fn with_touching_brace(line: Str, edit rng: random.Rng) -> Text {
+  words = line.words().list()
+  depth = words.find_where(word => word.size > 1 or not mark_chars.has(word[0])) else words.size
+  symbol = if depth == 0 { ["*", "+", "-"][rng.below(3)] } else { words[0] }
+  extra = symbol.repeat(rng.between(if depth == 0 { 1 } else { 0 }, 2))
+  marks = "{words[..depth].join(" ")} {extra}".trim()
+  "{marks}\{a|b} {words[depth..].join(" ")}"
+}
+
+test "marks that touch a brace make no other line look wrong, whatever was meant by them" {
+  set_time_limit(120s)
+  for seed in 0..1000 {
+    draft = author.draft(seed)
+    var rng = random.new(u64(seed)), written = List<Text>(), touched = List<Int>()
+    for at, line in draft.source.lines() {
+      // A name has to come straight after its marks, so there's no room for a brace.
+      is_named = line.starts_with("==") or line.contains(" (r") or line.contains(" (c")
+      if line == "" or line.starts_with("//") or is_named or rng.below(10) > 0 {
+        written.push(line)
+      } else {
+        written.push(with_touching_brace(line, edit rng))
+        touched.push(at + 1)
+      }
+    }
+
+    source = written.join("\n")
+    damaged = Story.parse(source)
+    expect (source, damaged.mistakes.map(mistake => mistake.line)) == (source, touched)
+
+    allowed = damaged.mistakes + unreached_passages(draft)
+    expect (source, checker.problems(damaged).filter(problem => not allowed.has(problem)))
+      == (source, broken_jumps(draft))
   }
 }

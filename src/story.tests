@@ -134,3 +134,31 @@ test "each kind of nesting is refused just when it's more than 100 deep" {
     }
   }
 }
+
+// Every text of up to this many marks and spaces.
+fn line_starts(size: Int) -> List<Text> {
+  if size == 0 { return [""] }
+  [""] + line_starts(size - 1).flat_map(rest => ["*", "+", "-", " "].map(first => "{first}{rest}"))
+}
+
+test "a mark that touches a brace is kept as text, or else is its line's one mistake" {
+  braces = each(`{a|b}`, `{top} Go`, `{top: a}`, `{&a}`, `{`, "\u{200b}\{a|b}")
+  for start in line_starts(5) {
+    story = Story.parse("== top\n{start}{braces}")
+    messages = story.mistakes.map(mistake => mistake.message)
+    marks = start.replace(" ", "")
+    is_touching = start != "" and not start.ends_with(" ")
+    if is_touching and (not marks.has('-') or marks.count("-") == marks.size) {
+      expect (start, messages)
+        == (start, [`the marks touch a brace: put a space after them, or \ before them`])
+      continue
+    }
+
+    expect (start, messages.any(message => message.contains("touch"))) == (start, false)
+    if is_touching and messages.is_empty() {
+      line = story.lines[1]
+      text = if line.role is :choice(choice) { choice.lead } else { line.text }
+      expect text[0] is :words(words) and words.contains(start.cut_last(' ').1 else start)
+    }
+  }
+}
