@@ -5,8 +5,6 @@
   count, or on many cycles at once, can use up the memory. A limit would stop some loops that do end.
 - **Should an endless turn show its text?** It shows only the error, so the last choice's text isn't
   seen. It could show the text as far as the loop.
-- **Do marks need a space before `{` or `[`?** They don't, so `*{key} Go` is a choice. But so is
-  `*{sigh|yawn}*`, and `-{5|6} degrees` is a rejoining point, unless the line begins with `\`.
 
 ## Rules that must always hold
 1. A branch that ends without a jump continues at the next rejoining point at its depth or
@@ -20,6 +18,10 @@
 ## Other rules
 - A story with a mistake in it (bad syntax, a skipped depth, a repeated name, or a condition on an
   unknown name) isn't played. A broken jump only stops it when it's reached, so drafts can be played.
+- Marks that touch a brace are their line's one mistake, even if they mix `*` and `+` or skip a depth.
+  A zero-width character doesn't part them from it. Until they're mended, the lines below may have
+  any depth that some reading of them allows, and the check supposes that the story may go on to any
+  later line of their passage.
 - Names are case-sensitive, and shared by the whole file. `END`, `and`, `or` and `not` are reserved.
 - A name has letters of any script, with their accents however they're encoded, digits and `_`.
 - A branch never rejoins inside another choice's branch. The branches that weren't taken are skipped

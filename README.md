@@ -50,6 +50,10 @@ problem in the story or the list, and 2 for a wrong option or a file that can't 
 | `// note` | A comment. |
 | `\` | Makes the next character plain text, as in `\{`, `\-` or `{Note\: a\|b}`. |
 
+The marks that begin a line can't touch a brace. `*{key} Go` and `-{5|6} degrees` are mistakes, and
+the story isn't played. Put a space after marks, as in `* {key} Go`, or `\` before what's meant as
+text, as in `\-{5|6} degrees` and `* \*{sigh|yawn}*`.
+
 Braces can hold jumps and other braces. A condition is a name, which holds once that place has been
 visited, or a count of visits such as `gate >= 2`, with `==`, `!=`, `<`, `<=`, `>` or `>=`. Combine
 them with `not`, `and`, `or` and parentheses. Spaces inside braces are part of the text, so write
@@ -103,7 +107,7 @@ Tested against separate, slow models:
   named places, conditions, every kind of phrase, jumps in braces, glue, blank lines, broken jumps,
   and loops that do and don't end.
 - All that the check lists, on the same stories. On 30 of them, a mistake on any line but a heading
-  has to hide no broken jump, and cut off no passage.
+  has to hide no broken jump, and cut off no passage. On 1,000, so do marks that touch a brace.
 - The transcript, on 200 of them, through the real commands. It has to be the same whether the
   choices are typed, replayed, or saved and resumed in several sittings.
 - Paragraphs, on drawn fragments, with every space and break compared, and wrapping, on drawn words.

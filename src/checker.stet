@@ -128,7 +128,14 @@ fn reached_lines(checked: Story) -> Set<Size> {
   }
 
   start: List<Size> = [0]
-  reached = graph.reachable(start, at => successors(checked, at))
+  unclear = Set.of(checked.lines.filter(line => line.has_unclear_marks).map(line => line.passage))
+  reached = graph.reachable(start, at => {
+    if unclear.has(checked.lines[at].passage) {
+      unclear_successors(checked, at)
+    } else {
+      successors(checked, at)
+    }
+  })
 
   // The first line to be reached in an orphan would have to follow one outside it.
   prove every heading in 0..checked.lines.size {
@@ -163,6 +170,15 @@ fn successors(checked: Story, at: Size) -> List<Size> {
   }
 
   if checked.flow.rejoins[at] is some(point) { next.push(point) }
+  next
+}
+
+// Unclear marks leave a passage's menus and branches unknown, so any line further down may be next.
+fn unclear_successors(checked: Story, at: Size) -> List<Size> {
+  claim enters_no_orphan(checked, at, result)
+
+  var next = exits(checked, at)
+  if checked.flow.marks.get(at + 1) is not none | some(:heading) { next.push(at + 1) }
   next
 }
 

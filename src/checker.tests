@@ -59,6 +59,23 @@ test "a mistake in a choice doesn't cut off its branch, or the choices beside it
   expect listed(["+ [Go", "* -> a", "== a"]) == ["1: a [ has no ] to close it"]
 }
 
+test "marks that touch a brace cut off no choice, and hide no other passage's problems" {
+  expect listed([
+    "* A",
+    `-{5|6} below.`,
+    "* * B -> END",
+    "* C -> a",
+    "== a",
+    "-> END",
+    "-> b",
+    "== b",
+  ])
+    == [
+      `2: the marks touch a brace: put a space after them, or \ before them`,
+      "8: nothing leads to the passage 'b'",
+    ]
+}
+
 test "a control character is listed, in a comment or beside another mistake" {
   expect listed([each("// Title\rHello.\r-> nowhere", "\{\u{1b}[2J: a}")])
     == ["1: this line has a control character in it"]

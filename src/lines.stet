@@ -11,6 +11,7 @@ pub data Line {
   starts_paragraph: Bool,
   passage: Text? = none,  // The name of the passage that the line is in.
   role: Role = :prose,
+  has_unclear_marks: Bool = false,  // Any of its marks may be meant as text, so `role` is a guess.
   name: Text? = none,
   text: List<Piece> = [],  // For a choice, this is the part that's only told once it's taken.
 }
@@ -71,7 +72,8 @@ pub fn Line.parse(edit self, source: Str) {
   } else if read_marks(edit input, "*+") is some(marks) {
     @parse_choice(edit input, marks)
   } else if read_marks(edit input, "-") is some(marks) {
-    @role = :rejoin(marks.size)
+    @role = :rejoin(marks.symbols.size)
+    @check_marks(marks)
     @name = read_label(edit input)
     @text = prose.parse(edit input)
   } else {
@@ -79,24 +81,37 @@ pub fn Line.parse(edit self, source: Str) {
   }
 }
 
-fn Line.parse_choice(edit self, edit input: Scanner, marks: Str) {
+fn Line.parse_choice(edit self, edit input: Scanner, marks: Marks) {
+  symbols = marks.symbols
+
   // If the line has a mistake, the check sees a choice that may or may not be offered.
-  @role = :choice(Choice { depth: marks.size, is_once_only: true, lead: [:words("?")] })
+  @role = :choice(Choice { depth: symbols.size, is_once_only: true, lead: [:words("?")] })
+  @check_marks(marks)
   @name = read_label(edit input)
-  if marks.has('*') and marks.has('+') { fail BadLine { message: "a choice can't mix * and +" } }
+  if symbols.has('*') and symbols.has('+') {
+    fail BadLine { message: "a choice can't mix * and +" }
+  }
+
   condition = prose.read_choice_condition(edit input)
   if input.is_at_end() { fail BadLine { message: "a choice needs text or a jump" } }
 
   text = prose.parse_choice(edit input)
   @role = :choice(Choice {
-    depth: marks.size,
-    is_once_only: marks.has('*'),
+    depth: symbols.size,
+    is_once_only: symbols.has('*'),
     condition,
     lead: text.lead,
     menu_only: text.menu_only,
   })
 
   @text = text.after
+}
+
+// Nobody can tell the mark in `*{key} Go` from the text in `*{sigh|yawn}*`.
+fn Line.check_marks(edit self, marks: Marks) {
+  if not marks.touch_brace { return }
+  @has_unclear_marks = true
+  fail BadLine { message: `the marks touch a brace: put a space after them, or \ before them` }
 }
 
 fn parse_heading(source: Str) -> Text {
@@ -110,21 +125,25 @@ fn parse_heading(source: Str) -> Text {
   name
 }
 
-// Reads a run of marks, such as `**` or `* *`, and returns it without its spaces. Marks that touch
-// a word are left as prose, as in `*sigh*` and `-5 degrees`.
-fn read_marks(edit input: Scanner, symbols: Str) -> Text? {
-  var marks = ""
+// The marks that begin a line, without their spaces.
+data Marks { symbols: Text = "", touch_brace: Bool = false }
+
+// Reads a run of marks, such as `**` or `* *`. Marks that touch a word are left as prose, as in
+// `*sigh*` and `-5 degrees`.
+fn read_marks(edit input: Scanner, symbols: Str) -> Marks? {
+  var marks = Marks {}
   loop {
     var ahead = input
     syntax.skip_blanks(edit ahead)
     run = ahead.eat_chars_while(c => symbols.chars.any(symbol => symbol == c))
     has_space = ahead.eat_chars_while(c => syntax.is_blank(c)).chars.any(c => c.is_space())
     if run.is_empty() or not (has_space or ahead.peek() is none | some('[' | '{')) { break }
-    marks.add(run)
+    marks.symbols.add(run)
+    marks.touch_brace = not has_space and ahead.peek() == '{'
     input = ahead
   }
 
-  if marks.is_empty() { none } else { marks }
+  if marks.symbols.is_empty() { none } else { marks }
 }
 
 // Reads `(name)`, if it comes next. Any other text in parentheses is prose.

@@ -84,17 +84,22 @@ fn check_depths(parsed: [Line], edit mistakes: List<Problem>) {
   var open_branches = 0
   for line in parsed {
     mark = line.mark()
-    if mark is :choice(depth) | :rejoin(depth) and depth > open_branches + 1 {
+    if not line.has_unclear_marks
+        and mark is :choice(depth) | :rejoin(depth)
+        and depth > open_branches + 1 {
       message = "this is at depth {depth}, but isn't under a choice at depth {depth - 1}"
       mistakes.push(Problem { line: line.number, message })
     }
 
-    open_branches = match mark {
+    left_open = match mark {
       :heading => 0
       :prose => open_branches
       :choice(depth) => depth
       :rejoin(depth) => depth - 1
     }
+
+    // Marks that may be text may close no branch.
+    open_branches = if line.has_unclear_marks { max(open_branches, left_open) } else { left_open }
   }
 }
 
