@@ -291,6 +291,22 @@ test "a space or a backslash says whether marks before a brace are text" with sc
   })
 }
 
+test "an endless turn shows how it began, whether it's played, replayed or resumed" with scenarios {
+  with_tool(() => {
+    write_file("story", "=== hall ===\nThe hall.\n* [Look] Dust.\n* [Listen] Nothing.\n- -> hall\n")
+    expected = CommandResult {
+      exit_code: 1,
+      stdout: "The hall.\n\n  1. Look\n  2. Listen\n\n> 1\n\nDust.\n\n"
+        + "The hall.\n\n  1. Listen\n\n> 1\n\nNothing.\n\nThe hall.\n\n",
+      stderr: "story:5: the story loops here for ever, with no choice to offer\n",
+    }
+
+    expect run_command("play story --save game", input: "1\n1\n") == expected
+    expect run_command("replay story game") == expected
+    expect run_command("play story --save game") == expected
+  })
+}
+
 const example_story: [u8] = embed "../examples/lighthouse.story"
 const example_choices: [u8] = embed "../examples/lighthouse.choices"
 const example_transcript: [u8] = embed "../examples/lighthouse.transcript"
