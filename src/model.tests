@@ -19,6 +19,9 @@ const endless_jumps = 400
 // By now the player has begun to watch for an endless loop.
 const long_loop_jumps = 20
 
+// `text_size` is how many fragments the turn had when it came to the row.
+data ToldRow { line: Int, text_size: Size }
+
 data Model {
   picks: List<Int>,
   turns: List<Turn> = [],
@@ -28,7 +31,8 @@ data Model {
   taken: Set<Int> = Set(),          // The lines of the choices that have been taken.
   entered: List<Text> = [],         // The passage that each jump has led into.
   jumps_this_turn: Int = 0,
-  long_loops: Int = 0,  // How many turns went round for a long time, and then ended.
+  rows: List<ToldRow> = [],  // Those of this turn.
+  long_loops: Int = 0,       // How many turns went round for a long time, and then ended.
 }
 
 // Each pick is an index, which is wrapped round to fit its menu.
@@ -43,10 +47,7 @@ fn Model.play(edit self, draft: Draft) {
   while outcome is :jumped(target, line) and target != "END" {
     passage = draft.passage_with(target) else return @end_turn(:broken_jump(line))
     @jumps_this_turn += 1
-    if @jumps_this_turn > endless_jumps {
-      @told = []
-      return @end_turn(:endless)
-    }
+    if @jumps_this_turn > endless_jumps { return @stop_turn(:endless) }
 
     // Coming from elsewhere is a visit, by whichever door. The heading counts its own.
     if @entered.last() != passage.name and target != passage.name {
@@ -64,7 +65,19 @@ fn Model.end_turn(edit self, ending: Ending) {
   @turns.push(Turn { paragraphs: plain_paragraphs.join(@told), ending })
   if ending != :endless and @jumps_this_turn > long_loop_jumps { @long_loops += 1 }
   @told = []
+  @rows = []
   @jumps_this_turn = 0
+}
+
+// Only keeps the text up to the first row that the turn had already told.
+fn Model.stop_turn(edit self, ending: Ending) {
+  for at, row in @rows {
+    if not @rows[..at].any(earlier => earlier.line == row.line) { continue }
+    @told.truncate(row.text_size)
+    break
+  }
+
+  @end_turn(ending)
 }
 
 // Plays from the named row to the end of its block, and then the rest of each block around that.
@@ -97,6 +110,7 @@ fn Model.play_block(edit self, steps: [Step]) -> Outcome {
 }
 
 fn Model.play_row(edit self, row: Row) -> Outcome {
+  @rows.push(ToldRow { line: row.line, text_size: @told.size })
   if row.name is some(name) { @visits.increment(name) }
   telling = @tell(row.text)
   @told += telling.fragments + [Fragment.line_break]

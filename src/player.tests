@@ -112,15 +112,32 @@ test "a choice is told as its menu showed it, and is hidden while it has no text
 test "an endless loop is reported" {
   message = "the story loops here for ever, with no choice to offer"
   expect turn("- (a) -> a") == "1: {message}"
-  expect turn("- (top)\n* A\n- -> top", [1]) == "3: {message}"
+  expect turn("- (top)\n* A\n- -> top", [1]) == "A / 3: {message}"
   expect turn("- (top)\n+ -> top") == "2: {message}"
-  expect turn(`- (a) {&x|y|z} {&p|q} {a > 500: late} -> a`) == "1: {message}"
+  expect turn(`- (a) {&x|y|z} {&p|q} {a > 500: late} -> a`) == "x p / 1: {message}"
+}
+
+test "an endless turn is told as far as the first line that it repeats" {
+  message = "the story loops here for ever, with no choice to offer"
+
+  // Earlier turns don't count, and nor does passing over a choice that's spent.
+  expect turn("== a\nHall.\n* Look. -> a\n- Bare. -> a", [1])
+    == "Look. / Hall. Bare. / 4: {message}"
+
+  // The line may be a fallback, or be in an earlier loop that did end.
+  expect turn("- (a)\n* [] Once. -> b\n+ [] Again. -> b\n- (b) B. -> a")
+    == "Once. B. / 4: {message}"
+  expect turn("- (a) One. \{a < 3: -> a}\n- (b) Two. -> b") == "One. / 2: {message}"
+
+  // What would have been glued on is left out.
+  expect turn("In\n- (a) to ( <> -> a") == "In to ( / 2: {message}"
 }
 
 test "an endless loop is reported promptly, whatever counts or cycles go on inside it" {
   cycles = [2, 3, 5, 7, 11, 13, 17, 19, 23].map(size => "\{&{"w|".repeat(size - 1)}}").join(" ")
-  source = each("- (a) {cycles} -> a", "- (a) -> a\n== draft\n* \{a > 999999999} Not yet.")
-  expect turn(source) == "1: the story loops here for ever, with no choice to offer"
+  problem = "1: the story loops here for ever, with no choice to offer"
+  expect turn("- (a) {cycles} -> a") == "w w w w w w w w w / {problem}"
+  expect turn("- (a) -> a\n== draft\n* \{a > 999999999} Not yet.") == problem
 }
 
 test "a long loop that does end is played" {
