@@ -3,14 +3,13 @@
 ## Open questions about the spec
 - **Should a turn have a limit?** It has none, so a loop whose own jumps or choices wait on a huge
   count, or on many cycles at once, can use up the memory. A limit would stop some loops that do end.
-- **Should an endless turn show its text?** It shows only the error, so the last choice's text isn't
-  seen. It could show the text as far as the loop.
 
 ## Rules that must always hold
 1. A branch that ends without a jump continues at the next rejoining point at its depth or
    shallower, and never runs into a branch that I didn't choose.
 2. A once-only choice never returns after I take it.
-3. The same choices always produce exactly the same transcript, whether I type them or replay them.
+3. The same choices always produce exactly the same transcript, whether I type them or replay them,
+   and even when it ends in an error.
 4. Paragraphs are clean: none of my words is lost, and there are no stray spaces or empty paragraphs.
 5. The check lists every broken jump, and every passage that nothing leads to.
 6. Saving never loses the choices that I saved before, or overwrites my story.
@@ -40,6 +39,8 @@
 - A phrase moves on only when it's told. In a choice's menu text, that's each time it's offered. A
   choice whose text comes out empty isn't offered.
 - A turn that would loop for ever is stopped with an error, once all that steers it has repeated.
+- A stopped turn's text ends before the first line that it tells again. Passing over a choice that it
+  has taken isn't telling it again.
 - The check follows the story from its start. It supposes that any condition may go either way, that
   a phrase may tell any of its alternatives, and that once-only choices may run out. A jump that can't
   be reached even so, such as a fallback's beside a choice that's always offered, leads nowhere.

@@ -68,6 +68,9 @@ any line but a choice that has a blank line above it.
 you return to needs a `+` choice or a way out, such as a fallback that jumps elsewhere. Otherwise the
 story goes round for ever once its `*` choices are used up.
 
+A turn runs from one choice to the next menu. One that would never end is stopped. It prints its text
+up to the first line that it has already told, and then an error, with exit code 1.
+
 ## What's proved, and what's tested
 
 The proofs begin with a story's parsed lines, and end with which lines are told and offered. Reading

@@ -5,6 +5,7 @@ import ./narrator { Narrator }
 import ./paragraphs { Fragment }
 import ./prose
 import ./story { Problem, Story }
+import ./tally { Tally }
 import ./trail { Step }
 
 // A choice as it stands in a menu. `lead` is the part of its text that is told if it's taken.
@@ -17,6 +18,7 @@ pub type Player {
   pub readonly problem: Problem? = none,   // What stopped the story, unless it reached an end.
   pub readonly spent: Set<Size> = Set(),   // The once-only choices that have been taken.
   narrator: Narrator = Narrator(),
+  tally: Tally = Tally(),
   pub readonly steps: ProofOnly<List<Step>> = proof_only([]),
 }
   // Each line that's told is the one that the story leads to, and so is each choice on the menu.
@@ -128,6 +130,7 @@ pub fn Player.choose(edit self, index: Size) uses nothing {
   offer = @menu[index]
   @menu = []
   @told = offer.lead
+  @tally = Tally()
   @play_from(@play_line(offer.line)) catch e { @problem = e }
 }
 
@@ -144,11 +147,15 @@ fn Player.play_from(edit self, start: Size?) {
     position = if @story.lines[at].role is :choice(_) { @open_menu(at) } else { @play_line(at) }
 
     if position is some(next) and watch.is_endless(at, next, @spent.size, @narrator) {
-      @told = []
-      message = "the story loops here for ever, with no choice to offer"
-      fail Problem { line: @story.lines[at].number, message }
+      fail @stop_runaway(at, "the story loops here for ever, with no choice to offer")
     }
   }
+}
+
+// Keeps just enough of the turn's text to show how the story got into its loop.
+fn Player.stop_runaway(edit self, at: Size, message: Str) -> Problem {
+  if @tally.first_repeat is some(size) { @told.truncate(size) }
+  Problem { line: @story.lines[at].number, message }
 }
 
 // Offers the menu that begins at this line. If it's empty, returns the line to play instead.
@@ -245,6 +252,7 @@ fn Player.play_line(edit self, at: Size) -> Size? {
   claim @steps.get((old @steps).size) is some(step) and step.line == at
   claim if succeeds { result == @place() }
 
+  @tally.add(at, @told.size)
   line = @story.lines[at]
   if line.role is :choice(choice) and choice.is_once_only { @spent.add(at) }
   if line.name is some(name) { @narrator.count_visit(name) }
