@@ -105,6 +105,8 @@ spec fn always_has_text(story: Story, line: Size) -> Bool {
 pub fn Player.new(story: Story) -> Player uses nothing {
   require story.mistakes.is_empty()
   claim result.has_finished_turn() and result.only_falls_back(0)
+  claim terminates
+  claim result.steps.size <= 1_000_000
 
   var player = Player { story }
   if not story.lines.is_empty() {
@@ -123,6 +125,10 @@ pub fn Player.choose(edit self, index: Size) uses nothing {
   // The choice is the next line that's told.
   claim @steps.get((old @steps).size) is some(step) and step.line == (old @menu)[index].line
   claim @has_finished_turn() and @only_falls_back((old @steps).size + 1)
+
+  // Every turn ends, within a million lines.
+  claim terminates
+  claim @steps.size <= (old @steps).size + 1_000_000
 
   // Taking a once-only choice spends it.
   claim if is_once_only(old @story, (old @menu)[index].line) { @spent.has((old @menu)[index].line) }
