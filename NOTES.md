@@ -1,8 +1,7 @@
 # Notes
 
 ## Open questions about the spec
-- **Should a turn have a limit?** It has none, so a loop whose own jumps or choices wait on a huge
-  count, or on many cycles at once, can use up the memory. A limit would stop some loops that do end.
+None.
 
 ## Rules that must always hold
 1. A branch that ends without a jump continues at the next rejoining point at its depth or
@@ -13,6 +12,8 @@
 4. Paragraphs are clean: none of my words is lost, and there are no stray spaces or empty paragraphs.
 5. The check lists every broken jump, and every passage that nothing leads to.
 6. Saving never loses the choices that I saved before, or overwrites my story.
+7. Every turn comes to a menu, an end or an error, within 1,000,000 lines.
+8. A turn that ends within that limit prints all of its text.
 
 ## Other rules
 - A story with a mistake in it (bad syntax, a skipped depth, a repeated name, or a condition on an
@@ -39,6 +40,7 @@
 - A phrase moves on only when it's told. In a choice's menu text, that's each time it's offered. A
   choice whose text comes out empty isn't offered.
 - A turn that would loop for ever is stopped with an error, once all that steers it has repeated.
+  If it comes to the limit first, it gets the limit's error.
 - A stopped turn's text ends before the first line that it tells again. Passing over a choice that it
   has taken isn't telling it again.
 - The check follows the story from its start. It supposes that any condition may go either way, that

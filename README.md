@@ -68,8 +68,11 @@ any line but a choice that has a blank line above it.
 you return to needs a `+` choice or a way out, such as a fallback that jumps elsewhere. Otherwise the
 story goes round for ever once its `*` choices are used up.
 
-A turn runs from one choice to the next menu. One that would never end is stopped. It prints its text
-up to the first line that it has already told, and then an error, with exit code 1.
+A turn runs from one choice to the next menu, and may tell at most 1,000,000 lines. Each heading, line
+of prose, rejoining point and choice that's taken, even a fallback, counts each time it's told. Blank
+lines, comments and choices that are only offered don't. A turn is stopped at the line that would be
+one too many, even if its loop would have ended, or sooner if it's found to be endless. It then prints
+its text up to the first line that it had already told, and an error, with exit code 1.
 
 ## What's proved, and what's tested
 
@@ -84,6 +87,8 @@ Proved, for every story and every run of choices:
   is only taken if it's written on the line just told, and goes to the line with that name. A turn
   only stops at a menu, at an end or with an error. Which of a line's jumps is reached, if any, and
   that an error is a real one, are only tested.
+- **Every turn ends,** and tells at most 1,000,000 lines. That a turn isn't stopped too soon, the line
+  that its error names, and how much of its text is printed, are only tested.
 - **Menus.** A menu offers only its own choices, in order, and only those whose conditions hold. It
   leaves out none of those that isn't spent, if it has words outside braces, and is never passed
   over while it has such a choice. Only a fallback is taken without asking. Counting visits, working
@@ -108,12 +113,12 @@ and arithmetic that it can't prove safe are checked at run time.
 Tested against separate, slow models:
 - The player, on 2,000 generated stories, paragraph by paragraph. They mix nested choices, fallbacks,
   named places, conditions, every kind of phrase, jumps in braces, glue, blank lines, broken jumps,
-  and loops that do and don't end.
+  and loops that do and don't end. They're played again with a limit of a few lines on each turn.
 - All that the check lists, on the same stories. On 30 of them, a mistake on any line but a heading
   has to hide no broken jump, and cut off no passage. On 1,000, so do marks that touch a brace.
 - The transcript, on 200 of them, through the real commands. It has to be the same whether the
   choices are typed, replayed, or saved and resumed in several sittings.
 - Paragraphs, on drawn fragments, with every space and break compared, and wrapping, on drawn words.
 
-The example story is also checked and played with random slips in it. The messages for mistakes, and
-the command line, are tested by examples.
+The example story is also checked and played with random slips in it. The messages for mistakes, the
+command line, and turns of a million lines, are tested by examples.

@@ -8,10 +8,16 @@ import ./plain_paragraphs
 import ./player { Player }
 import ./story { Story }
 
-pub type Ending = menu(List<Text>) | finished | broken_jump(line: Int) | endless
+pub type Ending =
+  | menu(List<Text>)
+  | finished
+  | broken_jump(line: Int)
+  | endless
+  | too_long(line: Int)
+
 pub data Turn { paragraphs: List<Text>, ending: Ending }
 
-type Outcome = fell_through | jumped(target: Text, line: Int) | out_of_picks
+type Outcome = fell_through | jumped(target: Text, line: Int) | stopped
 
 // No generated turn that does end has anywhere near this many jumps.
 const endless_jumps = 400
@@ -24,6 +30,7 @@ data ToldRow { line: Int, text_size: Size }
 
 data Model {
   picks: List<Int>,
+  line_limit: Int = 1_000_000,
   turns: List<Turn> = [],
   told: List<Fragment> = [],
   visits: Map<Text, Int> = Map(),
@@ -58,7 +65,7 @@ fn Model.play(edit self, draft: Draft) {
     outcome = @play_from(passage.steps, target)
   }
 
-  if outcome != :out_of_picks { @end_turn(:finished) }
+  if outcome != :stopped { @end_turn(:finished) }
 }
 
 fn Model.end_turn(edit self, ending: Ending) {
@@ -110,6 +117,11 @@ fn Model.play_block(edit self, steps: [Step]) -> Outcome {
 }
 
 fn Model.play_row(edit self, row: Row) -> Outcome {
+  if @rows.size + 1 > @line_limit {
+    @stop_turn(:too_long(row.line))
+    return :stopped
+  }
+
   @rows.push(ToldRow { line: row.line, text_size: @told.size })
   if row.name is some(name) { @visits.increment(name) }
   telling = @tell(row.text)
@@ -137,7 +149,7 @@ fn Model.play_menu(edit self, branches: [Branch]) -> Outcome {
   }
 
   @end_turn(:menu(menu.map(shown => shown.text)))
-  pick = @picks.pop() else return :out_of_picks
+  pick = @picks.pop() else return :stopped
   chosen = menu[pick % menu.size]
   @told = chosen.lead
   @play_branch(chosen.branch)
@@ -193,11 +205,12 @@ fn Model.answer(self, question: Question) -> Bool {
   }
 }
 
-fn real_turns(parsed: Story, picks: [Int]) -> List<Turn> {
-  var reader = Player(parsed), played = List<Turn>(), left = picks.reversed()
+fn real_turns(take reader: Player, picks: [Int]) -> List<Turn> {
+  var played = List<Turn>(), left = picks.reversed()
   loop {
     ending: Ending = match reader.problem {
       some(problem) if problem.message.starts_with("broken jump") => :broken_jump(problem.line)
+      some(problem) if problem.message.contains("million") => :too_long(problem.line)
       some(_) => :endless
       none => if reader.menu.is_empty() { :finished } else { :menu(reader.menu_texts()) }
     }
@@ -221,7 +234,7 @@ test "generated stories play as the model does" {
 
     parsed = Story.parse(draft.source)
     expect (draft.source, parsed.mistakes) == (draft.source, [])
-    expect (draft.source, real_turns(parsed, picks)) == (draft.source, model.turns)
+    expect (draft.source, real_turns(Player(parsed), picks)) == (draft.source, model.turns)
     endings += model.turns.map(turn => turn.ending)
     long_loops += model.long_loops
 
@@ -244,6 +257,29 @@ test "generated stories play as the model does" {
   expect long_loops > 20
 }
 
+test "generated stories stop where the model does, when a turn may tell only a few lines" {
+  set_time_limit(120s)
+  var too_long = 0
+  for seed in 0..2000 {
+    draft = author.draft(seed)
+    var rng = random.new(u64(seed))
+    picks = List<Int>.filled_by(30, _ => rng.below(6))
+
+    // An endless loop can't be found as soon as this.
+    line_limit = rng.between(1, 16)
+    var model = Model { picks: picks.reversed(), line_limit }
+    model.play(draft)
+
+    parsed = Story.parse(draft.source)
+    expect (draft.source, real_turns(Player(parsed, line_limit), picks))
+      == (draft.source, model.turns)
+    too_long += model.turns.count(turn => turn.ending is :too_long(_))
+  }
+
+  // The stories have to stay varied, or they'd test little.
+  expect 500 < too_long < 1500
+}
+
 test "silent cycles, and conditions that are never reached, change no game" {
   cycles = [2, 3, 5, 7, 11, 13, 17, 19, 23].map(size => "\{&{"|".repeat(size - 1)}}").join("")
   picks = List<Int>.filled_by(30, at => at)
@@ -257,6 +293,6 @@ test "silent cycles, and conditions that are never reached, change no game" {
     parsed = Story.parse(quiet)
     questions = parsed.names.keys().map(name => "\{{name} > 999999999: -> END}").join("")
     busy = "{quiet.replace("// cycles", cycles)}\n== unreached\n{questions}"
-    expect real_turns(Story.parse(busy), picks) == real_turns(parsed, picks)
+    expect real_turns(Player(Story.parse(busy)), picks) == real_turns(Player(parsed), picks)
   }
 }

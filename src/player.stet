@@ -8,6 +8,11 @@ import ./story { Problem, Story }
 import ./tally { Tally }
 import ./trail { Step }
 
+const max_turn_lines = 1_000_000
+
+// How many lines one turn may tell. Only tests ask for fewer than the most.
+pub type LineLimit = Int where 1 <= it <= max_turn_lines
+
 // A choice as it stands in a menu. `lead` is the part of its text that is told if it's taken.
 pub data Offer { line: Size, text: Text, lead: List<Fragment> }
 
@@ -18,6 +23,7 @@ pub type Player {
   pub readonly problem: Problem? = none,   // What stopped the story, unless it reached an end.
   pub readonly spent: Set<Size> = Set(),   // The once-only choices that have been taken.
   narrator: Narrator = Narrator(),
+  line_limit: LineLimit,
   tally: Tally = Tally(),
   pub readonly steps: ProofOnly<List<Step>> = proof_only([]),
 }
@@ -49,11 +55,16 @@ pub type Player {
     every line in old @spent { @spent.has(line) }
   }
 
+  claim @tally.count <= @line_limit
+
 spec fn is_once_only(story: Story, line: Int) -> Bool {
   0 <= line < story.lines.size and story.lines[line].role is :choice(choice) and choice.is_once_only
 }
 
 spec fn Player.place(self) -> Size? { trail.place_after(@story, @steps.last()) }
+
+// How many lines were told before this turn, going by its tally.
+spec fn Player.turn_start(self) -> Int { @steps.size - @tally.count }
 
 // Whether the story is at this position, or gets there by passing over an empty menu.
 spec fn Player.is_at(self, position: Size?) -> Bool {
@@ -102,13 +113,13 @@ spec fn always_has_text(story: Story, line: Size) -> Bool {
 }
 
 // Plays up to the first menu.
-pub fn Player.new(story: Story) -> Player uses nothing {
+pub fn Player.new(story: Story, line_limit: LineLimit = max_turn_lines) -> Player uses nothing {
   require story.mistakes.is_empty()
   claim result.has_finished_turn() and result.only_falls_back(0)
   claim terminates
   claim result.steps.size <= 1_000_000
 
-  var player = Player { story }
+  var player = Player { story, line_limit }
   if not story.lines.is_empty() {
     player.play_from(0) catch e { player.problem = e }
   }
@@ -144,11 +155,15 @@ fn Player.play_from(edit self, start: Size?) {
   proved require @menu.is_empty() and start == @place()
   claim if succeeds { @has_finished_turn() }
   claim @only_falls_back((old @steps).size)
+  claim @turn_start() == (old self).turn_start()
 
   var position = start, watch = LoopWatch(@story)
   while position is some(at) {
     invariant position is none or @menu.is_empty()
     invariant not @menu.is_empty() or @is_at(position)
+
+    // Each time round, the turn tells a line, or else moves down past an empty menu.
+    decreases (@line_limit - @tally.count, @story.lines.size - (position else @story.lines.size))
 
     position = if @story.lines[at].role is :choice(_) { @open_menu(at) } else { @play_line(at) }
 
@@ -177,6 +192,8 @@ fn Player.open_menu(edit self, first: Size) -> Size? {
   }
 
   claim @steps.size <= (old @steps).size + 1
+  claim @turn_start() == (old self).turn_start()
+  claim if succeeds and result is some(next) { @steps.size > (old @steps).size or next > first }
 
   choices = flow.menu(@story.flow.marks, first)
   prove every line: Size {
@@ -248,15 +265,27 @@ fn Player.offer(edit self, available: [Size]) {
 fn Player.play_line(edit self, at: Size) -> Size? {
   // No once-only choice is taken twice, not even a fallback, which is never on a menu.
   proved require not @spent.has(at)
-  claim if is_once_only(old @story, at) { @spent.has(at) }
+  claim if is_once_only(old @story, at) and old @tally.count < @line_limit { @spent.has(at) }
 
   // No menu is passed over while it has something to offer.
   proved require @story.flow.marks.get(at) is some(:choice(_))
     or every line: Size { not @must_offer(line) }
 
   proved require @menu.is_empty() and trail.may_tell(@story, @place(), at)
-  claim @steps.get((old @steps).size) is some(step) and step.line == at
   claim if succeeds { result == @place() }
+
+  // The line is told, unless the turn has told all that it may.
+  claim if old @tally.count < @line_limit {
+    @steps.get((old @steps).size) is some(step) and step.line == at
+  } else {
+    fails problem and problem.line == @story.lines[at].number and @steps == old @steps
+  }
+
+  claim @turn_start() == (old self).turn_start()
+
+  if @tally.count == @line_limit {
+    fail @stop_runaway(at, "the story runs for over a million lines here, with no choice to offer")
+  }
 
   @tally.add(at, @told.size)
   line = @story.lines[at]
