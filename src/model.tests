@@ -50,6 +50,8 @@ pub fn turns(draft: Draft, picks: [Int]) -> List<Turn> {
 }
 
 fn Model.play(edit self, draft: Draft) {
+  from draft
+
   var outcome = Outcome.jumped(draft.passages[0].name, 0)
   while outcome is :jumped(target, line) and target != "END" {
     passage = draft.passage_with(target) else return @end_turn(:broken_jump(line))
@@ -89,6 +91,8 @@ fn Model.stop_turn(edit self, ending: Ending) {
 
 // Plays from the named row to the end of its block, and then the rest of each block around that.
 fn Model.play_from(edit self, steps: [Step], name: Str) -> Outcome {
+  from steps
+
   at = steps.find_where(step => author.has_target([step], name)) else panic("it's in these steps")
   :menu(branches) = steps[at] else return @play_block(steps[at..])
   for branch in branches {
@@ -101,6 +105,8 @@ fn Model.play_from(edit self, steps: [Step], name: Str) -> Outcome {
 }
 
 fn Model.play_block(edit self, steps: [Step]) -> Outcome {
+  from steps
+
   for step in steps {
     outcome = match step {
       :tell(row) => {
@@ -117,6 +123,8 @@ fn Model.play_block(edit self, steps: [Step]) -> Outcome {
 }
 
 fn Model.play_row(edit self, row: Row) -> Outcome {
+  from row
+
   if @rows.size + 1 > @line_limit {
     @stop_turn(:too_long(row.line))
     return :stopped
@@ -129,12 +137,17 @@ fn Model.play_row(edit self, row: Row) -> Outcome {
   if telling.jump is some(target) { :jumped(target, row.line) } else { :fell_through }
 }
 
-data Shown { branch: Branch, text: Text, lead: List<Fragment> }
+data Shown { branch: read Branch, text: Text, lead: List<Fragment> }
 
 fn Model.play_menu(edit self, branches: [Branch]) -> Outcome {
-  available = branches
-    .filter(branch => not (branch.is_once_only and @taken.has(branch.row.line)))
-    .filter(branch => not (branch.condition is some(question) and not @answer(question)))
+  from branches
+
+  var available = List<read Branch>()
+  for branch in branches {
+    if branch.is_once_only and @taken.has(branch.row.line) { continue }
+    if branch.condition is some(question) and not @answer(question) { continue }
+    available.push(branch)
+  }
 
   var menu = List<Shown>()
   for branch in available {
@@ -156,6 +169,8 @@ fn Model.play_menu(edit self, branches: [Branch]) -> Outcome {
 }
 
 fn Model.play_branch(edit self, branch: Branch) -> Outcome {
+  from branch
+
   @taken.add(branch.row.line)
   outcome = @play_row(branch.row)
   if outcome == :fell_through { @play_block(branch.body) } else { outcome }

@@ -34,6 +34,8 @@ pub fn Narrator.picks_like(self, other: Narrator, line: Size, piece: Piece) -> B
 
 // Stops at the first jump that it reaches, and returns its target.
 pub fn Narrator.tell(edit self, line: Size, pieces: [Piece], edit told: List<Fragment>) -> Text? {
+  from pieces
+
   claim if result is some(target) { prose.has_jump(pieces, target) }
   claim identical(@visits, old @visits)
 

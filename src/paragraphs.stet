@@ -2,7 +2,7 @@
 import unicode
 
 pub type Fragment =
-  | words(Text)
+  | words(Str)  // This is borrowed from the story, so a loop doesn't copy its prose on each lap.
   | line_break  // This becomes a space.
   | paragraph_break
   | glue  // This cancels the breaks on both sides of it, but keeps written spaces.
