@@ -1,7 +1,8 @@
 # Notes
 
 ## Open questions about the spec
-None.
+- **Should a turn's text have a limit too?** Only its lines are counted, so a runaway loop takes more
+  memory the more braces its lines have. One line with 50 phrases takes over 2 GB before it's stopped.
 
 ## Rules that must always hold
 1. A branch that ends without a jump continues at the next rejoining point at its depth or
@@ -41,14 +42,14 @@ None.
   choice whose text comes out empty isn't offered.
 - A turn that would loop for ever is stopped with an error, once all that steers it has repeated.
   If it comes to the limit first, it gets the limit's error.
-- A stopped turn's text ends before the first line that it tells again. Passing over a choice that it
-  has taken isn't telling it again.
+- Passing over a choice that a turn has taken isn't coming to that line again, so it doesn't cut short
+  a stopped turn's text.
 - The check follows the story from its start. It supposes that any condition may go either way, that
   a phrase may tell any of its alternatives, and that once-only choices may run out. A jump that can't
   be reached even so, such as a fallback's beside a choice that's always offered, leads nowhere.
   A line that it can't parse may take any jump that's written on it, or none.
-- The check gives no false alarms, so it looks no further. It doesn't list a loop, or a passage behind
-  a condition that can never hold, as in `* {vault} Go -> vault`.
+- To give no false alarms, the check looks no further. It doesn't list a loop, or a passage behind a
+  condition that can never hold, as in `* {vault} Go -> vault`.
 - Where two fragments meet, there's no space before closing punctuation or after opening punctuation,
   if it stands alone. So `, slowly` and `,'` close up, and `.5` and `.{38|45}` don't.
 - `'`, `«` and `»` may open or close, so a space beside one stays, unless closing punctuation begins

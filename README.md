@@ -65,8 +65,8 @@ any line but a choice that has a blank line above it.
 ## Loops
 
 **check** doesn't find loops, or conditions that can never hold, so play the story too. A menu that
-you return to needs a `+` choice or a way out, such as a fallback that jumps elsewhere. Otherwise the
-story goes round for ever once its `*` choices are used up.
+you return to needs a `+` choice or a way out, such as a fallback that jumps elsewhere. Otherwise, once
+its `*` choices are used up, the story may end there or go round for ever.
 
 A turn runs from one choice to the next menu, and may tell at most 1,000,000 lines. Each heading, line
 of prose, rejoining point and choice that's taken, even a fallback, counts each time it's told. Blank
