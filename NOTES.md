@@ -1,8 +1,11 @@
 # Notes
 
 ## Open questions about the spec
-- **Should a turn's text have a limit too?** Only its lines are counted, so a runaway loop takes more
-  memory the more braces its lines have. One line with 50 phrases takes over 2 GB before it's stopped.
+- **Is a loop endless if only an error in a sum could stop it?** I let it run. If the error comes within
+  the turn's million lines, as in `{n = n * 2} -> top`, it gets that error. If not, as in
+  `{n += 1} -> top`, it's called endless.
+- **May a written number be beyond a billion?** Older stories can have `{hall < 5000000000: …}`, so I let
+  it be, anywhere in a sum. Only each step's result, and each variable, is held to the limit.
 
 ## Rules that must always hold
 1. A branch that ends without a jump continues at the next rejoining point at its depth or
@@ -15,10 +18,16 @@
 6. Saving never loses the choices that I saved before, or overwrites my story.
 7. Every turn comes to a menu, an end or an error, within 1,000,000 lines.
 8. A turn that ends within that limit prints all of its text.
+9. A variable changes only when a change to it is told. Offering a menu, or asking a condition, never
+   changes one.
+10. Every number is exact, or the story stops with an error.
+11. A story with no `VAR` line that played before there were variables prints just what it did, and
+    its saves still resume.
+12. A loop that variables bring to an end is never called endless.
 
 ## Other rules
-- A story with a mistake in it (bad syntax, a skipped depth, a repeated name, or a condition on an
-  unknown name) isn't played. A broken jump only stops it when it's reached, so drafts can be played.
+- A story with a mistake in it (bad syntax, a skipped depth, a repeated or unknown name, or a change
+  that isn't allowed) isn't played. A broken jump only stops it when it's reached, so drafts can be played.
 - Marks that touch a brace are their line's one mistake, even if they mix `*` and `+` or skip a depth.
   A zero-width character doesn't part them from it. Until they're mended, the lines below may have
   any depth that some reading of them allows, and the check supposes that the story may go on to any
@@ -31,8 +40,15 @@
   next passage.
 - A jump to a named choice is broken, since it could take a once-only choice again. A jump to a named
   rejoining point may lead into a branch, without taking the choice above it.
-- A condition asks how often a passage, a named choice or a named rejoining point has been visited.
-  There are no variables.
+- `VAR` is only a line's first word if a space or the line's end follows it. `VAR,` and `- VAR` are prose.
+- A `VAR` line whose name is reserved, or begins with a digit, declares nothing. A repeated name belongs
+  to the first line that has it, whether that's a variable or a place.
+- A change at the very start of a choice is in its menu text, and isn't read as a condition. A change
+  in menu text is its line's one mistake of syntax, and that line's names aren't looked up.
+- A written number beyond 9,223,372,036,854,775,807 gives the error for a billion when it's reached.
+  Alone on a comparison's right, it's a mistake.
+- A menu first asks the condition of every choice that isn't spent, even a fallback's, and then tells
+  the text of those that hold. The first error stops it, and names that choice's line.
 - A visit counts as it begins, so inside a passage its own count is at least 1. A jump from outside
   into the middle of a passage is a visit to it too.
 - A menu with nothing to offer and no fallback continues at its rejoining point.
@@ -42,6 +58,9 @@
   choice whose text comes out empty isn't offered.
 - A turn that would loop for ever is stopped with an error, once all that steers it has repeated.
   If it comes to the limit first, it gets the limit's error.
+- A variable steers a loop if it's named on the loop's lines, even in an alternative that isn't told, by
+  a condition that decides a jump, an unspent choice or its text, or by a sum or a condition that
+  decides another variable that steers.
 - Passing over a choice that a turn has taken isn't coming to that line again, so it doesn't cut short
   a stopped turn's text.
 - The check follows the story from its start. It supposes that any condition may go either way, that
