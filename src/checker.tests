@@ -92,3 +92,16 @@ test "a mistake doesn't hide the jumps on its line" {
 test "a name can have vowel signs and accents, however they're encoded" {
   expect listed(["-> किला", "== किला", "-> บ้าน", "- (บ้าน) -> caf\u{e9}", "== cafe\u{301}"]) == []
 }
+
+test "a jump to a variable is broken" {
+  expect listed(["-> coins", "VAR coins = 1"])
+    == ["1: broken jump: 'coins' is a variable, and not a passage or a rejoining point"]
+}
+
+test "a malformed VAR line hides no broken jump, and cuts off no passage" {
+  malformed = "write a variable as VAR name = number"
+  expect listed(["VAR n = 1 -> lost", "== a"])
+    == ["1: {malformed}", "1: broken jump: nothing is named 'lost'"]
+  expect listed(["VAR says no. -> b", "== a", "== b"]) == ["1: {malformed}"]
+  expect listed(["== a", "VAR says no. -> b", "== b"]) == ["2: {malformed}"]
+}

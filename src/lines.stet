@@ -136,7 +136,7 @@ fn read_marks(edit input: Scanner, symbols: Str) -> Marks? {
     var ahead = input
     syntax.skip_blanks(edit ahead)
     run = ahead.eat_chars_while(c => symbols.chars.any(symbol => symbol == c))
-    has_space = ahead.eat_chars_while(c => syntax.is_blank(c)).chars.any(c => c.is_space())
+    has_space = syntax.eat_space(edit ahead)
     if run.is_empty() or not (has_space or ahead.peek() is none | some('[' | '{')) { break }
     marks.symbols.add(run)
     marks.touch_brace = not has_space and ahead.peek() == '{'

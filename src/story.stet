@@ -4,15 +4,17 @@ import ./flow { Flow }
 import ./lines { Choice, Line }
 import ./prose
 import ./syntax
+import ./variables { Declaration, Number }
 
 // Something for the writer to mend, on the line with this number.
 pub data Problem { line: Int, message: Text }
 
 pub type Story {
-  pub readonly lines: List<Line>,  // Blank lines and comments are left out.
+  pub readonly lines: List<Line>,  // Blank lines, comments and VAR lines are left out.
   pub readonly flow: Flow,
   pub readonly names: Map<Text, Size>,
-  pub readonly mistakes: List<Problem>,  // A story that has any isn't fit to play.
+  pub readonly starting_values: Map<Text, Number>,  // This has every variable.
+  pub readonly mistakes: List<Problem>,             // A story that has any isn't fit to play.
 }
   // The flow was worked out from these lines.
   claim @flow.marks.size == @lines.size
@@ -25,19 +27,25 @@ pub type Story {
   }
 
 pub fn Story.parse(source: Str) -> Story uses nothing {
-  var mistakes = List<Problem>()
-  parsed = parse_lines(source.trim_prefix("\u{feff}"), edit mistakes)
+  var mistakes = List<Problem>(), declared = List<Declaration>()
+  parsed = parse_lines(source.trim_prefix("\u{feff}"), edit declared, edit mistakes)
   check_depths(parsed, edit mistakes)
-  names = index_names(parsed, edit mistakes)
+  check_repeats(parsed, edit declared, edit mistakes)
+  names = index_names(parsed)
+  starting_values = Map.of(declared, variable => (variable.name, variable.start))
   check_conditions(parsed, names, edit mistakes)
   mistakes.sort_by(mistake => mistake.line)
 
   marks = parsed.map(line => line.mark())
-  Story { lines: parsed, flow: Flow(marks), names, mistakes }
+  Story { lines: parsed, flow: Flow(marks), names, starting_values, mistakes }
 }
 
-fn parse_lines(source: Str, edit mistakes: List<Problem>) -> List<Line> {
-  var parsed = List<Line>(), follows_blank = false, passage: Text? = none
+fn parse_lines(
+  source: Str,
+  edit declared: List<Declaration>,
+  edit mistakes: List<Problem>,
+) -> List<Line> {
+  var parsed = List<Line>(), follows_blank = false, passage: Text? = none, has_begun = false
   for index, whole in source.lines() {
     has_control = whole.chars.any(c => c != '\t' and Int(c) is 0..=31 | 127..=159)
     if has_control {
@@ -49,7 +57,11 @@ fn parse_lines(source: Str, edit mistakes: List<Problem>) -> List<Line> {
     if content.is_blank() { continue }
 
     var line = Line { number: index + 1, starts_paragraph: follows_blank }
-    line.parse(content) catch e {
+    declaration = variables.after_keyword(content)
+    match declaration {
+      some(rest) => variables.declare(line.number, rest, edit declared)
+      none => line.parse(content)
+    } catch e {
       line.text = prose.salvage_jumps(content)
       message: Text = match e {
         syntax.BadLine(bad) => bad.message
@@ -62,7 +74,16 @@ fn parse_lines(source: Str, edit mistakes: List<Problem>) -> List<Line> {
 
     if line.role is :heading { passage = line.name }
     line.passage = passage
-    parsed.push(line)
+
+    // A VAR line is like a comment, but the check has to see any jumps on a malformed one.
+    if declaration is not none {
+      if not prose.jumps(line.text).is_empty() { parsed.push(line) }
+      continue
+    }
+
+    // A passage that has only such lines above it still begins the story.
+    if line.role is :heading and not has_begun { parsed.insert(0, line) } else { parsed.push(line) }
+    has_begun = true
     follows_blank = false
   }
 
@@ -103,7 +124,27 @@ fn check_depths(parsed: [Line], edit mistakes: List<Problem>) {
   }
 }
 
-fn index_names(parsed: [Line], edit mistakes: List<Problem>) -> Map<Text, Size> {
+// A name belongs to the first line that has it, so this drops any later declaration.
+fn check_repeats(parsed: [Line], edit declared: List<Declaration>, edit mistakes: List<Problem>) {
+  var named = declared.map(variable => (variable.line, variable.name))
+  for line in parsed {
+    if line.name is some(name) { named.push((line.number, name)) }
+  }
+
+  named.sort()
+  var first_lines = Map<Text, Int>()
+  for (line, name) in named {
+    if first_lines.get(name) is some(first) {
+      mistakes.push(Problem { line, message: "the name '{name}' is already used on line {first}" })
+    } else {
+      first_lines[name] = line
+    }
+  }
+
+  declared.retain(variable => first_lines.get(variable.name) == variable.line)
+}
+
+fn index_names(parsed: [Line]) -> Map<Text, Size> {
   claim every name, at in result { at < parsed.size and parsed[at].name == name }
   claim every line in parsed {
     if line.name is some(name) { result.has(name) }
@@ -112,12 +153,7 @@ fn index_names(parsed: [Line], edit mistakes: List<Problem>) -> Map<Text, Size> 
   var names = Map<Text, Size>()
   for at, line in parsed {
     name = line.name else continue
-    if names.get(name) is some(first) {
-      message = "the name '{name}' is already used on line {parsed[first].number}"
-      mistakes.push(Problem { line: line.number, message })
-    } else {
-      names[name] = at
-    }
+    if not names.has(name) { names[name] = at }
   }
 
   names
@@ -141,7 +177,8 @@ pub fn Story.choice_at(self, line: Size) -> read Choice {
 // Whether a jump may name this: the end, a passage or a rejoining point.
 pub spec fn Story.is_jump_target(self, name: Str) -> Bool {
   name == syntax.end_name
-    or (@names.get(name) is some(at)
+    or (not @starting_values.has(name)
+      and @names.get(name) is some(at)
       and @lines.get(at) is some(line)
       and line.role is not :choice(_))
 }
@@ -155,6 +192,11 @@ pub fn Story.destination(self, from: Line, target: Str) -> Size? {
   }
 
   if target == syntax.end_name { return none }
+  if @starting_values.has(target) {
+    message = "broken jump: '{target}' is a variable, and not a passage or a rejoining point"
+    fail Problem { line: from.number, message }
+  }
+
   at = @names.get(target)
     else fail Problem { line: from.number, message: "broken jump: nothing is named '{target}'" }
 

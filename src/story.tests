@@ -162,3 +162,39 @@ test "a mark that touches a brace is kept as text, or else is its line's one mis
     }
   }
 }
+
+test "a VAR line gives a starting value, and is otherwise like a comment" {
+  story =
+    Story.parse("VAR a = 5\n== top\nOne.\n\n VAR\u{a0}b=-1000000000 // note\nTwo.\nVAR é_2 = 007")
+  expect story.mistakes.is_empty()
+  expect story.starting_values.map((name, start) => "{name} {start}")
+    == ["a 5", "b -1000000000", "é_2 7"]
+  expect story.lines.map(line => (line.number, line.starts_paragraph))
+    == [(2, true), (3, false), (6, true)]
+}
+
+test "VAR is prose unless it's the whole of a line's first word" {
+  story = Story.parse(
+    each(`\VAR a = 1`, "VARY a = 1", "VAR, a = 1", "var a = 1", "- VAR a = 1", "VAR\u{200b}a = 1")
+  )
+  expect story.lines.size == 1 and story.starting_values.is_empty() and story.mistakes.is_empty()
+}
+
+const malformed = "write a variable as VAR name = number"
+
+test "a malformed VAR line still declares a readable name" {
+  source = "VAR a{each("", " 5", " =", " = lots", " = 1 + 2", " = 1.5", " = +1", " = --1", " == 1", " = 1_000", " = 1000000001", " = -1000000001", " = 99999999999999999999")}"
+  expect mistakes(source) == ["1: {malformed}"]
+  expect Story.parse(source).starting_values.keys() == ["a"]
+}
+
+test "a variable needs a name that isn't reserved, and doesn't begin with a digit" {
+  expect mistakes(each("VAR", "VAR = 1", "VAR 2a = 1", "VAR ٣ = 1", "VAR 12 = 1\n== 12"))
+    == ["1: {malformed}"]
+  expect mistakes("VAR not = 1") == ["1: 'not' is reserved, so it can't be a name"]
+}
+
+test "variables and places share their names" {
+  expect mistakes("{each("VAR a = 1", "== a")}\n{each("VAR a = 2", "- (a)")}\n* (a) Go")
+    == ["2: the name 'a' is already used on line 1", "3: the name 'a' is already used on line 1"]
+}

@@ -19,6 +19,11 @@ pub fn is_blank(c: Char) -> Bool {
 
 pub fn skip_blanks(edit input: Scanner) { _ = input.eat_chars_while(c => is_blank(c)) }
 
+// Skips any blanks, and returns whether they part two words, which zero-width characters don't.
+pub fn eat_space(edit input: Scanner) -> Bool {
+  input.eat_chars_while(c => is_blank(c)).chars.any(c => c.is_space())
+}
+
 // Reads the symbol if it comes next, after any blanks.
 pub fn eat_symbol(edit input: Scanner, symbol: Str) -> Bool {
   skip_blanks(edit input)
@@ -39,7 +44,7 @@ fn is_name_char(c: Char) -> Bool {
     or unicode.category(c) is :nonspacing_mark | :spacing_mark | :enclosing_mark
 }
 
-// Fails unless a passage, a choice or a rejoining point may have this name.
+// Fails unless a place or a variable may have this name.
 pub fn check_name(name: Str) {
   if name == end_name or name is "and" | "or" | "not" {
     fail BadLine { message: "'{name}' is reserved, so it can't be a name" }
