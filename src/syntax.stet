@@ -44,9 +44,11 @@ fn is_name_char(c: Char) -> Bool {
     or unicode.category(c) is :nonspacing_mark | :spacing_mark | :enclosing_mark
 }
 
+pub fn is_keyword(word: Str) -> Bool { word is "and" | "or" | "not" }
+
 // Fails unless a place or a variable may have this name.
 pub fn check_name(name: Str) {
-  if name == end_name or name is "and" | "or" | "not" {
+  if name == end_name or is_keyword(name) {
     fail BadLine { message: "'{name}' is reserved, so it can't be a name" }
   }
 }
