@@ -105,3 +105,8 @@ test "a malformed VAR line hides no broken jump, and cuts off no passage" {
   expect listed(["VAR says no. -> b", "== a", "== b"]) == ["1: {malformed}"]
   expect listed(["== a", "VAR says no. -> b", "== b"]) == ["2: {malformed}"]
 }
+
+test "a choice whose text is a sum has words to show" {
+  expect listed([`+ [{1}] -> a`, "+ -> b", "== a", "== b"])
+    == ["4: nothing leads to the passage 'b'"]
+}

@@ -1,7 +1,7 @@
 // Parses one line of a story: the marks that begin it, its name, and its text.
 import scan { Scanner }
 import unicode
-import ./conditions { Condition, VisitTest }
+import ./conditions { Condition }
 import ./flow { Mark }
 import ./prose { Piece }
 import ./syntax { BadLine }
@@ -12,6 +12,7 @@ pub data Line {
   passage: Text? = none,  // The name of the passage that the line is in.
   role: Role = :prose,
   has_unclear_marks: Bool = false,  // Any of its marks may be meant as text, so `role` is a guess.
+  has_control: Bool = false,        // Whether it has a control character, which is a mistake.
   name: Text? = none,
   text: List<Piece> = [],  // For a choice, this is the part that's only told once it's taken.
 }
@@ -50,15 +51,10 @@ pub fn Line.mark(self) -> Mark {
   }
 }
 
-// Returns all that the line's conditions ask.
-pub fn Line.visit_tests(self) -> List<VisitTest> {
-  var tests = List<VisitTest>()
-  if @role is :choice(choice) {
-    if choice.condition is some(condition) { tests = condition.tests() }
-    tests += prose.visit_tests(choice.lead) + prose.visit_tests(choice.menu_only)
-  }
-
-  tests + prose.visit_tests(@text)
+// Returns every piece on the line, in its menu text too, however deeply it's nested.
+pub fn Line.pieces(self) -> List<read Piece> {
+  :choice(choice) = @role else return prose.flatten(@text)
+  prose.flatten(choice.lead) + prose.flatten(choice.menu_only) + prose.flatten(@text)
 }
 
 // Fills in a new line from its source, which has no comment or outer spaces. The role is set even

@@ -2,22 +2,26 @@
 import ./conditions { Condition }
 import ./paragraphs { Fragment }
 import ./prose { Order, Piece }
+import ./sums { Values }
+import ./variables { Number }
 
 pub type Narrator {
-  pub readonly visits: Map<Text, Int> = Map(),
+  pub readonly values: Values,
   // Each phrase's next alternative, by line and offset.
   positions: Map<(Size, Size), Size> = Map(),
 }
 
-pub fn Narrator.new() -> Narrator { Narrator {} }
+pub fn Narrator.new(starting_values: Map<Text, Number>) -> Narrator {
+  Narrator { values: Values { variables: starting_values } }
+}
 
-pub fn Narrator.count_visit(edit self, name: Str) { @visits.increment(name) }
+pub fn Narrator.count_visit(edit self, name: Str) { @values.visits.increment(name) }
 
 // Whether the two agree on this condition, and still will after the same further visits.
 pub fn Narrator.answers_like(self, other: Narrator, condition: Condition) -> Bool {
   condition.tests().all(test => {
-    mine = @visits.get(test.name) else 0
-    theirs = other.visits.get(test.name) else 0
+    mine = @values.visits.get(test.name) else 0
+    theirs = other.values.visits.get(test.name) else 0
     mine == theirs or min(mine, theirs) > test.count
   })
 }
@@ -25,7 +29,7 @@ pub fn Narrator.answers_like(self, other: Narrator, condition: Condition) -> Boo
 // Likewise, whether they agree on which of this piece's alternatives to tell.
 pub fn Narrator.picks_like(self, other: Narrator, line: Size, piece: Piece) -> Bool {
   match piece {
-    :words(_) | :glue | :jump(_) => true
+    :words(_) | :glue | :jump(_) | :sum(_) => true
     :conditional(condition, _) => @answers_like(other, condition)
     :phrase(phrase, _) =>
       @positions.get((line, phrase.offset)) == other.positions.get((line, phrase.offset))
@@ -36,12 +40,12 @@ pub fn Narrator.picks_like(self, other: Narrator, line: Size, piece: Piece) -> B
 pub fn Narrator.tell(edit self, line: Size, pieces: [Piece], edit told: List<Fragment>) -> Text? {
   from pieces
 
-  claim if result is some(target) { prose.has_jump(pieces, target) }
-  claim identical(@visits, old @visits)
+  claim if succeeds and result is some(target) { prose.has_jump(pieces, target) }
+  claim identical(@values, old @values)
 
   // It adds the text's own words, and never breaks a paragraph.
   claim every fragment in old told { told.has(fragment) }
-  claim if result is none {
+  claim if succeeds and result is none {
     every piece in pieces {
       if piece is :words(text) { told.has(:words(text)) }
     }
@@ -54,8 +58,9 @@ pub fn Narrator.tell(edit self, line: Size, pieces: [Piece], edit told: List<Fra
       :words(text) => told.push(:words(text))
       :glue => told.push(:glue)
       :jump(target) => return target
+      :sum(sum) => told.push(:number(sum.value(@values)))
       :conditional(condition, alternatives) => {
-        chosen = alternatives[if condition.holds(@visits) { 0 } else { 1 }]
+        chosen = alternatives[if condition.holds(@values.visits) { 0 } else { 1 }]
         if @tell(line, chosen, edit told) is some(target) { return target }
       }
       :phrase(phrase, alternatives) => {

@@ -3,6 +3,7 @@ import unicode
 
 pub type Fragment =
   | words(Str)  // This is borrowed from the story, so a loop doesn't copy its prose on each lap.
+  | number(Int)
   | line_break  // This becomes a space.
   | paragraph_break
   | glue  // This cancels the breaks on both sides of it, but keeps written spaces.
@@ -88,7 +89,20 @@ fn Paragraph.spaced(self) -> Text {
 }
 
 pub spec fn has_words(fragments: [Fragment]) -> Bool {
-  any fragment in fragments { fragment is :words(text) and not text.is_blank() }
+  any fragment in fragments {
+    fragment is :number(_) or (fragment is :words(text) and not text.is_blank())
+  }
+}
+
+// Adds text that isn't blank, and begins a new gap after it.
+fn add_words(edit paragraphs: List<Paragraph>, edit gap: Gap, text: Str) {
+  (leading, rest) = unicode.split_prefix_where(text, c => c.is_space())
+  (words, trailing) = unicode.split_suffix_where(rest, c => c.is_space())
+  gap.add(leading)
+  if paragraphs.is_empty() or gap.separates_paragraphs() { paragraphs.push(Paragraph {}) }
+  paragraphs[paragraphs.size - 1].add(gap, words)
+  gap = Gap {}
+  gap.add(trailing)
 }
 
 pub fn join(fragments: [Fragment]) -> List<Text> {
@@ -109,15 +123,8 @@ pub fn join(fragments: [Fragment]) -> List<Text> {
       :paragraph_break => gap.has_paragraph_break = true
       :glue => gap.has_glue = true
       :words(text) if text.is_blank() => gap.add(text)
-      :words(text) => {
-        (leading, rest) = unicode.split_prefix_where(text, c => c.is_space())
-        (words, trailing) = unicode.split_suffix_where(rest, c => c.is_space())
-        gap.add(leading)
-        if paragraphs.is_empty() or gap.separates_paragraphs() { paragraphs.push(Paragraph {}) }
-        paragraphs[paragraphs.size - 1].add(gap, words)
-        gap = Gap {}
-        gap.add(trailing)
-      }
+      :words(text) => add_words(edit paragraphs, edit gap, text)
+      :number(number) => add_words(edit paragraphs, edit gap, "{number}")
     }
   }
 

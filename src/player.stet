@@ -5,6 +5,7 @@ import ./narrator { Narrator }
 import ./paragraphs { Fragment }
 import ./prose
 import ./story { Problem, Story }
+import ./sums { SumError }
 import ./tally { Tally }
 import ./trail { Step }
 
@@ -22,7 +23,7 @@ pub type Player {
   pub readonly menu: List<Offer> = [],     // This is empty once the story has stopped.
   pub readonly problem: Problem? = none,   // What stopped the story, unless it reached an end.
   pub readonly spent: Set<Size> = Set(),   // The once-only choices that have been taken.
-  narrator: Narrator = Narrator(),
+  narrator: Narrator,
   line_limit: LineLimit,
   tally: Tally = Tally(),
   pub readonly steps: ProofOnly<List<Step>> = proof_only([]),
@@ -119,7 +120,7 @@ pub fn Player.new(story: Story, line_limit: LineLimit = max_turn_lines) -> Playe
   claim terminates
   claim result.steps.size <= 1_000_000
 
-  var player = Player { story, line_limit }
+  var player = Player { story, narrator: Narrator(story.starting_values), line_limit }
   if not story.lines.is_empty() {
     player.play_from(0) catch e { player.problem = e }
   }
@@ -179,6 +180,10 @@ fn Player.stop_runaway(edit self, at: Size, message: Str) -> Problem {
   Problem { line: @story.lines[at].number, message }
 }
 
+fn sum_problem(story: Story, at: Size, reason: SumError) -> Problem {
+  Problem { line: story.lines[at].number, message: reason.message }
+}
+
 // Offers the menu that begins at this line. If it's empty, returns the line to play instead.
 fn Player.open_menu(edit self, first: Size) -> Size? {
   proved require @menu.is_empty() and @place() == first
@@ -225,7 +230,7 @@ fn Player.open_menu(edit self, first: Size) -> Size? {
 
 fn Player.is_allowed(self, line: Size) -> Bool {
   condition = @story.choice_at(line).condition else return true
-  condition.holds(@narrator.visits)
+  condition.holds(@narrator.values.visits)
 }
 
 // Puts each of these choices on the menu, unless it has no text to show.
@@ -237,14 +242,14 @@ fn Player.offer(edit self, available: [Size]) {
 
   proved require @menu.is_empty()
   proved require every at in 1..available.size { available[at - 1] < available[at] }
-  claim identical(@narrator.visits, old @narrator.visits)
+  claim identical(@narrator.values, old @narrator.values)
   claim every offer in @menu { available.has(offer.line) }
   claim every line in available {
-    if always_has_text(@story, line) { @offers(line) }
+    if succeeds and always_has_text(@story, line) { @offers(line) }
   }
 
   for at, line in available {
-    invariant identical(@narrator.visits, old @narrator.visits)
+    invariant identical(@narrator.values, old @narrator.values)
     invariant every offer in @menu { available[..at].has(offer.line) }
     invariant if @menu.last() is some(offer) { at > 0 and offer.line <= available[at - 1] }
     invariant every done in available[..at] {
@@ -255,8 +260,14 @@ fn Player.offer(edit self, available: [Size]) {
 
     choice = @story.choice_at(line)
     var lead = List<Fragment>(), menu_only = List<Fragment>()
-    _ = @narrator.tell(line, choice.lead, edit lead)
-    _ = @narrator.tell(line, choice.menu_only, edit menu_only)
+    {
+      _ = @narrator.tell(line, choice.lead, edit lead)
+      _ = @narrator.tell(line, choice.menu_only, edit menu_only)
+    } catch e {
+      @menu = []
+      fail sum_problem(@story, line, e)
+    }
+
     if paragraphs.join(lead + menu_only) is [text] { @menu.push(Offer { line, text, lead }) }
   }
 }
@@ -293,7 +304,11 @@ fn Player.play_line(edit self, at: Size) -> Size? {
   if line.name is some(name) { @narrator.count_visit(name) }
 
   if line.starts_paragraph and line.role is not :choice(_) { @told.push(:paragraph_break) }
-  jump = @narrator.tell(at, line.text, edit @told)
+  jump = @narrator.tell(at, line.text, edit @told) catch e {
+    @steps = proof_only(@steps + [Step { line: at, jump: none }])
+    fail sum_problem(@story, at, e)
+  }
+
   @told.push(:line_break)
   @steps = proof_only(@steps + [Step { line: at, jump }])
 

@@ -174,3 +174,26 @@ test "a jump into the middle of a passage is a visit to it, unless it comes from
   expect turn(source, [1]) == "First time. / [Stay] / [Go round]"
   expect turn(source, [1, 2]) == "Back again. / [Stay] / [Go round]"
 }
+
+test "a sum is told as a word, in prose or a menu" {
+  source = [
+    "VAR t = -12",
+    "== a",
+    `It's {t}°, or ( {t / 5} ).`,
+    `+ Visit {a}[ or {a + 1}] -> a`,
+    `+ [{t}]`,
+  ].join("\n")
+  expect turn(source) == "It's -12°, or (-2). / [Visit 1 or 2] / [-12]"
+  expect turn(source, [1]) == "Visit 1 / It's -12°, or (-2). / [Visit 2 or 3] / [-12]"
+}
+
+test "a phrase that looks like a sum is still words" {
+  expect turn("VAR n = 1\n" + `{n|2} {&n + 1} {!-n} {n = 2|}`) == "n n + 1 -n n = 2"
+}
+
+test "an error in a sum keeps the text so far, and offers no menu" {
+  expect turn("One.\nTwo \{1 / 0} three. -> END\n* Go") == "One. Two / 2: this divides by zero"
+  expect turn("One.\n* Go\n* {each(`Pay {100000 * 100000}`, `[{100000 * 100000}]`)}")
+    == "One. / 3: a number here goes beyond a billion"
+  expect turn(`{Fine.|{1 / 0}}`) == "Fine."
+}

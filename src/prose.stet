@@ -1,12 +1,14 @@
 // Parses the text of a line, which is all that follows its marks.
 import scan { Scanner }
-import ./conditions { Condition, VisitTest }
+import ./conditions { Condition }
+import ./sums { Sum }
 import ./syntax { BadLine }
 
 pub type Piece =
   | words(Text)
   | glue
   | jump(target: Text)
+  | sum(Sum)
   | conditional(Condition, Alternatives)  // The first is for when it holds, and the second if not.
   | phrase(Phrase, Alternatives)
 
@@ -85,10 +87,21 @@ fn parse_braces(edit input: Scanner) -> Piece {
 
   if input.eat("&") { return parse_phrase(edit input, :cycle) }
   if input.eat("!") { return parse_phrase(edit input, :once) }
+  if read_arithmetic(edit input) is some(piece) { return piece }
   match read_condition(edit input, ":") {
     some(condition) => parse_conditional(edit input, condition)
     none => parse_phrase(edit input, :sequence)
   }
+}
+
+// Reads a sum and its closing brace, if they come next.
+fn read_arithmetic(edit input: Scanner) -> Piece? {
+  var ahead = input
+  source = ahead.eat_until_one_of(never_in_condition)
+  if not ahead.eat(`}`) { return none }
+  piece = Piece.sum(try sums.parse(source))
+  input = ahead
+  piece
 }
 
 fn parse_phrase(edit input: Scanner, order: Order) -> Piece {
@@ -175,16 +188,27 @@ fn parse_words(edit input: Scanner, stops: Str) -> Text {
 // Returns the text that a piece may choose from.
 pub fn Piece.alternatives(self) -> [List<Piece>] {
   match self {
-    :words(_) | :glue | :jump(_) => []
+    :words(_) | :glue | :jump(_) | :sum(_) => []
     :conditional(_, alternatives) | :phrase(_, alternatives) => alternatives
   }
+}
+
+// Returns every piece in the order that it's written, however deeply it's nested.
+pub fn flatten(pieces: [Piece]) -> List<read Piece> {
+  var all = List<read Piece>()
+  for piece in pieces {
+    all.push(piece)
+    for inner in piece.alternatives() { all.append(flatten(inner)) }
+  }
+
+  all
 }
 
 // Whether a jump to this name is written anywhere in the text.
 pub spec fn has_jump(pieces: [Piece], target: Str) -> Bool {
   any piece in pieces {
     match piece {
-      :words(_) | :glue => false
+      :words(_) | :glue | :sum(_) => false
       :jump(name) => name == target
       :conditional(_, alternatives) | :phrase(_, alternatives) => any inner in alternatives {
         has_jump(inner, target)
@@ -232,7 +256,7 @@ pub fn always_jumps(pieces: [Piece]) -> Bool { pieces.any(piece => piece.always_
 fn Piece.always_jumps(self) -> Bool {
   match self {
     :jump(_) => true
-    :words(_) | :glue => false
+    :words(_) | :glue | :sum(_) => false
     :phrase(phrase, _) if phrase.order == :once => false
     :conditional(_, alternatives) | :phrase(_, alternatives) =>
       alternatives.all(inner => always_jumps(inner))
@@ -243,6 +267,7 @@ fn Piece.always_jumps(self) -> Bool {
 pub fn always_has_words(pieces: [Piece]) -> Bool {
   pieces.any(piece => match piece {
     :words(text) => not text.is_blank()
+    :sum(_) => true
     :jump(_) | :glue => false
     :phrase(phrase, _) if phrase.order == :once => false
     :conditional(_, alternatives) | :phrase(_, alternatives) =>
@@ -254,17 +279,7 @@ pub fn always_has_words(pieces: [Piece]) -> Bool {
 pub fn may_have_words(pieces: [Piece]) -> Bool {
   pieces.any(piece => match piece {
     :words(text) => not text.is_blank()
+    :sum(_) => true
     else => piece.alternatives().any(inner => may_have_words(inner))
   })
-}
-
-// Returns all that the conditions in this text ask.
-pub fn visit_tests(pieces: [Piece]) -> List<VisitTest> {
-  var tests = List<VisitTest>()
-  for piece in pieces {
-    if piece is :conditional(condition, _) { tests.append(condition.tests()) }
-    for inner in piece.alternatives() { tests.append(visit_tests(inner)) }
-  }
-
-  tests
 }

@@ -23,6 +23,8 @@ test "a choice's text is split at its brackets, or else at its jump" {
 
 test "malformed text is refused" {
   expect pieces(each("->", "-> hall now", `oops \`)) fails BadLine { .. }
-  expect pieces(each(`{a: b`, `a}`, `{a}`, `{a: b|c|d}`)) fails BadLine { .. }
+  expect pieces(
+    each(`{a: b`, `a}`, `{a b}`, `{}`, `{1 +}`, `{(1)}`, `{a == 1}`, `{a: b|c|d}`)
+  ) fails BadLine { .. }
   expect choice(each("[Go", "Go]", "[Go -> hall]", "Go -> hall [on]")) fails BadLine { .. }
 }

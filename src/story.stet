@@ -3,6 +3,7 @@ import unicode
 import ./flow { Flow }
 import ./lines { Choice, Line }
 import ./prose
+import ./scope { Scope }
 import ./syntax
 import ./variables { Declaration, Number }
 
@@ -33,7 +34,7 @@ pub fn Story.parse(source: Str) -> Story uses nothing {
   check_repeats(parsed, edit declared, edit mistakes)
   names = index_names(parsed)
   starting_values = Map.of(declared, variable => (variable.name, variable.start))
-  check_conditions(parsed, names, edit mistakes)
+  check_names(parsed, Scope { places: names, variables: starting_values }, edit mistakes)
   mistakes.sort_by(mistake => mistake.line)
 
   marks = parsed.map(line => line.mark())
@@ -56,7 +57,7 @@ fn parse_lines(
     content = unicode.trim(without_comment(whole))
     if content.is_blank() { continue }
 
-    var line = Line { number: index + 1, starts_paragraph: follows_blank }
+    var line = Line { number: index + 1, starts_paragraph: follows_blank, has_control }
     declaration = variables.after_keyword(content)
     match declaration {
       some(rest) => variables.declare(line.number, rest, edit declared)
@@ -159,13 +160,9 @@ fn index_names(parsed: [Line]) -> Map<Text, Size> {
   names
 }
 
-fn check_conditions(parsed: [Line], names: Map<Text, Size>, edit mistakes: List<Problem>) {
+fn check_names(parsed: [Line], known: Scope, edit mistakes: List<Problem>) {
   for line in parsed {
-    for name in Set.of(line.visit_tests().map(test => test.name)) {
-      if names.has(name) { continue }
-      message = "a condition asks about '{name}', but nothing has that name"
-      mistakes.push(Problem { line: line.number, message })
-    }
+    for message in known.mistakes(line) { mistakes.push(Problem { line: line.number, message }) }
   }
 }
 

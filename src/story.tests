@@ -1,4 +1,5 @@
 import ./author
+import ./conditions { Condition }
 
 fn mistakes(source: Str) -> List<Text> {
   Story.parse(source).mistakes.map(mistake => "{mistake.line}: {mistake.message}")
@@ -76,6 +77,16 @@ test "a zero-width character doesn't part marks from a word, and isn't taken out
   expect Story.parse(source).lines.map(line => line.text) == [[:words(source)]]
 }
 
+fn conditions_on(line: Line) -> List<Condition> {
+  var found = List<Condition>()
+  if line.role is :choice(choice) and choice.condition is some(condition) { found.push(condition) }
+  for piece in line.pieces() {
+    if piece is :conditional(condition, _) { found.push(condition) }
+  }
+
+  found
+}
+
 test "a story that looks the same has the same marks, names, jumps and conditions" {
   set_time_limit(120s)
   space =
@@ -90,7 +101,7 @@ test "a story that looks the same has the same marks, names, jumps and condition
       twin = plain.lines[at]
       expect line.name == twin.name and line.starts_paragraph == twin.starts_paragraph
       expect prose.jumps(line.text) == prose.jumps(twin.text)
-      expect line.visit_tests() == twin.visit_tests()
+      expect conditions_on(line) == conditions_on(twin)
     }
   }
 }
@@ -197,4 +208,9 @@ test "a variable needs a name that isn't reserved, and doesn't begin with a digi
 test "variables and places share their names" {
   expect mistakes("{each("VAR a = 1", "== a")}\n{each("VAR a = 2", "- (a)")}\n* (a) Go")
     == ["2: the name 'a' is already used on line 1", "3: the name 'a' is already used on line 1"]
+}
+
+test "an unknown name in a sum is listed once for its line" {
+  expect mistakes(each(`{x}`, `{1 + 2 * -x} {x}`, `* Pay {x}`, `* [{x}]`, `- (a) {a: {b|{a / x}}}`))
+    == ["1: nothing is named 'x'"]
 }
