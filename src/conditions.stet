@@ -1,14 +1,15 @@
-// Conditions ask how often named places have been visited, as in `lamp and cellar < 3`.
+// Conditions compare visits and variables, as in `lamp and coins < 3 * cellar`.
 import scan { Scanner }
+import ./sums { Sum, Values }
 import ./syntax { BadLine }
 
 pub type Condition =
-  | visits(VisitTest)
+  | compare(Test)
   | negation(Condition)
   | all(List<Condition>)
   | any(List<Condition>)
 
-pub data VisitTest { name: Text, comparison: Comparison, count: Int }
+pub data Test { left: Sum, comparison: Comparison, right: Sum }
 
 // Each symbol comes before any that it begins with, since they're tried in order.
 pub table Comparison | symbol: Str {
@@ -20,34 +21,40 @@ pub table Comparison | symbol: Str {
   more               | ">"
 }
 
-fn VisitTest.passes(self, visits: Int) -> Bool {
+fn Test.passes(self, values: Values) -> Bool {
+  left = @left.value(values)
+  right = @right.value(values)
   match @comparison {
-    :equal => visits == @count
-    :unequal => visits != @count
-    :at_most => visits <= @count
-    :at_least => visits >= @count
-    :fewer => visits < @count
-    :more => visits > @count
+    :equal => left == right
+    :unequal => left != right
+    :at_most => left <= right
+    :at_least => left >= right
+    :fewer => left < right
+    :more => left > right
   }
 }
 
-// A name that isn't in `visits` hasn't been visited.
-pub fn Condition.holds(self, visits: Map<Text, Int>) -> Bool {
+pub fn Test.names(self) -> List<Text> { @left.names() + @right.names() }
+
+// Stops once the answer is known, so a sum after that can't fail.
+pub fn Condition.holds(self, values: Values) -> Bool {
   match self {
-    :visits(test) => test.passes(visits.get(test.name) else 0)
-    :negation(inner) => not inner.holds(visits)
-    :all(parts) => parts.all(part => part.holds(visits))
-    :any(parts) => parts.any(part => part.holds(visits))
+    :compare(test) => test.passes(values)
+    :negation(inner) => not inner.holds(values)
+    :all(parts) => parts.all(part => part.holds(values))
+    :any(parts) => parts.any(part => part.holds(values))
   }
 }
 
-pub fn Condition.tests(self) -> List<VisitTest> {
+pub fn Condition.tests(self) -> List<read Test> {
   match self {
-    :visits(test) => [test]
+    :compare(test) => [test]
     :negation(inner) => inner.tests()
     :all(parts) | :any(parts) => parts.flat_map(part => part.tests())
   }
 }
+
+pub fn Condition.names(self) -> List<Text> { @tests().flat_map(test => test.names()) }
 
 pub fn parse(source: Str) -> Condition {
   var input = scan.new(source)
@@ -72,22 +79,36 @@ fn parse_term(edit input: Scanner) -> Condition {
   max_depth syntax.max_nesting + 1  // The name in the middle is a term too.
 
   if eat_keyword(edit input, "not") { return :negation(parse_term(edit input)) }
-  if not syntax.eat_symbol(edit input, "(") { return :visits(parse_test(edit input)) }
+  if not syntax.eat_symbol(edit input, "(") { return :compare(parse_test(edit input)) }
   inner = parse_any(edit input)
   if not syntax.eat_symbol(edit input, ")") { fail expected(input, "a )") }
   inner
 }
 
-fn parse_test(edit input: Scanner) -> VisitTest {
-  name = syntax.read_name(edit input)
-  if name.is_empty() { fail expected(input, "a name") }
+fn parse_test(edit input: Scanner) -> Test {
+  left = parse_left(edit input)
   for comparison in Comparison.all {
     if not syntax.eat_symbol(edit input, comparison.symbol) { continue }
-    count = syntax.read_name(edit input).to_int() else fail expected(input, "a number of visits")
-    return VisitTest { name, comparison, count }
+    right = sums.read_sum(edit input) else fail expected(input, "a number of visits")
+    if right.lone_operand() is some(:too_large) { fail expected(input, "a number of visits") }
+    return Test { left, comparison, right }
   }
 
-  VisitTest { name, comparison: :more, count: 0 }
+  Test { left, comparison: :unequal, right: Sum(:number(0)) }
+}
+
+// A word that stands alone here is a name, even if it's all digits.
+fn parse_left(edit input: Scanner) -> Sum {
+  var ahead = input
+  sum = sums.read_sum(edit ahead)
+  name = syntax.read_name(edit input)
+  if sum is some(longer) and ahead.offset() > input.offset() {
+    input = ahead
+    return longer
+  }
+
+  if name.is_empty() { fail expected(input, "a name") }
+  Sum(:name(name))
 }
 
 fn eat_keyword(edit input: Scanner, keyword: Str) -> Bool {

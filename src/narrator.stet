@@ -1,5 +1,5 @@
 // Turns a line's text into fragments, going by what has happened so far.
-import ./conditions { Condition }
+import ./conditions { Condition, Test }
 import ./paragraphs { Fragment }
 import ./prose { Order, Piece }
 import ./sums { Values }
@@ -20,10 +20,17 @@ pub fn Narrator.count_visit(edit self, name: Str) { @values.visits.increment(nam
 // Whether the two agree on this condition, and still will after the same further visits.
 pub fn Narrator.answers_like(self, other: Narrator, condition: Condition) -> Bool {
   condition.tests().all(test => {
-    mine = @values.visits.get(test.name) else 0
-    theirs = other.values.visits.get(test.name) else 0
-    mine == theirs or min(mine, theirs) > test.count
+    (@is_settled(test) and other.is_settled(test))
+      or test.names().all(name => @values.get(name) == other.values.get(name))
   })
+}
+
+// Visits only rise, so once they've passed a written number, more of them make no difference.
+fn Narrator.is_settled(self, test: Test) -> Bool {
+  test.left.lone_operand() is some(:name(name))
+    and test.right.lone_operand() is some(:number(count))
+    and @values.visits.get(name) is some(visits)
+    and visits > count
 }
 
 // Likewise, whether they agree on which of this piece's alternatives to tell.
@@ -60,7 +67,7 @@ pub fn Narrator.tell(edit self, line: Size, pieces: [Piece], edit told: List<Fra
       :jump(target) => return target
       :sum(sum) => told.push(:number(sum.value(@values)))
       :conditional(condition, alternatives) => {
-        chosen = alternatives[if condition.holds(@values.visits) { 0 } else { 1 }]
+        chosen = alternatives[if condition.holds(@values) { 0 } else { 1 }]
         if @tell(line, chosen, edit told) is some(target) { return target }
       }
       :phrase(phrase, alternatives) => {

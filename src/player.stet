@@ -94,6 +94,10 @@ spec fn Player.must_offer(self, line: Size) -> Bool {
     and @is_allowed(line)
 }
 
+spec fn Player.is_allowed(self, line: Size) -> Bool {
+  @ask_condition(line) catch _ { false }
+}
+
 // Whether every choice that has been told, from this step on, is a fallback.
 spec fn Player.only_falls_back(self, from: Int) -> Bool {
   every at, step in @steps {
@@ -205,7 +209,7 @@ fn Player.open_menu(edit self, first: Size) -> Size? {
     if @must_offer(line) { choices.has(line) }
   }
 
-  available = choices.filter(line => not @spent.has(line) and @is_allowed(line))
+  available = @available(choices)
   prove every line: Size {
     if @must_offer(line) { available.has(line) }
   }
@@ -228,9 +232,19 @@ fn Player.open_menu(edit self, first: Size) -> Size? {
   }
 }
 
-fn Player.is_allowed(self, line: Size) -> Bool {
+// Returns the choices that aren't spent, and whose conditions hold.
+fn Player.available(self, choices: [Size]) -> List<Size> {
+  var available = List<Size>()
+  for line in choices {
+    if not @spent.has(line) and @ask_condition(line) { available.push(line) }
+  }
+
+  available
+}
+
+fn Player.ask_condition(self, line: Size) -> Bool {
   condition = @story.choice_at(line).condition else return true
-  condition.holds(@narrator.values.visits)
+  condition.holds(@narrator.values) catch e { fail sum_problem(@story, line, e) }
 }
 
 // Puts each of these choices on the menu, unless it has no text to show.

@@ -197,3 +197,12 @@ test "an error in a sum keeps the text so far, and offers no menu" {
     == "One. / 3: a number here goes beyond a billion"
   expect turn(`{Fine.|{1 / 0}}`) == "Fine."
 }
+
+test "a sum at the start of a choice is its condition" {
+  expect turn(["VAR n = 2", `* {n - 2} Hidden`, `* {n} {n} left`].join("\n")) == "[2 left]"
+}
+
+test "an error in a choice's condition names that choice, unless it's spent" {
+  expect turn("One.\n* Go\n* \{1 / 0} {each("Stay", "-> END")}") == "One. / 3: this divides by zero"
+  expect turn("- (a)\n* \{a * 600000000} Go -> a\n* Stay", [1]) == "Go / [Stay]"
+}

@@ -31,8 +31,8 @@ pub fn Scope.mistakes(self, line: Line) -> Set<Text> {
 fn Scope.has(self, name: Str) -> Bool { @places.has(name) or @variables.has(name) }
 
 fn Scope.check_condition(self, condition: Condition, edit messages: Set<Text>) {
-  for name in condition.tests().map(test => test.name) {
-    if not @places.has(name) {
+  for name in condition.names() {
+    if not @has(name) {
       messages.add("a condition asks about '{name}', but nothing has that name")
     }
   }

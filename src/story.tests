@@ -58,8 +58,9 @@ test "a jump leads to a passage, a rejoining point or the end" {
 }
 
 test "a condition can't ask about a name that isn't there" {
-  expect mistakes(each(`{x: a}`, `* {x} A`, `* [{x or x: A}]`, `- (a) {a: {not x: b}}`))
-    == ["1: a condition asks about 'x', but nothing has that name"]
+  expect mistakes(
+    each(`{x: a}`, `* {x} A`, `* [{x or x: A}]`, `- (a) {a: {not x: b}}`, `* {1 + 1 > 2 * x} A`)
+  ) == ["1: a condition asks about 'x', but nothing has that name"]
 }
 
 test "very deep nesting is a mistake, and not a crash" {

@@ -68,6 +68,12 @@ fn Operand.value(self, values: Values) -> Int {
   }
 }
 
+pub fn Sum.new(take operand: Operand) -> Sum { Sum { first: Product { first: operand } } }
+
+pub fn Sum.lone_operand(self) -> read Operand? {
+  if @rest.is_empty() and @first.rest.is_empty() { @first.first } else { none }
+}
+
 pub fn Sum.names(self) -> List<Text> {
   @first.names() + @rest.flat_map(((_, product)) => product.names())
 }
