@@ -20,9 +20,12 @@ pub fn Narrator.count_visit(edit self, name: Str) { @values.visits.increment(nam
 // Whether the two agree on this condition, and still will after the same further visits.
 pub fn Narrator.answers_like(self, other: Narrator, condition: Condition) -> Bool {
   condition.tests().all(test => {
-    (@is_settled(test) and other.is_settled(test))
-      or test.names().all(name => @values.get(name) == other.values.get(name))
+    (@is_settled(test) and other.is_settled(test)) or @agrees_on(other, test.names())
   })
+}
+
+fn Narrator.agrees_on(self, other: Narrator, names: [Text]) -> Bool {
+  names.all(name => @values.get(name) == other.values.get(name))
 }
 
 // Visits only rise, so once they've passed a written number, more of them make no difference.
@@ -33,10 +36,11 @@ fn Narrator.is_settled(self, test: Test) -> Bool {
     and visits > count
 }
 
-// Likewise, whether they agree on which of this piece's alternatives to tell.
-pub fn Narrator.picks_like(self, other: Narrator, line: Size, piece: Piece) -> Bool {
+// Likewise, whether they agree on this piece's sum, or on which of its alternatives to tell.
+pub fn Narrator.tells_like(self, other: Narrator, line: Size, piece: Piece) -> Bool {
   match piece {
-    :words(_) | :glue | :jump(_) | :sum(_) => true
+    :words(_) | :glue | :jump(_) => true
+    :sum(sum) => @agrees_on(other, sum.names())
     :conditional(condition, _) => @answers_like(other, condition)
     :phrase(phrase, _) =>
       @positions.get((line, phrase.offset)) == other.positions.get((line, phrase.offset))

@@ -172,8 +172,11 @@ fn Player.play_from(edit self, start: Size?) {
 
     position = if @story.lines[at].role is :choice(_) { @open_menu(at) } else { @play_line(at) }
 
-    if position is some(next) and watch.is_endless(at, next, @spent.size, @narrator) {
-      fail @stop_runaway(at, "the story loops here for ever, with no choice to offer")
+    if position is some(next) { watch.follow(at, next, @spent, @narrator) }
+
+    // A sum that may yet stop the loop is given the rest of the turn to do so.
+    if watch.found is some(endless) and (not endless.may_fail or @tally.count == @line_limit) {
+      fail @stop_runaway(endless.line, "the story loops here for ever, with no choice to offer")
     }
   }
 }

@@ -1,9 +1,9 @@
 // Makes these choices, counted from 1, and describes the last turn: its paragraphs, then its menu
 // in brackets, and then any problem.
-fn turn(source: Str, numbers: [Int] = []) -> Text {
+fn turn(source: Str, numbers: [Int] = [], line_limit: LineLimit = max_turn_lines) -> Text {
   parsed = Story.parse(source)
   if parsed.mistakes.first() is some(mistake) { return "mistake: {mistake.message}" }
-  var player = Player(parsed)
+  var player = Player(parsed, line_limit)
   for number in numbers { player.choose(number - 1) }
 
   var parts = paragraphs.join(player.told) + player.menu.map(offer => "[{offer.text}]")
@@ -205,4 +205,25 @@ test "a sum at the start of a choice is its condition" {
 test "an error in a choice's condition names that choice, unless it's spent" {
   expect turn("One.\n* Go\n* \{1 / 0} {each("Stay", "-> END")}") == "One. / 3: this divides by zero"
   expect turn("- (a)\n* \{a * 600000000} Go -> a\n* Stay", [1]) == "Go / [Stay]"
+}
+
+const for_ever = "the story loops here for ever, with no choice to offer"
+const too_long = "the story runs for over a million lines here, with no choice to offer"
+
+test "a loop that a sum stops gets that sum's error, and all of its text" {
+  zero = each(`{1 / 0}`, `{1 / b:}`)
+  late = each("\{a == 200: {zero}}", "\{{"|".repeat(199)}{zero}}")
+  expect turn("- (a) x {late} -> a\n== b") == "{"x ".repeat(200)}/ 1: this divides by zero"
+  expect turn(`- (a) x {a * 5000000:} -> a`)
+    == "{"x ".repeat(201)}/ 1: a number here goes beyond a billion"
+}
+
+test "a loop is still endless if no sum has stopped it by the limit" {
+  expect turn(`- (a) {a * 2} -> a`, line_limit: 1000) == "2 / 1: {for_ever}"
+}
+
+test "a spent choice only counts as steering in a story with no variables" {
+  source = "- (a)\n* \{a < 5000} Go\n- -> a"
+  expect turn(source, [1], 1000) == "Go / 1: {too_long}"
+  expect turn("{source}\nVAR n = 0", [1], 1000) == "Go / 3: {for_ever}"
 }

@@ -194,13 +194,11 @@ pub fn Piece.alternatives(self) -> [List<Piece>] {
 }
 
 // Returns every piece in the order that it's written, however deeply it's nested.
-pub fn flatten(pieces: [Piece]) -> List<read Piece> {
-  var all = List<read Piece>()
-  for piece in pieces {
-    all.push(piece)
-    for inner in piece.alternatives() { all.append(flatten(inner)) }
-  }
+pub fn flatten(pieces: [Piece]) -> List<read Piece> { pieces.flat_map(piece => piece.flatten()) }
 
+pub fn Piece.flatten(self) -> List<read Piece> {
+  var all: List<read Piece> = [self]
+  for inner in @alternatives() { all.append(flatten(inner)) }
   all
 }
 

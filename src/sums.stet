@@ -74,6 +74,8 @@ pub fn Sum.lone_operand(self) -> read Operand? {
   if @rest.is_empty() and @first.rest.is_empty() { @first.first } else { none }
 }
 
+pub fn Sum.may_fail(self) -> Bool { @lone_operand() is none | some(:too_large) }
+
 pub fn Sum.names(self) -> List<Text> {
   @first.names() + @rest.flat_map(((_, product)) => product.names())
 }

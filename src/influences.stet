@@ -1,0 +1,70 @@
+// Collects what decides how a loop goes on, from the lines that it passes.
+import ./conditions { Condition }
+import ./flow
+import ./narrator { Narrator }
+import ./prose { Piece }
+import ./story { Story }
+
+// A choice's condition, or a pair of braces.
+pub type Influence = condition(read Condition) | piece(line: Size, read Piece)
+
+// Whether it came out at one time as it will at the other.
+pub fn Influence.is_alike(self, before: Narrator, now: Narrator) -> Bool {
+  match self {
+    :condition(condition) => before.answers_like(now, condition)
+    :piece(line, piece) => before.tells_like(now, line, piece)
+  }
+}
+
+pub type Influences {
+  story: read Story,
+  passed: Set<Size> = Set(),
+  pub readonly steering: List<Influence> = [],  // These decide where the story goes.
+  pub readonly fallible: List<Influence> = [],  // These decide whether a sum fails.
+}
+
+pub fn Influences.new(story: Story) -> Influences { Influences { story } }
+
+// The first choice of a menu stands for all of it.
+pub fn Influences.add_line(edit self, at: Size, spent: Set<Size>) {
+  if @passed.has(at) { return }
+  @passed.add(at)
+
+  story = @story
+  if story.lines[at].role is not :choice(_) { return @add_text(at, story.lines[at].text, :jumps) }
+
+  // Without variables, even what can't be told counts, so that old stories keep their errors.
+  counts_all = story.starting_values.is_empty()
+  for line in flow.menu(story.flow.marks, at) {
+    if spent.has(line) and not counts_all { continue }
+    choice = story.choice_at(line)
+    if choice.condition is some(condition) { @steering.push(:condition(condition)) }
+    @add_text(line, choice.lead, :words)
+    @add_text(line, choice.menu_only, :words)
+    if choice.is_fallback() or counts_all { @add_text(line, story.lines[line].text, :jumps) }
+  }
+}
+
+// A menu's words decide whether a choice is offered. Elsewhere, only jumps steer the story.
+type Steering = words | jumps
+
+fn Influences.add_text(edit self, line: Size, pieces: [Piece], steering: Steering) {
+  from pieces
+
+  for piece in prose.flatten(pieces) {
+    influence = Influence.piece(line, piece)
+    parts = piece.flatten()
+    picks_words = steering == :words and not piece.alternatives().is_empty()
+    if picks_words or parts.any(part => part is :jump(_)) { @steering.push(influence) }
+    if parts.any(part => may_fail(part)) { @fallible.push(influence) }
+  }
+}
+
+fn may_fail(piece: Piece) -> Bool {
+  match piece {
+    :words(_) | :glue | :jump(_) | :phrase(_, _) => false
+    :sum(sum) => sum.may_fail()
+    :conditional(condition, _) =>
+      condition.tests().any(test => test.left.may_fail() or test.right.may_fail())
+  }
+}
