@@ -16,11 +16,25 @@ pub fn Influence.is_alike(self, before: Narrator, now: Narrator) -> Bool {
   }
 }
 
+fn Influence.names(self) -> List<Text> {
+  match self {
+    :condition(condition) => condition.names()
+    :piece(_, :conditional(condition, _)) => condition.names()
+    :piece(_, :sum(sum)) => sum.names()
+    :piece(_, :change(change)) => change.inputs()
+    :piece(_, :words(_) | :glue | :jump(_) | :phrase(_, _)) => []
+  }
+}
+
 pub type Influences {
   story: read Story,
   passed: Set<Size> = Set(),
   pub readonly steering: List<Influence> = [],  // These decide where the story goes.
   pub readonly fallible: List<Influence> = [],  // These decide whether a sum fails.
+  steering_names: Set<Text> = Set(),
+
+  // What decides each variable, until that variable is found to steer.
+  waiting: Map<Text, List<Influence>> = Map(),
 }
 
 pub fn Influences.new(story: Story) -> Influences { Influences { story } }
@@ -38,7 +52,7 @@ pub fn Influences.add_line(edit self, at: Size, spent: Set<Size>) {
   for line in flow.menu(story.flow.marks, at) {
     if spent.has(line) and not counts_all { continue }
     choice = story.choice_at(line)
-    if choice.condition is some(condition) { @steering.push(:condition(condition)) }
+    if choice.condition is some(condition) { @add_steering(:condition(condition)) }
     @add_text(line, choice.lead, :words)
     @add_text(line, choice.menu_only, :words)
     if choice.is_fallback() or counts_all { @add_text(line, story.lines[line].text, :jumps) }
@@ -55,8 +69,31 @@ fn Influences.add_text(edit self, line: Size, pieces: [Piece], steering: Steerin
     influence = Influence.piece(line, piece)
     parts = piece.flatten()
     picks_words = steering == :words and not piece.alternatives().is_empty()
-    if picks_words or parts.any(part => part is :jump(_)) { @steering.push(influence) }
+    if picks_words or parts.any(part => part is :jump(_)) { @add_steering(influence) }
     if parts.any(part => may_fail(part)) { @fallible.push(influence) }
+
+    for part in parts {
+      :change(change) = part else continue
+      if @steering_names.has(change.name) {
+        @add_steering(influence)
+      } else {
+        @waiting.get_or_insert(change.name, []).push(influence)
+      }
+    }
+  }
+}
+
+// Whatever decides a variable that steers, steers too.
+fn Influences.add_steering(edit self, first: Influence) {
+  from first
+
+  var found: List<Influence> = [first]
+  while found.pop() is some(influence) {
+    @steering.push(influence)
+    for name in influence.names() {
+      @steering_names.add(name)
+      if @waiting.swap_remove(name) is some(more) { found.append(more) }
+    }
   }
 }
 
@@ -64,6 +101,7 @@ fn may_fail(piece: Piece) -> Bool {
   match piece {
     :words(_) | :glue | :jump(_) | :phrase(_, _) => false
     :sum(sum) => sum.may_fail()
+    :change(_) => true  // Even `{n = 0}` may make another sum fail.
     :conditional(condition, _) =>
       condition.tests().any(test => test.left.may_fail() or test.right.may_fail())
   }

@@ -41,6 +41,7 @@ pub fn Narrator.tells_like(self, other: Narrator, line: Size, piece: Piece) -> B
   match piece {
     :words(_) | :glue | :jump(_) => true
     :sum(sum) => @agrees_on(other, sum.names())
+    :change(change) => @agrees_on(other, change.inputs())
     :conditional(condition, _) => @answers_like(other, condition)
     :phrase(phrase, _) =>
       @positions.get((line, phrase.offset)) == other.positions.get((line, phrase.offset))
@@ -52,7 +53,7 @@ pub fn Narrator.tell(edit self, line: Size, pieces: [Piece], edit told: List<Fra
   from pieces
 
   claim if succeeds and result is some(target) { prose.has_jump(pieces, target) }
-  claim identical(@values, old @values)
+  claim identical(@values.visits, old @values.visits)
 
   // It adds the text's own words, and never breaks a paragraph.
   claim every fragment in old told { told.has(fragment) }
@@ -70,6 +71,7 @@ pub fn Narrator.tell(edit self, line: Size, pieces: [Piece], edit told: List<Fra
       :glue => told.push(:glue)
       :jump(target) => return target
       :sum(sum) => told.push(:number(sum.value(@values)))
+      :change(change) => change.make(edit @values)
       :conditional(condition, alternatives) => {
         chosen = alternatives[if condition.holds(@values) { 0 } else { 1 }]
         if @tell(line, chosen, edit told) is some(target) { return target }

@@ -227,3 +227,60 @@ test "a spent choice only counts as steering in a story with no variables" {
   expect turn(source, [1], 1000) == "Go / 1: {too_long}"
   expect turn("{source}\nVAR n = 0", [1], 1000) == "Go / 3: {for_ever}"
 }
+
+test "changes act from left to right, each time that they're told" {
+  expect five_visits("VAR n = 1\n" + `{n}:{n += n}{n -= a}{n = n * 2}{n}`)
+    == "1:2,2:4,4:10,10:32,32:118"
+  expect five_visits("VAR n = 0\n" + `{&{n += 10}|{n > 10: {n = 0}|{n -= 1}}}{n}`) == "10,9,19,0,10"
+  expect turn("VAR n = 0\n" + `{&-> a}{n = 1}` + "\n- (a) \{n}") == "0"
+}
+
+test "a choice's change waits until it's taken" {
+  source =
+    ["VAR n = 5", "- (a)", `+ Pay {n}[] {n -= 1}`, "+ Wait", `+ [] {n = 0}`, "- -> a"].join("\n")
+  expect turn(source, [2, 2]) == "Wait / [Pay 5] / [Wait]"
+  expect turn(source, [2, 1]) == "Pay 5 / [Pay 4] / [Wait]"
+}
+
+// Plays a loop that has these lines in it, for at most 2,000 lines.
+fn looped(body: Str) -> Text {
+  turn("- (a)\n{body}\n- -> a\n== out\nOut.\nVAR x = 0\nVAR y = 0\nVAR z = 0", line_limit: 2000)
+}
+
+test "a loop that variables end is played, however they come to steer it" {
+  expect looped(
+    each(
+      `{x += 1}{x == 200: -> out}`,
+      `{x == 200: -> out}{x += 1}`,
+      `{z: -> out}{z = y}{y = x / 200}{x += 1}`,
+      `{x += 1}{y = x / 200}{z = y}{z: -> out}`,
+      `{x -= 1}{x > -200: |{y = 1}}{y: -> out}`,
+      `{x = a / 200}{x: -> out}`,
+      `{x = 200}{a > x: -> out}{x = 0}`,
+      `{x += 2}{a + 200 < x: -> out}`,
+      `{` + "|".repeat(200) + `{x = 1}}{x: -> out}`,
+      "\{x += 1}\n+ \{x == 200} -> out",
+      `+ [] {x += 1}{x == 200: -> out}`,
+    )
+  ) == "Out."
+  expect looped("\{x += 1}\n+ [\{x == 200: \{x}}]") == "[200]"
+}
+
+test "a loop is endless once the variables that steer it repeat, whatever the others do" {
+  expect looped(
+    each(
+      `{x = 1 - x}{x == 2: -> out}`,
+      `{x < 50: {x += 1}|{x = 0}}{x == 51: -> out}`,
+      `{x += 1}`,
+      `{x += 1}{x > 5:}{y = 1 - y}{y == 2: -> out}`,
+      `+ {y} Go[] {x > 5: -> out}{y = x}` + "\n" + `- {x += 1}`,
+    )
+  ).ends_with(for_ever)
+  expect looped(`{x += 1}{x < 0: -> out}`) == "3: {too_long}"
+}
+
+test "a variable that doesn't steer a loop can still stop it with an error" {
+  expect looped(`{x = x * 2 + 1}`) == "2: a number here goes beyond a billion"
+  expect looped(`{x += 1}{y = 1}{x == 200: {y = 0}}{z = 1 / y}`) == "2: this divides by zero"
+  expect looped(`{a == 200: {x = 1000000001}}`) == "2: a number here goes beyond a billion"
+}

@@ -1,5 +1,6 @@
 // Parses the text of a line, which is all that follows its marks.
 import scan { Scanner }
+import ./changes { Change }
 import ./conditions { Condition }
 import ./sums { Sum }
 import ./syntax { BadLine }
@@ -9,6 +10,7 @@ pub type Piece =
   | glue
   | jump(target: Text)
   | sum(Sum)
+  | change(Change)
   | conditional(Condition, Alternatives)  // The first is for when it holds, and the second if not.
   | phrase(Phrase, Alternatives)
 
@@ -40,6 +42,10 @@ pub fn parse_choice(edit input: Scanner) -> ChoiceText {
 
   if not jumps(lead + menu_only).is_empty() {
     fail BadLine { message: "a jump can't be in the text that a menu shows, so put it after a ]" }
+  }
+
+  if has_changes(lead) or has_changes(menu_only) {
+    fail BadLine { message: "a change can't be in the text that a menu shows, so put it after a ]" }
   }
 
   ChoiceText { lead, menu_only, after }
@@ -88,18 +94,21 @@ fn parse_braces(edit input: Scanner) -> Piece {
   if input.eat("&") { return parse_phrase(edit input, :cycle) }
   if input.eat("!") { return parse_phrase(edit input, :once) }
   if read_arithmetic(edit input) is some(piece) { return piece }
-  match read_condition(edit input, ":") {
-    some(condition) => parse_conditional(edit input, condition)
+  match read_formula(edit input, ":") {
+    some(source) => parse_conditional(edit input, conditions.parse(source))
     none => parse_phrase(edit input, :sequence)
   }
 }
 
-// Reads a sum and its closing brace, if they come next.
+// Reads a sum or a change, and its closing brace, if they come next.
 fn read_arithmetic(edit input: Scanner) -> Piece? {
   var ahead = input
-  source = ahead.eat_until_one_of(never_in_condition)
-  if not ahead.eat(`}`) { return none }
-  piece = Piece.sum(try sums.parse(source))
+  source = try read_formula(edit ahead, `}`)
+  piece = match changes.parse(source) {
+    some(change) => Piece.change(change)
+    none => Piece.sum(try sums.parse(source))
+  }
+
   input = ahead
   piece
 }
@@ -137,21 +146,26 @@ fn parse_alternatives(edit input: Scanner) -> Alternatives {
 pub fn read_choice_condition(edit input: Scanner) -> Condition? {
   var ahead = input
   if not ahead.eat(`{`) or ahead.peek() is some('&' | '!') { return none }
-  condition = try read_condition(edit ahead, `}`)
+  source = try read_formula(edit ahead, `}`)
+
+  // A change is left to the choice's text, where it's a mistake.
+  if changes.parse(source) is not none { return none }
+
   syntax.skip_blanks(edit ahead)
   input = ahead
-  condition
+  conditions.parse(source)
 }
 
-const never_in_condition = ascii_set(`:|{}\`)
+const never_in_formula = ascii_set(`:|{}\`)
 
-// Reads a condition and its terminator, unless what comes next ends in some other way.
-fn read_condition(edit input: Scanner, terminator: Str) -> Condition? {
+// Reads what may be a condition, a sum or a change, and then its terminator, unless what comes next
+// ends in some other way.
+fn read_formula(edit input: Scanner, terminator: Str) -> Str? {
   var ahead = input
-  source = ahead.eat_until_one_of(never_in_condition)
+  source = ahead.eat_until_one_of(never_in_formula)
   if not ahead.eat(terminator) { return none }
   input = ahead
-  conditions.parse(source)
+  source
 }
 
 fn is_at_stop(input: Scanner, stops: Str) -> Bool {
@@ -188,7 +202,7 @@ fn parse_words(edit input: Scanner, stops: Str) -> Text {
 // Returns the text that a piece may choose from.
 pub fn Piece.alternatives(self) -> [List<Piece>] {
   match self {
-    :words(_) | :glue | :jump(_) | :sum(_) => []
+    :words(_) | :glue | :jump(_) | :sum(_) | :change(_) => []
     :conditional(_, alternatives) | :phrase(_, alternatives) => alternatives
   }
 }
@@ -206,7 +220,7 @@ pub fn Piece.flatten(self) -> List<read Piece> {
 pub spec fn has_jump(pieces: [Piece], target: Str) -> Bool {
   any piece in pieces {
     match piece {
-      :words(_) | :glue | :sum(_) => false
+      :words(_) | :glue | :sum(_) | :change(_) => false
       :jump(name) => name == target
       :conditional(_, alternatives) | :phrase(_, alternatives) => any inner in alternatives {
         has_jump(inner, target)
@@ -248,13 +262,17 @@ pub fn reachable_jumps(pieces: [Piece]) -> List<Text> {
   targets
 }
 
+fn has_changes(pieces: [Piece]) -> Bool {
+  pieces.any(piece => piece is :change(_) or piece.alternatives().any(inner => has_changes(inner)))
+}
+
 // Whether the text ends in a jump, whichever alternatives are told.
 pub fn always_jumps(pieces: [Piece]) -> Bool { pieces.any(piece => piece.always_jumps()) }
 
 fn Piece.always_jumps(self) -> Bool {
   match self {
     :jump(_) => true
-    :words(_) | :glue | :sum(_) => false
+    :words(_) | :glue | :sum(_) | :change(_) => false
     :phrase(phrase, _) if phrase.order == :once => false
     :conditional(_, alternatives) | :phrase(_, alternatives) =>
       alternatives.all(inner => always_jumps(inner))
@@ -266,7 +284,7 @@ pub fn always_has_words(pieces: [Piece]) -> Bool {
   pieces.any(piece => match piece {
     :words(text) => not text.is_blank()
     :sum(_) => true
-    :jump(_) | :glue => false
+    :jump(_) | :glue | :change(_) => false
     :phrase(phrase, _) if phrase.order == :once => false
     :conditional(_, alternatives) | :phrase(_, alternatives) =>
       alternatives.all(inner => always_has_words(inner))

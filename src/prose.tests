@@ -26,5 +26,6 @@ test "malformed text is refused" {
   expect pieces(
     each(`{a: b`, `a}`, `{a b}`, `{}`, `{1 +}`, `{(1)}`, `{a == 1}`, `{a: b|c|d}`)
   ) fails BadLine { .. }
+  expect pieces(each(`{a =}`, `{= 1}`, `{a *= 2}`, `{a + = 1}`, `{a = b = 1}`)) fails BadLine { .. }
   expect choice(each("[Go", "Go]", "[Go -> hall]", "Go -> hall [on]")) fails BadLine { .. }
 }

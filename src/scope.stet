@@ -1,4 +1,4 @@
-// Checks the names that a line's conditions and sums use.
+// Checks the names that a line's conditions, sums and changes use.
 import ./conditions { Condition }
 import ./lines { Line }
 import ./sums { Sum }
@@ -22,6 +22,10 @@ pub fn Scope.mistakes(self, line: Line) -> Set<Text> {
       // sum.
       _ if line.has_control => {}
       :sum(sum) => @check_sum(sum, edit messages)
+      :change(change) => {
+        if not @variables.has(change.name) { messages.add("'{change.name}' isn't a variable") }
+        @check_sum(change.sum, edit messages)
+      }
     }
   }
 

@@ -215,3 +215,16 @@ test "an unknown name in a sum is listed once for its line" {
   expect mistakes(each(`{x}`, `{1 + 2 * -x} {x}`, `* Pay {x}`, `* [{x}]`, `- (a) {a: {b|{a / x}}}`))
     == ["1: nothing is named 'x'"]
 }
+
+test "only a variable can be changed" {
+  name = each("shop", "coin", "12")
+  expect mistakes("== shop\n\{&\{{name} {each("=", "+=", "-=")} x}}")
+    == ["2: '{name}' isn't a variable", "2: nothing is named 'x'"]
+}
+
+test "a change can't be anywhere in a menu's text" {
+  choice =
+    each(`Pay {n -= 1}`, `[{n = 1}]`, `{n = 1} Go`, `{n} {n += 1} -> END`, `{a|{n: {n = 0}}}[]`)
+  expect mistakes("VAR n = 1\n* {choice}")
+    == ["2: a change can't be in the text that a menu shows, so put it after a ]"]
+}

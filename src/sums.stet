@@ -119,7 +119,7 @@ fn read_product(edit input: Scanner) -> Product? {
   }
 }
 
-fn read_operator(edit input: Scanner, operators: [Operator]) -> Operator? {
+pub fn read_operator(edit input: Scanner, operators: [Operator]) -> Operator? {
   for operator in operators {
     if syntax.eat_symbol(edit input, operator.symbol) { return operator }
   }
