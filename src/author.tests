@@ -2,7 +2,10 @@
 // they share nothing with the real parser.
 import random { Rng }
 
-pub data Draft { source: Text, passages: List<Passage> }
+pub data Draft { source: Text, subject: Subject, passages: List<Passage> }
+
+// What a story's conditions and sums are about. With visits alone, it has no sums or changes.
+pub type Subject = visits | variables | both
 
 // The first step is the heading.
 pub data Passage { name: Text, line: Int, steps: List<Step> }
@@ -28,8 +31,13 @@ pub type Bit =
   | space
   | glue
   | jump(target: Text)
+  | sum(Formula)
+  | change(name: Text, symbol: Text, Formula)
   | conditional(Question, List<Bit>, List<Bit>)
   | phrase(id: Int, Style, alternatives: List<List<Bit>>)
+
+// Operands, each with any minus, and an operator between each two.
+pub type Formula = List<Text>
 
 pub table Style | symbol: Str {
   stopping      | ""
@@ -40,6 +48,8 @@ pub table Style | symbol: Str {
 pub type Question =
   | visited(name: Text)
   | compared(name: Text, symbol: Text, count: Int)
+  | nonzero(Formula)
+  | weighed(Formula, symbol: Text, Formula)
   | negated(Question)
   | both(Question, Question)
   | either(Question, Question)
@@ -47,22 +57,28 @@ pub type Question =
 const passage_count = 4
 const max_choice_depth = 3
 const max_brace_depth = 2
+pub const starting_values: Map<Text, Int> = Map.of_pairs([("x", 1), ("y", 5), ("z", -7)])
+
+const comparisons: List<Text> = ["==", "!=", "<", "<=", ">", ">="]
 
 // These make choices that have the same text, or that look like something else in a saved list.
 const awkward_words: List<Text> = ["1", "2", "2.", "q", "//", "日本\u{a0}é"]
 
 data Author {
   rng: Rng,
+  subject: Subject,
   lines: List<Text> = [],
   last_id: Int = 0,
+  declared_count: Size = 0,
   points: List<Text> = [],   // The rejoining points that have been named so far.
   choices: List<Text> = [],  // Likewise the choices.
 }
 
-pub fn draft(seed: Int) -> Draft {
-  var author = Author { rng: random.new(u64(seed)) }
+pub fn draft(seed: Int, subject: Subject = :visits) -> Draft {
+  var author = Author { rng: random.new(u64(seed)), subject }
   passages = List.filled_by(passage_count, index => author.write_passage("p{index}"))
-  Draft { source: author.lines.join("\n"), passages }
+  while author.has_undeclared() { author.write_declaration() }
+  Draft { source: author.lines.join("\n"), subject, passages }
 }
 
 fn Author.one_in(edit self, count: Int) -> Bool { @rng.below(count) == 0 }
@@ -71,6 +87,16 @@ fn Author.one_of(edit self, texts: [Text]) -> Text { texts[@rng.below(texts.size
 fn Author.new_id(edit self) -> Int {
   @last_id += 1
   @last_id
+}
+
+fn Author.has_undeclared(self) -> Bool {
+  @subject != :visits and @declared_count < starting_values.size
+}
+
+fn Author.write_declaration(edit self) {
+  variable = starting_values.entry_list()[@declared_count]
+  @lines.push("VAR {variable.key} = {variable.value}")
+  @declared_count += 1
 }
 
 fn Author.write_passage(edit self, name: Str) -> Passage {
@@ -107,6 +133,7 @@ fn Author.write_row(edit self, start: Str, name: Text?, text: [Bit]) -> Row {
   starts_paragraph = @one_in(5)
   if starts_paragraph { @lines.push("") }
   if @one_in(20) { @lines.push("// -> unseen") }
+  if @has_undeclared() and @one_in(10) { @write_declaration() }
   @lines.push("{" ".repeat(@rng.below(3))}{start}{spell(text)}")
   Row { line: @lines.size, name, starts_paragraph, text }
 }
@@ -117,8 +144,15 @@ fn Author.write_rejoin(edit self, depth: Int) -> Row {
   var text = if @one_in(4) { [] } else { @line_text() }
 
   // Some go round on the spot, until their own count of visits lets them out.
-  if name is some(point) and @one_in(8) {
+  if name is some(point) and @subject != :variables and @one_in(8) {
     text = [Bit.conditional(:compared(point, "<", @rng.below(50)), [:jump(point)], [])] + text
+  }
+
+  // Others go round for as long as their variables say, which may be for ever.
+  if name is some(point) and @subject != :visits and @one_in(4) {
+    question = Question.weighed([@variable()], @one_of(["<", "!="]), ["{@rng.below(50)}"])
+    text =
+      @words(0, true) + [@change(), @change(), Bit.conditional(question, [:jump(point)], [])] + text
   }
 
   @write_row("- ".repeat(depth) + label(name), name, text)
@@ -129,7 +163,8 @@ fn Author.write_branch(edit self, depth: Int) -> Branch {
   name: Text? = if @one_in(4) { "c{@choices.size}" } else { none }
   if name is some(choice) { @choices.push(choice) }
   condition: Question? = if @one_in(4) { @question() } else { none }
-  lead = if @one_in(3) { [] } else { @words(0, false) }
+  var lead = if @one_in(3) { [] } else { @words(0, false) }
+  if lead is [:sum(_), ..] and condition is none { lead.insert(0, :glue) }  // Or it's a condition.
   menu_only = if @one_in(4) { @padded(@words(0, false)) } else { [] }
   text = if @one_in(2) { [] } else { @line_text() }
 
@@ -164,6 +199,11 @@ fn Author.padded(edit self, text: [Bit]) -> List<Bit> {
 }
 
 fn Author.bit(edit self, depth: Int, may_jump: Bool) -> Bit {
+  // A change can be wherever a jump can.
+  if @subject != :visits and @one_in(3) {
+    return if may_jump and @one_in(2) { @change() } else { :sum(@formula()) }
+  }
+
   match @rng.below(if depth < max_brace_depth { 10 } else { 6 }) {
     0 => :glue
     1 => :word(@one_of(awkward_words))
@@ -182,8 +222,42 @@ fn Author.alternative(edit self, depth: Int, may_jump: Bool) -> List<Bit> {
   if may_jump and @one_in(4) { text + [Bit.jump(@target())] } else { @padded(text) }
 }
 
-// A jump is broken if it names a choice, or a rejoining point that's never written.
+fn Author.variable(edit self) -> Text { @one_of(starting_values.keys()) }
+
+fn Author.change(edit self) -> Bit {
+  if @one_in(3) { return :change(@variable(), "+=", ["1"]) }
+  :change(@variable(), @one_of(["=", "=", "+=", "-="]), @formula())
+}
+
+fn Author.formula(edit self) -> Formula {
+  var formula: Formula = [@operand()]
+  while @one_in(2) {
+    formula += [@one_of(["+", "+", "-", "-", "*", "/"]), @operand()]
+  }
+
+  formula
+}
+
+fn Author.operand(edit self) -> Text {
+  sign = if @one_in(6) { "-" } else { "" }
+  sign + match @rng.below(200) {
+    0 => @one_of(["999999999", "1000000000", "1000000001"])
+    1..=20 if @subject == :both => "p{@rng.below(passage_count)}"
+    21..=100 => @variable()
+    101..=104 => "0"
+    else => "{@rng.between(1, 9)}"
+  }
+}
+
+// Digits alone would name a place.
+fn Author.left_formula(edit self) -> Formula {
+  formula = @formula()
+  if formula is [only] and only[0].is_digit() { [@variable()] } else { formula }
+}
+
+// A jump is broken if it names a variable, a choice, or a rejoining point that's never written.
 fn Author.target(edit self) -> Text {
+  if @subject != :visits and @one_in(50) { return @variable() }
   match @rng.below(30) {
     0 => "END"
     1 if not @choices.is_empty() => @one_of(@choices)
@@ -196,15 +270,21 @@ fn Author.target(edit self) -> Text {
 fn Author.question(edit self) -> Question {
   passages = List<Text>.filled_by(passage_count, index => "p{index}")
   name = @one_of(passages + @points + @choices)
+  has_sums = @subject == :variables or (@subject == :both and @one_in(2))
   match @rng.below(9) {
     0 => :negated(@question())
     1 => :both(@question(), @question())
     2 => :either(@question(), @question())
+    _ if has_sums => if @one_in(3) {
+      :nonzero(@left_formula())
+    } else {
+      :weighed(@left_formula(), @one_of(comparisons), @formula())
+    }
     3 | 4 => :visited(name)
     else => {
       // A large number lets a loop run long enough to be suspected, and then end.
       count = @rng.below(if @one_in(3) { 50 } else { 4 })
-      :compared(name, @one_of(["==", "!=", "<", "<=", ">", ">="]), count)
+      :compared(name, @one_of(comparisons), count)
     }
   }
 }
@@ -221,6 +301,8 @@ fn Bit.spell(self) -> Text {
     :space => " "
     :glue => "<>"
     :jump(target) => " -> {target}"
+    :sum(formula) => "\{{formula.join("")}}"
+    :change(name, symbol, formula) => "\{{name} {symbol} {formula.join(" ")}}"
     :conditional(question, yes, []) => "\{{question.spell()}:{spell(yes)}}"
     :conditional(question, yes, no) => "\{{question.spell()}:{spell(yes)}|{spell(no)}}"
     :phrase(_, style, alternatives) =>
@@ -232,6 +314,8 @@ fn Question.spell(self) -> Text {
   match self {
     :visited(name) => name
     :compared(name, symbol, count) => "{name} {symbol} {count}"
+    :nonzero(formula) => formula.join(" ")
+    :weighed(left, symbol, right) => "{left.join(" ")} {symbol} {right.join(" ")}"
     :negated(inner) => "not {inner.spell()}"
     :both(first, second) => "({first.spell()} and {second.spell()})"
     :either(first, second) => "({first.spell()} or {second.spell()})"

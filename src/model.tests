@@ -12,6 +12,8 @@ pub type Ending =
   | menu(List<Text>)
   | finished
   | broken_jump(line: Int)
+  | too_large(line: Int)
+  | zero_divisor(line: Int)
   | endless
   | too_long(line: Int)
 
@@ -19,7 +21,9 @@ pub data Turn { paragraphs: List<Text>, ending: Ending }
 
 type Outcome = fell_through | jumped(target: Text, line: Int) | stopped
 
-// No generated turn that does end has anywhere near this many jumps.
+type Fault = too_large | zero_divisor
+
+// Without variables, no generated turn that does end has anywhere near this many jumps.
 const endless_jumps = 400
 
 // By now the player has begun to watch for an endless loop.
@@ -34,12 +38,14 @@ data Model {
   turns: List<Turn> = [],
   told: List<Fragment> = [],
   visits: Map<Text, Int> = Map(),
+  variables: Map<Text, Int> = author.starting_values,
   tellings: Map<Int, Int> = Map(),  // By each phrase's id.
   taken: Set<Int> = Set(),          // The lines of the choices that have been taken.
   entered: List<Text> = [],         // The passage that each jump has led into.
   jumps_this_turn: Int = 0,
-  rows: List<ToldRow> = [],  // Those of this turn.
-  long_loops: Int = 0,       // How many turns went round for a long time, and then ended.
+  rows: List<ToldRow> = [],   // Those of this turn.
+  states: Set<Text> = Set(),  // All but the visits, at each of this turn's jumps.
+  long_loops: Int = 0,        // How many turns went round for a long time, and then ended.
 }
 
 // Each pick is an index, which is wrapped round to fit its menu.
@@ -56,7 +62,7 @@ fn Model.play(edit self, draft: Draft) {
   while outcome is :jumped(target, line) and target != "END" {
     passage = draft.passage_with(target) else return @end_turn(:broken_jump(line))
     @jumps_this_turn += 1
-    if @jumps_this_turn > endless_jumps { return @stop_turn(:endless) }
+    if @is_endless(draft, target) { return @stop_turn(:endless) }
 
     // Coming from elsewhere is a visit, by whichever door. The heading counts its own.
     if @entered.last() != passage.name and target != passage.name {
@@ -70,11 +76,31 @@ fn Model.play(edit self, draft: Draft) {
   if outcome != :stopped { @end_turn(:finished) }
 }
 
+fn Model.is_endless(edit self, draft: Draft, target: Str) -> Bool {
+  match draft.subject {
+    :visits => @jumps_this_turn > endless_jumps
+    :variables => {
+      @states.add("{target} {@variables} {@tellings} {@taken.size}")
+      @states.size < @jumps_this_turn
+    }
+    :both => false  // There's no simple way to know, so the turn runs to its limit.
+  }
+}
+
+fn Model.fail_turn(edit self, fault: Fault, line: Int) -> Outcome {
+  @end_turn(if fault == :too_large { :too_large(line) } else { :zero_divisor(line) })
+  :stopped
+}
+
 fn Model.end_turn(edit self, ending: Ending) {
   @turns.push(Turn { paragraphs: plain_paragraphs.join(@told), ending })
-  if ending != :endless and @jumps_this_turn > long_loop_jumps { @long_loops += 1 }
+  if ending is not :endless | :too_long(_) and @jumps_this_turn > long_loop_jumps {
+    @long_loops += 1
+  }
+
   @told = []
   @rows = []
+  @states = Set()
   @jumps_this_turn = 0
 }
 
@@ -134,6 +160,7 @@ fn Model.play_row(edit self, row: Row) -> Outcome {
   if row.name is some(name) { @visits.increment(name) }
   telling = @tell(row.text)
   @told += telling.fragments + [Fragment.line_break]
+  if telling.fault is some(fault) { return @fail_turn(fault, row.line) }
   if telling.jump is some(target) { :jumped(target, row.line) } else { :fell_through }
 }
 
@@ -145,15 +172,21 @@ fn Model.play_menu(edit self, branches: [Branch]) -> Outcome {
   var available = List<read Branch>()
   for branch in branches {
     if branch.is_once_only and @taken.has(branch.row.line) { continue }
-    if branch.condition is some(question) and not @answer(question) { continue }
+    if branch.condition is some(question) {
+      holds = @answer(question) catch fault { return @fail_turn(fault, branch.row.line) }
+      if not holds { continue }
+    }
+
     available.push(branch)
   }
 
   var menu = List<Shown>()
   for branch in available {
-    lead = @tell(branch.lead).fragments
-    text = plain_paragraphs.join(lead + @tell(branch.menu_only).fragments).join("")
-    if text != "" { menu.push(Shown { branch, text, lead }) }
+    lead = @tell(branch.lead)
+    rest = @tell(branch.menu_only)
+    if (lead.fault else rest.fault) is some(fault) { return @fail_turn(fault, branch.row.line) }
+    text = plain_paragraphs.join(lead.fragments + rest.fragments).join("")
+    if text != "" { menu.push(Shown { branch, text, lead: lead.fragments }) }
   }
 
   if menu.is_empty() {
@@ -176,44 +209,87 @@ fn Model.play_branch(edit self, branch: Branch) -> Outcome {
   if outcome == :fell_through { @play_block(branch.body) } else { outcome }
 }
 
-data Telling { fragments: List<Fragment> = [], jump: Text? = none }
+data Telling { fragments: List<Fragment> = [], jump: Text? = none, fault: Fault? = none }
 
 fn Model.tell(edit self, text: [Bit]) -> Telling {
   var fragments = List<Fragment>()
   for bit in text {
-    part = match bit {
-      :word(word) => Telling { fragments: [:words(word)] }
-      :jump(target) => Telling { jump: target }
-      :space => Telling { fragments: [:words(" ")] }
-      :glue => Telling { fragments: [:glue] }
-      :conditional(question, yes, no) => @tell(if @answer(question) { yes } else { no })
-      :phrase(id, style, alternatives) => {
-        times = @tellings.get(id) else 0
-        @tellings.increment(id)
-        match style {
-          _ if times < alternatives.size => @tell(alternatives[times])
-          :stopping => @tell(alternatives[alternatives.size - 1])
-          :cycling => @tell(alternatives[times % alternatives.size])
-          :silent => Telling {}
-        }
-      }
-    }
-
+    part = @tell_bit(bit) catch fault { return Telling { fragments, fault } }
     fragments += part.fragments
-    if part.jump is not none { return Telling { fragments, jump: part.jump } }
+    if part.jump is not none or part.fault is not none { return Telling { ..part, fragments } }
   }
 
   Telling { fragments }
 }
 
+fn Model.tell_bit(edit self, bit: Bit) -> Telling {
+  match bit {
+    :word(word) => Telling { fragments: [:words(word)] }
+    :jump(target) => Telling { jump: target }
+    :space => Telling { fragments: [:words(" ")] }
+    :glue => Telling { fragments: [:glue] }
+    :sum(formula) => Telling { fragments: [:number(@work_out(formula))] }
+    :change(name, symbol, formula) => {
+      amount = @work_out(formula)
+      before = if symbol == "=" { 0 } else { @work_out([name]) }
+      @variables[name] = limited(if symbol == "-=" { before - amount } else { before + amount })
+      Telling {}
+    }
+    :conditional(question, yes, no) => @tell(if @answer(question) { yes } else { no })
+    :phrase(id, style, alternatives) => {
+      times = @tellings.get(id) else 0
+      if times < alternatives.size {
+        @tellings.increment(id)
+        return @tell(alternatives[times])
+      }
+
+      match style {
+        :stopping => @tell(alternatives[times - 1])
+        :cycling => {
+          @tellings[id] = 1
+          @tell(alternatives[0])
+        }
+        :silent => Telling {}
+      }
+    }
+  }
+}
+
+fn limited(number: Int) -> Int {
+  if number.abs() > 1_000_000_000 { fail Fault.too_large }
+  number
+}
+
+// Splits the formula at the operator that acts last.
+fn Model.work_out(self, formula: [Text]) -> Int {
+  if formula is [operand] {
+    if operand.strip_prefix("-") is some(rest) { return -@work_out([rest]) }
+    return operand.to_int() else @variables.get(operand) else @visits.get(operand) else 0
+  }
+
+  at = formula.find_last_where(part => part is "+" | "-") else (formula.size - 2)
+  left = @work_out(formula[..at])
+  right = @work_out(formula[at + 1..])
+  limited(match formula[at] {
+    "+" => left + right
+    "-" => left - right
+    "*" => left * right
+    _ if right == 0 => fail Fault.zero_divisor
+    else => left.abs() / right.abs() * left.sign() * right.sign()
+  })
+}
+
+fn compares(left: Int, symbol: Str, right: Int) -> Bool {
+  if symbol == "!=" { return left != right }
+  symbol.has(if left < right { '<' } else if left > right { '>' } else { '=' })
+}
+
 fn Model.answer(self, question: Question) -> Bool {
   match question {
     :visited(name) => @visits.has(name)
-    :compared(name, symbol, count) => {
-      visits = @visits.get(name) else 0
-      if symbol == "!=" { return visits != count }
-      symbol.has(if visits < count { '<' } else if visits > count { '>' } else { '=' })
-    }
+    :compared(name, symbol, count) => compares(@visits.get(name) else 0, symbol, count)
+    :nonzero(formula) => @work_out(formula) != 0
+    :weighed(left, symbol, right) => compares(@work_out(left), symbol, @work_out(right))
     :negated(inner) => not @answer(inner)
     :both(first, second) => @answer(first) and @answer(second)
     :either(first, second) => @answer(first) or @answer(second)
@@ -226,6 +302,8 @@ fn real_turns(take reader: Player, picks: [Int]) -> List<Turn> {
     ending: Ending = match reader.problem {
       some(problem) if problem.message.starts_with("broken jump") => :broken_jump(problem.line)
       some(problem) if problem.message.contains("million") => :too_long(problem.line)
+      some(problem) if problem.message.contains("billion") => :too_large(problem.line)
+      some(problem) if problem.message.contains("zero") => :zero_divisor(problem.line)
       some(_) => :endless
       none => if reader.menu.is_empty() { :finished } else { :menu(reader.menu_texts()) }
     }
@@ -293,6 +371,38 @@ test "generated stories stop where the model does, when a turn may tell only a f
 
   // The stories have to stay varied, or they'd test little.
   expect 500 < too_long < 1500
+}
+
+test "generated stories with variables play as the model does" {
+  set_time_limit(120s)
+  subject = each(author.Subject.variables, :both)
+  var endings = List<Ending>(), long_loops = 0
+  for seed in 0..1000 {
+    draft = author.draft(seed, subject)
+    var rng = random.new(u64(seed))
+    picks = List<Int>.filled_by(30, _ => rng.below(6))
+    var model = Model { picks: picks.reversed(), line_limit: 1000 }
+    model.play(draft)
+
+    parsed = Story.parse(draft.source)
+    expect (draft.source, parsed.mistakes) == (draft.source, [])
+    played = real_turns(Player(parsed, 1000), picks)
+    endings += model.turns.map(turn => turn.ending)
+    long_loops += model.long_loops
+
+    // The model doesn't know what steers a loop, so it runs some endless ones to the limit.
+    edit last = model.turns[model.turns.size - 1]
+    if last.ending is :too_long(_) and played.last()?.ending == :endless { last.ending = :endless }
+    expect (draft.source, played) == (draft.source, model.turns)
+  }
+
+  // The stories have to stay varied, or they'd test little.
+  expect endings.count(ending => ending is :menu(_)) > 3000
+  expect endings.count(ending => ending is :too_large(_)) > 50
+  expect endings.count(ending => ending is :zero_divisor(_)) > 50
+  expect endings.count(ending => ending is :too_long(_)) > 50
+  expect endings.count(ending => ending is :endless) > 20 or subject == :both
+  expect long_loops > 20
 }
 
 test "silent cycles, and conditions that are never reached, change no game" {

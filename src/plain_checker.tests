@@ -11,8 +11,8 @@ data Telling { has_words: Bool = false, jump: Text? = none }
 fn tellings(text: [Bit]) -> List<Telling> {
   bit = text.first() else return [Telling {}]
   firsts: List<Telling> = match bit {
-    :word(_) => [Telling { has_words: true }]
-    :space | :glue => [Telling {}]
+    :word(_) | :sum(_) => [Telling { has_words: true }]
+    :space | :glue | :change(_, _, _) => [Telling {}]
     :jump(target) => [Telling { jump: target }]
     :conditional(_, yes, no) => tellings(yes) + tellings(no)
     :phrase(_, :silent, alternatives) =>
@@ -113,6 +113,8 @@ fn broken_jumps(draft: Draft) -> List<Problem> {
       if target == "END" or draft.passage_with(target) is not none { continue }
       reason = if draft.source.contains("({target}) ") {
         "'{target}' is a choice, and not a passage or a rejoining point"
+      } else if author.starting_values.has(target) {
+        "'{target}' is a variable, and not a passage or a rejoining point"
       } else {
         "nothing is named '{target}'"
       }
@@ -127,8 +129,9 @@ fn broken_jumps(draft: Draft) -> List<Problem> {
 test "the check lists just what the model does, in generated stories" {
   set_time_limit(120s)
   var broken_count = 0, unreached_count = 0
+  subject = each(author.Subject.visits, :both)
   for seed in 0..2000 {
-    draft = author.draft(seed)
+    draft = author.draft(seed, subject)
     broken = broken_jumps(draft)
     unreached = unreached_passages(draft)
     expect (draft.source, checker.problems(Story.parse(draft.source)))

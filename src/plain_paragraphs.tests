@@ -6,9 +6,13 @@ import ./paragraphs { Fragment }
 pub fn join(fragments: [Fragment]) -> List<Text> {
   var paragraphs = List<Text>(), breaks = List<Fragment>(), spaces = ""
   for fragment in fragments {
-    :words(text) = fragment else {
-      breaks.push(fragment)
-      continue
+    text: Text = match fragment {
+      :words(written) => written
+      :number(number) => "{number}"
+      else => {
+        breaks.push(fragment)
+        continue
+      }
     }
 
     if text.is_blank() {

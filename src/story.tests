@@ -92,12 +92,13 @@ test "a story that looks the same has the same marks, names, jumps and condition
   set_time_limit(120s)
   space =
     each("\t", "\u{a0}", "\u{202f}", "\u{3000}", "\u{200b} ", " \u{feff}", "\u{2060} \u{200d}")
-  for seed in 0..100 {
-    written = author.draft(seed).source.lines()
+  for seed in 0..130 {
+    written = author.draft(seed, if seed < 100 { :visits } else { :both }).source.lines()
     source = written.map(line => if line == "" { " " } else { " {line} // -> note" }).join("\n")
     plain = Story.parse(source)
     odd = Story.parse(source.replace(" ", space))
     expect odd.flow.marks == plain.flow.marks and odd.mistakes.is_empty()
+    expect odd.starting_values == plain.starting_values
     for at, line in odd.lines {
       twin = plain.lines[at]
       expect line.name == twin.name and line.starts_paragraph == twin.starts_paragraph
