@@ -46,6 +46,9 @@ problem in the story or the list, and 2 for a wrong option or a file that can't 
 | `{a\|b\|c}` | A phrase that moves on at each visit, and then stays at its last. |
 | `{&a\|b}`, `{!a\|b}` | One that cycles, and one that falls silent. |
 | `{condition: a\|b}` | `a` if the condition holds, or else `b`, which is optional. |
+| `VAR name = 5` | A variable, and the number that it starts with. |
+| `{coins}`, `{coins * 2}` | The value of a sum. |
+| `{coins = 0}`, `{coins += 1}`, `{coins -= 2}` | A change to a variable. |
 | `<>` | Glue, which cancels a line or paragraph break, as in `You climb <> -> door`. |
 | `// note` | A comment. |
 | `\` | Makes the next character plain text, as in `\{`, `\-` or `{Note\: a\|b}`. |
@@ -55,12 +58,72 @@ the story isn't played. Put a space after marks, as in `* {key} Go`, or `\` befo
 text, as in `\-{5|6} degrees` and `* \*{sigh|yawn}*`.
 
 Braces can hold jumps and other braces. A condition is a name, which holds once that place has been
-visited, or a count of visits such as `gate >= 2`, with `==`, `!=`, `<`, `<=`, `>` or `>=`. Combine
-them with `not`, `and`, `or` and parentheses. Spaces inside braces are part of the text, so write
-`door{many:s}` to add to a word.
+visited, or a comparison of visits or variables such as `gate >= 2`, with `==`, `!=`, `<`, `<=`, `>` or
+`>=`. Combine them with `not`, `and`, `or` and parentheses. Spaces inside braces are part of the text,
+so write `door{many:s}` to add to a word.
 
 Lines run together into one paragraph. A new one begins at a passage, after a choice is made, and at
 any line but a choice that has a blank line above it.
+
+## Variables
+
+This is examples/shop.story:
+
+    VAR coins = 5
+    VAR buns = 0
+
+    === shop ===
+    You have {coins} coin{coins != 1:s}.
+    + {coins >= 2} [Buy a bun] {coins -= 2}{buns += 1} You pay. -> shop
+    * [Leave] You leave {buns: with {buns} in your bag|hungry}.
+
+If you choose 1 each time, it plays like this:
+
+    You have 5 coins.
+
+      1. Buy a bun
+      2. Leave
+
+    > 1
+
+    You pay.
+
+    You have 3 coins.
+
+      1. Buy a bun
+      2. Leave
+
+    > 1
+
+    You pay.
+
+    You have 1 coin.
+
+      1. Leave
+
+    > 1
+
+    You leave with 2 in your bag.
+
+- **Declaring.** A line whose first word is `VAR` gives a variable its starting whole number. Wherever
+  the line stands, it holds from the story's start, and is otherwise like a comment, so it never resets
+  anything. A variable can't share a place's name, or begin with a digit. Write `\VAR` for prose.
+- **Sums** have whole numbers, variables and names of places, which stand for their visits. Each may have
+  a minus, and they're joined by `+`, `-`, `*` and `/`. Multiplying and dividing come first, and otherwise
+  it's left to right. Division rounds toward zero. Parentheses only group conditions, and not sums.
+- **Printing.** `{coins - 2}` tells its value, in prose or a menu. At the very start of a choice it's a
+  condition, so to begin with a number, write `* [{coins} coins]` or `* <>{coins} coins`.
+- **Changes** print nothing, and act each time they're told, from left to right. One in an alternative
+  that isn't told does nothing, so `{coins: {coins -= 1}}` stops at zero. A change can't be in the text
+  that a menu shows, so put it after a `]`, as in `* Pay.[] {coins -= 1}`.
+- **Conditions** may compare two sums, as in `coins >= 2 * buns`. A sum alone holds unless it's zero.
+  `and` and `or` stop once the answer is known, so `buns and coins / buns > 1` is safe. Digits that stand
+  alone as a condition, or alone on a comparison's left, name a place: write `coins > 2`, not `2 < coins`.
+- **Errors.** Dividing by zero stops the story, and so does a step of a sum, or a variable, that would go
+  beyond 1,000,000,000 either way. The turn prints its text so far and no menu, and an error that names
+  the line, with exit code 1. **check** lists unknown names and misplaced changes, but works out no sums.
+
+A save is only a list of choices, and the variables are worked out again as it's followed.
 
 ## Loops
 
@@ -72,7 +135,12 @@ A turn runs from one choice to the next menu, and may tell at most 1,000,000 lin
 of prose, rejoining point and choice that's taken, even a fallback, counts each time it's told. Blank
 lines, comments and choices that are only offered don't. A turn is stopped at the line that would be
 one too many, even if its loop would have ended, or sooner if it's found to be endless. It then prints
-its text up to the first line that it had already told, and an error, with exit code 1.
+its text up to the first line that it had already told, and an error, with exit code 1. A turn's text
+has no limit of its own, so a runaway loop with many braces can take much memory before it's stopped:
+over 2 GB, for one line with 50 phrases.
+
+A loop that variables bring to an end, such as `{fuel -= 1}{fuel > 0: -> burn}`, is never called endless.
+One is found to be endless once all that steers it has repeated, variables included.
 
 ## What's proved, and what's tested
 

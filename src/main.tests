@@ -307,6 +307,138 @@ test "an endless turn shows how it began, whether it's played, replayed or resum
   })
 }
 
+fn write_story(written: [Str]) { write_file("s.story", written.join("\n") + "\n") }
+
+test "a shop keeps count, and a list of choices resumes it" with scenarios {
+  with_tool(() => {
+    write_story([
+      `VAR coins = 5`,
+      `VAR buns = 0`,
+      "",
+      `=== shop ===`,
+      `You have {coins} coin{coins != 1:s}.`,
+      `+ {coins >= 2} [Buy a bun] You pay {coins -= 2}{buns += 1}. -> shop`,
+      `+ {buns} Eat one of {buns}[.], {buns -= 1} leaving {buns}. -> shop`,
+      `* [Leave] You came {shop} times, and are {2 - coins} short.`,
+    ])
+    bought = "You have 5 coins.\n\n  1. Buy a bun\n  2. Leave\n\n"
+      + "> 1\n\nYou pay.\n\nYou have 3 coins.\n\n  1. Buy a bun\n  2. Eat one of 1.\n"
+      + "  3. Leave\n\n"
+      + "> 1\n\nYou pay.\n\nYou have 1 coin.\n\n  1. Eat one of 2.\n  2. Leave\n\n"
+    expect run_command("play s.story --save g.choices", input: "1\n1\n")
+      == CommandResult { stdout: bought }
+    expect read_file("g.choices") == "1. Buy a bun\n1. Buy a bun\n"
+    expect run_command("play s.story --save g.choices", input: "1\n2\n") == CommandResult {
+      stdout: bought
+        + "> 1\n\nEat one of 2, leaving 1.\n\nYou have 1 coin.\n\n  1. Eat one of 1.\n"
+        + "  2. Leave\n\n"
+        + "> 2\n\nYou came 4 times, and are 1 short.\n\n",
+    }
+  })
+}
+
+test "sums are printed and compared" with scenarios {
+  with_tool(() => {
+    write_story([
+      `=== 12 ===`,
+      `{2 + 3 * 4} {t / 2} {10 - 4 - 3} {-t * 2} {12}.`,
+      `{t: Set.|Zero.} {12 == 1: First visit.} {t + 19 == 12: Twelve.}`,
+      `VAR t = -7`,
+      `{t > 0: {t = 100}|{t = 0}} {t and 5 / t > 1: No.|Safe at {t}.}`,
+      `\VAR is prose.`,
+    ])
+    expect run_command("play s.story") == CommandResult {
+      stdout: "14 -3 3 14 12. Set. First visit. Twelve. Safe at 0. VAR is prose.\n\n",
+    }
+  })
+}
+
+test "only the changes that are told act" with scenarios {
+  with_tool(() => {
+    write_story([
+      `=== well ===`,
+      `VAR luck = 0`,
+      `{&{luck += 10}|{luck -= 1}}Luck is {luck}.`,
+      `* {luck == 10} [Wish] {luck = 11} -> well`,
+      `* {well == 1} [Spit] {luck -= 100}`,
+      `* [] {luck += well} It ends at {luck}.`,
+    ])
+    expect run_command("play s.story", input: "1\n") == CommandResult {
+      stdout: "Luck is 10.\n\n  1. Wish\n  2. Spit\n\n" + "> 1\n\nLuck is 10. It ends at 12.\n\n",
+    }
+  })
+}
+
+test "variables end one loop, and repeat in another" with scenarios {
+  with_tool(() => {
+    write_story([
+      `VAR n = 5000`,
+      `=== a ===`,
+      `{n -= 1}{n > 0: -> a}`,
+      `Lift off after {a}.`,
+      `+ [Spin] -> b`,
+      `=== b ===`,
+      `Flip {n = 1 - n}{n}. {n < 2: -> b}`,
+    ])
+    expect run_command("play s.story", input: "1\n") == CommandResult {
+      exit_code: 1,
+      stdout: "Lift off after 5000.\n\n  1. Spin\n\n" + "> 1\n\nFlip 1.\n\n",
+      stderr: "s.story:7: the story loops here for ever, with no choice to offer\n",
+    }
+  })
+}
+
+test "a step beyond a billion stops the story" with scenarios {
+  with_tool(() => {
+    write_story([
+      `VAR gold = 999999999`,
+      `You own {gold += 1}{gold}.`,
+      `* [Invest] You sign. {gold = gold + 1 - 5} Never told.`,
+    ])
+    expect run_command("play s.story", input: "1\n") == CommandResult {
+      exit_code: 1,
+      stdout: "You own 1000000000.\n\n  1. Invest\n\n" + "> 1\n\nYou sign.\n\n",
+      stderr: "s.story:3: a number here goes beyond a billion\n",
+    }
+  })
+}
+
+test "dividing by zero in a choice's condition leaves no menu" with scenarios {
+  with_tool(() => {
+    write_story([`VAR crew = 0`, `Share it out.`, `* Keep it.`, `* {10 / crew > 1} Split it.`])
+    expect run_command("play s.story") == CommandResult {
+      exit_code: 1,
+      stdout: "Share it out.\n\n",
+      stderr: "s.story:4: this divides by zero\n",
+    }
+  })
+}
+
+test "check lists the mistakes with variables" with scenarios {
+  with_tool(() => {
+    write_story([
+      `VAR coins = 3`,
+      `VAR trust = lots`,
+      `VAR coins = 4`,
+      `=== shop ===`,
+      `You have {coin}.`,
+      `{shop += 1}`,
+      `{trust += 1}`,
+      `* Pay {coins -= 1} -> lost`,
+      `* [Go] -> coins`,
+    ])
+    expect run_command("check s.story") == CommandResult {
+      exit_code: 1,
+      stdout: "s.story:2: write a variable as VAR name = number\n"
+        + "s.story:3: the name 'coins' is already used on line 1\n"
+        + "s.story:5: nothing is named 'coin'\ns.story:6: 'shop' isn't a variable\n"
+        + "s.story:8: a change can't be in the text that a menu shows, so put it after a ]\n"
+        + "s.story:8: broken jump: nothing is named 'lost'\n"
+        + "s.story:9: broken jump: 'coins' is a variable, and not a passage or a rejoining point\n",
+    }
+  })
+}
+
 const example_story: [u8] = embed "../examples/lighthouse.story"
 const example_choices: [u8] = embed "../examples/lighthouse.choices"
 const example_transcript: [u8] = embed "../examples/lighthouse.transcript"
@@ -319,6 +451,21 @@ test "the example has no problems, and always gives its transcript" with scenari
     expect run_command("check example").exit_code == 0
     expect run_command("replay example list") == expected
     expect run_command("play example", input: "2\n1\n2\n1\n1\n1\n1\n1\n") == expected
+  })
+}
+
+const readme: [u8] = embed "../README.md"
+const shop_story: [u8] = embed "../examples/shop.story"
+const shop_transcript: [u8] = embed "../examples/shop.transcript"
+
+test "the shop in the README runs as it's shown" with scenarios {
+  shown = readme.utf8_lossy().replace("\n    ", "\n")
+  expect shown.contains(shop_story.utf8_lossy()) and shown.contains(shop_transcript.utf8_lossy())
+  with_tool(() => {
+    write_file("shop", shop_story)
+    expect run_command("check shop").exit_code == 0
+    expect run_command("play shop", input: "1\n1\n1\n")
+      == CommandResult { stdout: shop_transcript.utf8_lossy() }
   })
 }
 

@@ -24,3 +24,14 @@ test "$("$PROGRAM" play wide.story < /dev/null | grep -c Door)" -eq 100000
 # One line of 400,000 words.
 awk 'BEGIN { for (i = 0; i < 200000; i++) printf "word {a|b} " }' > long.story
 test "$("$PROGRAM" play long.story < /dev/null | wc -w)" -eq 400000
+
+# A loop that's steered through a chain of 100,000 variables, and then one sum of them all.
+awk 'BEGIN {
+  for (i = 0; i <= 100000; i++) printf "VAR v%d = 0\n", i
+  printf "- (top) {v0 += 1}"
+  for (i = 1; i <= 100000; i++) printf "{v%d = v%d}", i, i - 1
+  printf "{v100000 < 20: -> top}\n{0"
+  for (i = 1; i <= 100000; i++) printf " + v%d", i
+  print "}"
+}' > sums.story
+test "$("$PROGRAM" play sums.story < /dev/null)" = 2000000

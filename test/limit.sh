@@ -53,3 +53,15 @@ test "$("$PROGRAM" play story < /dev/null | grep -c -e Tick -e Go)" -eq 500001
 # With no loop at all, every line up to the limit is printed.
 awk 'BEGIN { for (i = 0; i < 999999; i++) print "-"; print "Last."; print "Too many." }' > story
 expect_turns 'Last.\n\n' 1000001 play story
+
+# A variable may end a loop just at the limit, and VAR lines don't count.
+printf 'VAR n = 0\n=== a ===\nVAR m = 0\n{n += 1}{n < 500000: -> a|{n}}\n' > story
+expect_turns '500000\n\n' - play story
+
+printf 'VAR n = 0\n=== a ===\n{n += 1}{n} {n <= 500000: -> a}\n' > story
+expect_turns '1\n\n' 2 play story
+
+# A count that steers nothing doesn't hide that a loop is endless.
+printf 'VAR n = 0\n=== a ===\n{n += 1}{n} -> a\n' > story
+test "$("$PROGRAM" play story < /dev/null 2> err || echo "exit $?")" = "$(printf '1\n\nexit 1')"
+test "$(cat err)" = 'story:3: the story loops here for ever, with no choice to offer'
