@@ -4,7 +4,7 @@ import ./sums { Sum, Values }
 import ./syntax { BadLine }
 
 pub type Condition =
-  | compare(Test)
+  | compare(Box<Test>)  // The Box keeps every line and piece of a story small.
   | negation(Condition)
   | all(List<Condition>)
   | any(List<Condition>)
@@ -79,7 +79,7 @@ fn parse_term(edit input: Scanner) -> Condition {
   max_depth syntax.max_nesting + 1  // The name in the middle is a term too.
 
   if eat_keyword(edit input, "not") { return :negation(parse_term(edit input)) }
-  if not syntax.eat_symbol(edit input, "(") { return :compare(parse_test(edit input)) }
+  if not syntax.eat_symbol(edit input, "(") { return :compare(Box.of(parse_test(edit input))) }
   inner = parse_any(edit input)
   if not syntax.eat_symbol(edit input, ")") { fail expected(input, "a )") }
   inner

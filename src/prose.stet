@@ -9,8 +9,8 @@ pub type Piece =
   | words(Text)
   | glue
   | jump(target: Text)
-  | sum(Sum)
-  | change(Change)
+  | sum(Box<Sum>)  // The Boxes keep the other pieces small.
+  | change(Box<Change>)
   | conditional(Condition, Alternatives)  // The first is for when it holds, and the second if not.
   | phrase(Phrase, Alternatives)
 
@@ -105,8 +105,8 @@ fn read_arithmetic(edit input: Scanner) -> Piece? {
   var ahead = input
   source = try read_formula(edit ahead, `}`)
   piece = match changes.parse(source) {
-    some(change) => Piece.change(change)
-    none => Piece.sum(try sums.parse(source))
+    some(change) => Piece.change(Box.of(change))
+    none => Piece.sum(Box.of(try sums.parse(source)))
   }
 
   input = ahead
