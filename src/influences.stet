@@ -89,6 +89,8 @@ fn Influences.add_steering(edit self, first: Influence) {
 
   var found: List<Influence> = [first]
   while found.pop() is some(influence) {
+    decreases (@waiting.size, found.size)
+
     @steering.push(influence)
     for name in influence.names() {
       @steering_names.add(name)

@@ -19,13 +19,14 @@ pub data Line {
 
 pub type Role = heading | prose | choice(Choice) | rejoin(depth: Size)
 
-pub data Choice {
-  depth: Size,
-  is_once_only: Bool,
-  condition: Condition? = none,
-  lead: List<Piece> = [],  // This is shown in the menu, and also begins the branch.
-  menu_only: List<Piece> = [],
+pub type Choice {
+  pub readonly depth: Size,
+  pub readonly is_once_only: Bool,
+  pub readonly condition: Condition? = none,
+  pub readonly lead: List<Piece> = [],  // This is shown in the menu, and also begins the branch.
+  pub readonly menu_only: List<Piece> = [],
 }
+  claim prose.changes_nothing(@lead) and prose.changes_nothing(@menu_only)
 
 // A fallback is taken without asking, when its menu has nothing else to offer.
 pub fn Choice.is_fallback(self) -> Bool {

@@ -55,6 +55,14 @@ pub fn Narrator.tell(edit self, line: Size, pieces: [Piece], edit told: List<Fra
   claim if succeeds and result is some(target) { prose.has_jump(pieces, target) }
   claim identical(@values.visits, old @values.visits)
 
+  // A variable only changes if the text has a change to it.
+  claim every name: Text {
+    prose.has_change(pieces, name)
+      or @values.variables.get(name) == (old @values).variables.get(name)
+  }
+
+  claim if prose.changes_nothing(pieces) { identical(@values, old @values) }
+
   // It adds the text's own words, and never breaks a paragraph.
   claim every fragment in old told { told.has(fragment) }
   claim if succeeds and result is none {

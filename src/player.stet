@@ -95,7 +95,8 @@ spec fn Player.must_offer(self, line: Size) -> Bool {
 }
 
 spec fn Player.is_allowed(self, line: Size) -> Bool {
-  @ask_condition(line) catch _ { false }
+  condition = @story.choice_at(line).condition else return true
+  condition.holds(@narrator.values) catch _ { false }
 }
 
 // Whether every choice that has been told, from this step on, is a fallback.
@@ -237,8 +238,21 @@ fn Player.open_menu(edit self, first: Size) -> Size? {
 
 // Returns the choices that aren't spent, and whose conditions hold.
 fn Player.available(self, choices: [Size]) -> List<Size> {
+  proved require every at in 1..choices.size { choices[at - 1] < choices[at] }
+  claim if succeeds {
+    every at in 1..result.size { result[at - 1] < result[at] }
+  }
+
+  claim if succeeds {
+    every line: Size {
+      result.has(line) == (choices.has(line) and not @spent.has(line) and @is_allowed(line))
+    }
+  }
+
   var available = List<Size>()
-  for line in choices {
+  for at, line in choices {
+    invariant if available.last() is some(last) { at > 0 and last <= choices[at - 1] }
+
     if not @spent.has(line) and @ask_condition(line) { available.push(line) }
   }
 

@@ -29,6 +29,10 @@ pub data ChoiceText { lead: List<Piece>, menu_only: List<Piece>, after: List<Pie
 pub fn parse(edit input: Scanner) -> List<Piece> { parse_until(edit input, "") }
 
 pub fn parse_choice(edit input: Scanner) -> ChoiceText {
+  claim if succeeds {
+    changes_nothing(result.lead) and changes_nothing(result.menu_only)
+  }
+
   var lead = parse_until(edit input, "[]"), menu_only = List<Piece>(), after = List<Piece>()
   if input.eat("[") {
     menu_only = parse_until(edit input, "[]")
@@ -229,6 +233,23 @@ pub spec fn has_jump(pieces: [Piece], target: Str) -> Bool {
   }
 }
 
+// Whether a change to this variable is written anywhere in the text.
+pub spec fn has_change(pieces: [Piece], name: Str) -> Bool {
+  any piece in pieces {
+    match piece {
+      :words(_) | :glue | :jump(_) | :sum(_) => false
+      :change(change) => change.name == name
+      :conditional(_, alternatives) | :phrase(_, alternatives) => any inner in alternatives {
+        has_change(inner, name)
+      }
+    }
+  }
+}
+
+pub spec fn changes_nothing(pieces: [Piece]) -> Bool {
+  every name: Text { not has_change(pieces, name) }
+}
+
 // Whether the text has words outside any braces, and no jump to cut it short.
 pub spec fn has_fixed_words(pieces: [Piece]) -> Bool {
   (any piece in pieces { piece is :words(text) and not text.is_blank() })
@@ -263,6 +284,8 @@ pub fn reachable_jumps(pieces: [Piece]) -> List<Text> {
 }
 
 fn has_changes(pieces: [Piece]) -> Bool {
+  claim result or changes_nothing(pieces)
+
   pieces.any(piece => piece is :change(_) or piece.alternatives().any(inner => has_changes(inner)))
 }
 
