@@ -144,8 +144,8 @@ One is found to be endless once all that steers it has repeated, variables inclu
 
 ## What's proved, and what's tested
 
-The proofs begin with a story's parsed lines, and end with which lines are told and offered. Reading
-the file, and turning those lines into printed text, are only tested.
+The proofs begin with a story's parsed lines, and end with which lines are told and offered, and what
+sums come to. Reading the file, and turning those lines into printed text, are only tested.
 
 Proved, for every story and every run of choices:
 - **Branches rejoin.** When a branch ends without a jump, the next line told is the next rejoining
@@ -164,6 +164,13 @@ Proved, for every story and every run of choices:
   that the parser keeps jumps out of a menu's text, are only tested.
 - **A once-only choice** is never offered or told again once it has been taken, and no other choice
   is ever spent. That `*` is read as once-only is only tested.
+- **A variable** keeps its value through a turn, unless that turn tells a line that has a change to it.
+  Offering a menu, or asking a condition, changes none. That just the changes in the alternatives that
+  are told act, once each and in order, is only tested.
+- **Numbers.** A sum gives its exact value, and a change stores its exact value, or else they fail. They
+  fail just when they divide by zero, a step or the variable would go beyond a billion, or a written
+  number is too long to hold. A turn that stops with an error offers no menu. Looking up a name's value,
+  printing a number, and that a failure stops the turn with the right message, are only tested.
 - **The check** lists every broken jump in the text that the lines tell, however deep in braces, and
   every passage, but one that begins the story, that no jump from outside it leads into. That it also
   lists passages whose jumps can't be reached, and lists nothing wrongly, is only tested.
@@ -182,9 +189,11 @@ Tested against separate, slow models:
 - The player, on 2,000 generated stories, paragraph by paragraph. They mix nested choices, fallbacks,
   named places, conditions, every kind of phrase, jumps in braces, glue, blank lines, broken jumps,
   and loops that do and don't end. They're played again with a limit of a few lines on each turn.
-- All that the check lists, on the same stories. On 30 of them, a mistake on any line but a heading
-  has to hide no broken jump, and cut off no passage. On 1,000, so do marks that touch a brace.
-- The transcript, on 200 of them, through the real commands. It has to be the same whether the
+- The player, on 2,000 more with variables, sums, changes and their errors, at 1,000 lines a turn. That a
+  loop is still found endless while a variable that doesn't steer it counts on is tested by examples.
+- All that the check lists, on 2,000 stories of each kind. On 30 without variables, a mistake on any line
+  but a heading has to hide no broken jump, and cut off no passage. On 1,000, so do marks that touch a brace.
+- The transcript, on 200 without variables, through the real commands. It has to be the same whether the
   choices are typed, replayed, or saved and resumed in several sittings.
 - Paragraphs, on drawn fragments, with every space and break compared, and wrapping, on drawn words.
 

@@ -15,7 +15,19 @@ pub fn parse(source: Str) -> Change? {
   Change { name, operator, sum: try sums.parse(input.rest) }
 }
 
+spec fn Change.exact(self, values: Values) -> Int? {
+  operator = @operator else return sums.within_a_billion(@sum.exact(values))
+  operator.exact(values.get(@name), @sum.exact(values))
+}
+
 pub fn Change.make(self, edit values: Values) {
+  // The variable reads back as its exact new value. If there's none, nothing changes.
+  claim if succeeds {
+    @exact(old values) == values.get(@name)
+  } else {
+    @exact(old values) is none and identical(values, old values)
+  }
+
   amount = @sum.value(values)
   value = match @operator {
     some(operator) => operator.apply(values.get(@name), amount)

@@ -8,6 +8,7 @@ import ./story { Problem, Story }
 import ./sums { SumError }
 import ./tally { Tally }
 import ./trail { Step }
+import ./variables { Number }
 
 const max_turn_lines = 1_000_000
 
@@ -108,6 +109,20 @@ spec fn Player.only_falls_back(self, from: Int) -> Bool {
   }
 }
 
+// Whether every variable is as it was, unless a line that's been told, from this step on, has a
+// change to it.
+spec fn Player.only_told_changes(self, from: Int, before: Map<Text, Number>) -> Bool {
+  every name: Text {
+    @narrator.values.variables.get(name) == before.get(name) or any at, step in @steps {
+      at >= from and @story.lines.get(step.line) is some(line) and prose.has_change(line.text, name)
+    }
+  }
+}
+
+spec fn Player.only_told_changes_since(self, before: Player) -> Bool {
+  @only_told_changes(before.steps.size, before.narrator.values.variables)
+}
+
 spec fn Player.offers(self, line: Size) -> Bool {
   any offer in @menu { offer.line == line }
 }
@@ -124,6 +139,8 @@ pub fn Player.new(story: Story, line_limit: LineLimit = max_turn_lines) -> Playe
   claim result.has_finished_turn() and result.only_falls_back(0)
   claim terminates
   claim result.steps.size <= 1_000_000
+  claim result.only_told_changes(0, story.starting_values)
+  claim result.problem is none or result.menu.is_empty()
 
   var player = Player { story, narrator: Narrator(story.starting_values), line_limit }
   if not story.lines.is_empty() {
@@ -147,6 +164,11 @@ pub fn Player.choose(edit self, index: Size) uses nothing {
   claim terminates
   claim @steps.size <= (old @steps).size + 1_000_000
 
+  claim @only_told_changes_since(old self)
+
+  // A turn that ends in an error offers no menu.
+  claim @problem == old @problem or @menu.is_empty()
+
   // Taking a once-only choice spends it.
   claim if is_once_only(old @story, (old @menu)[index].line) { @spent.has((old @menu)[index].line) }
 
@@ -159,7 +181,8 @@ pub fn Player.choose(edit self, index: Size) uses nothing {
 
 fn Player.play_from(edit self, start: Size?) {
   proved require @menu.is_empty() and start == @place()
-  claim if succeeds { @has_finished_turn() }
+  claim if succeeds { @has_finished_turn() } else { @menu.is_empty() }
+  claim @only_told_changes_since(old self)
   claim @only_falls_back((old @steps).size)
   claim @turn_start() == (old self).turn_start()
 
@@ -173,7 +196,8 @@ fn Player.play_from(edit self, start: Size?) {
 
     position = if @story.lines[at].role is :choice(_) { @open_menu(at) } else { @play_line(at) }
 
-    if position is some(next) { watch.follow(at, next, @spent, @narrator) }
+    next = position else break
+    watch.follow(at, next, @spent, @narrator)
 
     // A sum that may yet stop the loop is given the rest of the turn to do so.
     if watch.found is some(endless) and (not endless.may_fail or @tally.count == @line_limit) {
@@ -204,6 +228,8 @@ fn Player.open_menu(edit self, first: Size) -> Size? {
     @story.choice_at(step.line).is_fallback() and (old self).is_allowed(step.line)
   }
 
+  claim @only_told_changes_since(old self)
+  claim succeeds or @menu.is_empty()
   claim @steps.size <= (old @steps).size + 1
   claim @turn_start() == (old self).turn_start()
   claim if succeeds and result is some(next) { @steps.size > (old @steps).size or next > first }
@@ -324,6 +350,7 @@ fn Player.play_line(edit self, at: Size) -> Size? {
   }
 
   claim @turn_start() == (old self).turn_start()
+  claim @only_told_changes_since(old self)
 
   if @tally.count == @line_limit {
     fail @stop_runaway(at, "the story runs for over a million lines here, with no choice to offer")

@@ -33,7 +33,67 @@ pub fn Values.get(self, name: Str) -> Int {
   if @variables.get(name) is some(value) { value } else { @visits.get(name) else 0 }
 }
 
+// One step of arithmetic, on numbers of any size. Here and below, none means an error.
+pub spec fn Operator.exact(self, first: Int?, second: Int?) -> Int? {
+  left = try first
+  right = try second
+  if self == :divided_by and right == 0 { return none }
+  within_a_billion(match self {
+    :plus => left + right
+    :minus => left - right
+    :times => left * right
+    :divided_by => left / right
+  })
+}
+
+pub spec fn within_a_billion(value: Int?) -> Int? {
+  if value is some(number) and -1_000_000_000 <= number <= 1_000_000_000 { value } else { none }
+}
+
+pub spec fn Sum.exact(self, values: Values) -> Int? { @exact_after(@rest.size, values) }
+
+spec fn Sum.exact_after(self, steps: Int, values: Values) -> Int? {
+  (operator, product) = @rest.get(steps - 1) else return @first.exact(values)
+  operator.exact(@exact_after(steps - 1, values), product.exact(values))
+}
+
+proof fn Sum.keeps_errors(self, steps: Int, values: Values) {
+  require 0 <= steps <= @rest.size
+  claim every earlier in 0..=steps {
+    if @exact_after(earlier, values) is none { @exact_after(steps, values) is none }
+  }
+
+  if steps > 0 { @keeps_errors(steps - 1, values) }
+}
+
+spec fn Product.exact(self, values: Values) -> Int? { @exact_after(@rest.size, values) }
+
+spec fn Product.exact_after(self, steps: Int, values: Values) -> Int? {
+  (operator, operand) = @rest.get(steps - 1) else return @first.exact(values)
+  operator.exact(@exact_after(steps - 1, values), operand.exact(values))
+}
+
+proof fn Product.keeps_errors(self, steps: Int, values: Values) {
+  require 0 <= steps <= @rest.size
+  claim every earlier in 0..=steps {
+    if @exact_after(earlier, values) is none { @exact_after(steps, values) is none }
+  }
+
+  if steps > 0 { @keeps_errors(steps - 1, values) }
+}
+
+spec fn Operand.exact(self, values: Values) -> Int? {
+  match self {
+    :number(number) => number
+    :name(name) => values.get(name)
+    :negated(name) => 0 - values.get(name)
+    :too_large => none
+  }
+}
+
 pub fn Operator.apply(self, left: Int, right: Int) -> Number {
+  claim if succeeds { @exact(left, right) == result } else { @exact(left, right) is none }
+
   if self == :divided_by and right == 0 { fail SumError.zero_divisor }
   answer = match self {
     :plus => left.checked_add(right)
@@ -48,14 +108,35 @@ pub fn Operator.apply(self, left: Int, right: Int) -> Number {
 pub fn to_number(value: Int) -> Number { Number.of(value) else fail SumError.too_large }
 
 pub fn Sum.value(self, values: Values) -> Int {
+  // The value is exact, and is only refused if it has to be.
+  claim if succeeds { @exact(values) == result } else { @exact(values) is none }
+
+  proof @keeps_errors(@rest.size, values)
+  prove @exact_after(0, values) == @first.exact(values)
   var total = @first.value(values)
-  for (operator, product) in @rest { total = operator.apply(total, product.value(values)) }
+  for at, (operator, product) in @rest {
+    invariant @exact_after(at, values) == total
+
+    prove @exact_after(at + 1, values) == operator.exact(total, product.exact(values))
+    total = operator.apply(total, product.value(values))
+  }
+
   total
 }
 
 fn Product.value(self, values: Values) -> Int {
+  claim if succeeds { @exact(values) == result } else { @exact(values) is none }
+
+  proof @keeps_errors(@rest.size, values)
+  prove @exact_after(0, values) == @first.exact(values)
   var total = @first.value(values)
-  for (operator, operand) in @rest { total = operator.apply(total, operand.value(values)) }
+  for at, (operator, operand) in @rest {
+    invariant @exact_after(at, values) == total
+
+    prove @exact_after(at + 1, values) == operator.exact(total, operand.exact(values))
+    total = operator.apply(total, operand.value(values))
+  }
+
   total
 }
 
