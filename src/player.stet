@@ -276,9 +276,7 @@ fn Player.available(self, choices: [Size]) -> List<Size> {
   }
 
   var available = List<Size>()
-  for at, line in choices {
-    invariant if available.last() is some(last) { at > 0 and last <= choices[at - 1] }
-
+  for line in choices {
     if not @spent.has(line) and @ask_condition(line) { available.push(line) }
   }
 
@@ -307,7 +305,6 @@ fn Player.offer(edit self, available: [Size]) {
 
   for at, line in available {
     invariant identical(@narrator.values, old @narrator.values)
-    invariant every offer in @menu { available[..at].has(offer.line) }
     invariant if @menu.last() is some(offer) { at > 0 and offer.line <= available[at - 1] }
     invariant every done in available[..at] {
       if always_has_text(@story, done) { @offers(done) }

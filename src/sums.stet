@@ -112,12 +112,10 @@ pub fn Sum.value(self, values: Values) -> Int {
   claim if succeeds { @exact(values) == result } else { @exact(values) is none }
 
   proof @keeps_errors(@rest.size, values)
-  prove @exact_after(0, values) == @first.exact(values)
   var total = @first.value(values)
   for at, (operator, product) in @rest {
     invariant @exact_after(at, values) == total
 
-    prove @exact_after(at + 1, values) == operator.exact(total, product.exact(values))
     total = operator.apply(total, product.value(values))
   }
 
@@ -128,12 +126,10 @@ fn Product.value(self, values: Values) -> Int {
   claim if succeeds { @exact(values) == result } else { @exact(values) is none }
 
   proof @keeps_errors(@rest.size, values)
-  prove @exact_after(0, values) == @first.exact(values)
   var total = @first.value(values)
   for at, (operator, operand) in @rest {
     invariant @exact_after(at, values) == total
 
-    prove @exact_after(at + 1, values) == operator.exact(total, operand.exact(values))
     total = operator.apply(total, operand.value(values))
   }
 
