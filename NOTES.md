@@ -1,16 +1,14 @@
 # Notes
 
 ## Open questions about the spec
-- **Is a loop endless if only an error in a sum could stop it?** I let it run. If the error comes within
-  the turn's million lines, as in `{n = n * 2} -> top`, it gets that error. If not, as in
-  `{n += 1} -> top`, it's called endless.
-- **May a written number be beyond a billion?** Older stories can have `{hall < 5000000000: …}`, so I let
-  it be, anywhere in a sum. Only each step's result, and each variable, is held to the limit.
+- **What should an undo do to a save?** The choice has to count as never taken, but saving may never
+  lose a choice (rule 6). So I keep its line and make it a comment, as in `// undone: 2. Go`, even if
+  it's from an earlier sitting or was written by hand. Deleting the line would be tidier, but for good.
 
 ## Rules that must always hold
 1. A branch that ends without a jump continues at the next rejoining point at its depth or
    shallower, and never runs into a branch that I didn't choose.
-2. A once-only choice never returns after I take it.
+2. A once-only choice never returns after I take it, unless I undo the turn that took it.
 3. The same choices always produce exactly the same transcript, whether I type them or replay them,
    and even when it ends in an error.
 4. Paragraphs are clean: none of my words is lost, and there are no stray spaces or empty paragraphs.
@@ -24,6 +22,8 @@
 11. A story with no `VAR` line that played before there were variables prints just what it did, and
     its saves still resume.
 12. A loop that variables bring to an end is never called endless.
+13. After an undo, the story goes on exactly as if that choice had never been made.
+14. A game in which I never ask to undo prints the same transcript as it did before there was undo.
 
 ## Other rules
 - A story with a mistake in it (bad syntax, a skipped depth, a repeated or unknown name, or a change
@@ -45,6 +45,7 @@
   to the first line that has it, whether that's a variable or a place.
 - A change at the very start of a choice is in its menu text, and isn't read as a condition. A change
   in menu text is its line's one mistake of syntax, and that line's names aren't looked up.
+- A written number may be beyond a billion. Only each step's result, and each variable, is held to that.
 - A written number beyond 9,223,372,036,854,775,807 gives the error for a billion when it's reached.
   Alone on a comparison's right, it's a mistake.
 - A menu first asks the condition of every choice that isn't spent, even a fallback's, and then tells
@@ -58,6 +59,8 @@
   choice whose text comes out empty isn't offered.
 - A turn that would loop for ever is stopped with an error, once all that steers it has repeated.
   If it comes to the limit first, it gets the limit's error.
+- A loop that only a sum's error could stop is left to run. If the error comes within the turn's million
+  lines, as in `{n = n * 2} -> top`, it gets that error. If not, as in `{n += 1} -> top`, it's called endless.
 - A variable steers a loop if it's named on the loop's lines, even in an alternative that isn't told, by
   a condition that decides a jump, an unspent choice or its text, or by a sum or a condition that
   decides another variable that steers.
@@ -81,7 +84,10 @@
   standard error. A choice that isn't on its menu, or comes after the end, is an error.
 - In a list, `2` or `2. Go` is first read as a number or a saved choice. If that finds nothing, it's
   read as a choice's own text. `02` and `+2` are always text.
-- An answer that's typed is read like a line of a list, but `q` and `quit` always quit.
+- An answer that's typed is read like a line of a list, but `q` and `quit` always quit, and `u` and
+  `undo` always undo. In a list, all four are a choice's text.
+- A resumed game can undo the choices of earlier sittings. Resuming or replaying a save prints only the
+  choices that still stand, with no `> undo`.
 - A list may have blank lines, and lines that begin with `//`.
 - A game stops with an error if something else changes its save file.
 - Files are UTF-8. A story may have no control characters but tabs, even in its comments. Braces,
