@@ -3,6 +3,7 @@
 import random
 import ./author { Bit, Branch, Draft, Question, Row, Step }
 import ./checker
+import ./game { Game }
 import ./paragraphs { Fragment }
 import ./plain_paragraphs
 import ./player { Player }
@@ -296,19 +297,23 @@ fn Model.answer(self, question: Question) -> Bool {
   }
 }
 
+fn real_turn(reader: Player) -> Turn {
+  ending: Ending = match reader.problem {
+    some(problem) if problem.message.starts_with("broken jump") => :broken_jump(problem.line)
+    some(problem) if problem.message.contains("million") => :too_long(problem.line)
+    some(problem) if problem.message.contains("billion") => :too_large(problem.line)
+    some(problem) if problem.message.contains("zero") => :zero_divisor(problem.line)
+    some(_) => :endless
+    none => if reader.menu.is_empty() { :finished } else { :menu(reader.menu_texts()) }
+  }
+
+  Turn { paragraphs: paragraphs.join(reader.told), ending }
+}
+
 fn real_turns(take reader: Player, picks: [Int]) -> List<Turn> {
   var played = List<Turn>(), left = picks.reversed()
   loop {
-    ending: Ending = match reader.problem {
-      some(problem) if problem.message.starts_with("broken jump") => :broken_jump(problem.line)
-      some(problem) if problem.message.contains("million") => :too_long(problem.line)
-      some(problem) if problem.message.contains("billion") => :too_large(problem.line)
-      some(problem) if problem.message.contains("zero") => :zero_divisor(problem.line)
-      some(_) => :endless
-      none => if reader.menu.is_empty() { :finished } else { :menu(reader.menu_texts()) }
-    }
-
-    played.push(Turn { paragraphs: paragraphs.join(reader.told), ending })
+    played.push(real_turn(reader))
     if reader.menu.is_empty() { return played }
     pick = left.pop() else return played
     reader.choose(pick % reader.menu.size)
@@ -420,4 +425,44 @@ test "silent cycles, and conditions that are never reached, change no game" {
     busy = "{quiet.replace("// cycles", cycles)}\n== unreached\n{questions}"
     expect real_turns(Player(Story.parse(busy)), picks) == real_turns(Player(parsed), picks)
   }
+}
+
+// The turns of a game with these picks, unless the story has stopped by the last of them.
+fn unfinished_turns(draft: Draft, picks: [Int]) -> List<Turn>? {
+  var model = Model { picks: picks.reversed(), line_limit: 200 }
+  model.play(draft)
+  if (try model.turns.last()).ending is :menu(_) { model.turns } else { none }
+}
+
+test "after any choices and undos, a game is where the model is after those that stand" {
+  set_time_limit(120s)
+  subject = each(author.Subject.all)
+  var undos = 0, deep_undos = 0
+  for seed in 0..200 {
+    draft = author.draft(seed, subject)
+    var expected = unfinished_turns(draft, []) else continue
+    parsed = Story.parse(draft.source)
+    var game = Game(parsed), standing = List<Int>(), rng = random.new(u64(seed))
+
+    // The reader mostly goes on at first, and then mostly goes back.
+    for step in 0..60 {
+      if not standing.is_empty() and rng.below(60) < step {
+        undos += 1
+        if standing.size > 8 { deep_undos += 1 }
+        _ = standing.pop()
+        game.undo()
+      } else {
+        pick = rng.below(6)
+        expected = unfinished_turns(draft, standing + [pick]) else continue
+        standing.push(pick)
+        game.choose(pick % game.player.menu.size)
+      }
+
+      expect (draft.source, real_turn(game.player)) == (draft.source, expected[standing.size])
+      expect game.can_undo() == not standing.is_empty()
+    }
+  }
+
+  // The games have to stay varied, or they'd test little.
+  expect undos > 1000 and deep_undos > 200
 }
