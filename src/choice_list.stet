@@ -4,15 +4,28 @@ import ./story { Problem }
 pub data Entry { line: Int, pick: Pick }
 pub type Pick = number(Int) | text(Text) | both(Int, Text)
 
+const byte_order_mark = "\u{feff}"
+
+// At the start of an entry's line, this turns it into a comment.
+pub const undone_mark = "// undone: "
+
 pub fn parse(source: Str) -> List<Entry> uses nothing {
   var entries = List<Entry>()
-  for index, whole in source.trim_prefix("\u{feff}").lines() {
+  for index, whole in source.trim_prefix(byte_order_mark).lines() {
     content = whole.trim()
     if content.is_empty() or content.starts_with("//") { continue }
     entries.push(Entry { line: index + 1, pick: parse_pick(content) })
   }
 
   entries
+}
+
+// Returns the offset of the line that has the list's last entry.
+pub fn last_entry_start(source: Str) -> Size? {
+  line = (try parse(source).last()).line
+  var start = source.size - source.trim_prefix(byte_order_mark).size
+  for _ in 1..line { start += source[start..].find_or_end('\n') + 1 }
+  start
 }
 
 pub fn parse_pick(content: Str) -> Pick {
@@ -84,6 +97,19 @@ test "a line is a number, a text or both" {
     Entry { line: 4, pick: :text("Run. Now") },
     Entry { line: 5, pick: :both(1, "2. Go") },
   ]
+}
+
+test "marking the last entry as undone leaves just the others, however the list is laid out" {
+  shapes = ["", "\t2. é // x ", "undo", "// undone: 1", "\u{feff}", "a\rb"]
+  written = [each(shapes), each(shapes), each(shapes)]
+  var source = each("", byte_order_mark) + written.join(each("\n", "\r\n"))
+  var entries = parse(source)
+  while entries.pop() is not none {
+    source.insert(try last_entry_start(source), undone_mark)
+    expect parse(source) == entries
+  }
+
+  expect last_entry_start(source) is none
 }
 
 test "the text finds a choice that has moved, and the number settles a tie" {

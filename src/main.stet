@@ -12,7 +12,7 @@ import ./transcript { Width }
 const default_width = 72
 
 // A save is the only file that's ever written, and `resume` is the only way to open one.
-claim never uses files except [files.read, SaveFile.append]
+claim never uses files except [files.read, SaveFile.insert]
 claim never uses SaveFile.open except [resume]
 
 // Plays a branching story that's written in a text file.
