@@ -4,7 +4,7 @@ import io
 import ./checker
 import ./choice_list
 import ./console
-import ./player { Player }
+import ./game { Game }
 import ./save_file { SaveFile }
 import ./story { Problem, Story }
 import ./transcript { Width }
@@ -48,9 +48,9 @@ fn read_playable(file: cli.File) -> Story {
 }
 
 // Prints the transcript as far as the list fits the story, and fails if some of it doesn't.
-fn follow(edit reader: Player, list_file: cli.File, list: Str, width: Width) {
+fn follow(edit game: Game, list_file: cli.File, list: Str, width: Width) {
   var text = ""
-  transcript.replay(edit reader, choice_list.parse(list), width, edit text) catch problem {
+  transcript.replay(edit game, choice_list.parse(list), width, edit text) catch problem {
     console.print(text)
     fail Refusal { report: describe(list_file, [problem]) }
   }
@@ -58,12 +58,7 @@ fn follow(edit reader: Player, list_file: cli.File, list: Str, width: Width) {
   console.print(text)
 }
 
-fn resume(
-  edit reader: Player,
-  story_file: cli.File,
-  list_file: cli.File,
-  width: Width,
-) -> SaveFile {
+fn resume(edit game: Game, story_file: cli.File, list_file: cli.File, width: Width) -> SaveFile {
   // Choices are never saved in the story's own file.
   claim before SaveFile.open(path) {
     any io.is_same_file(first, second) returned false {
@@ -76,36 +71,50 @@ fn resume(
   }
 
   save = SaveFile.open(list_file.path())
-  follow(edit reader, list_file, save.contents, width)
+  follow(edit game, list_file, save.contents, width)
   save
 }
 
 fn play(story_file: cli.File, options: Play) {
   parsed = read_playable(story_file)
-  var reader = Player(parsed)
+  var game = Game(parsed)
   var save: SaveFile? = none
   match options.save {
-    some(list_file) => save = resume(edit reader, story_file, list_file, options.width)
-    none => console.print(transcript.turn(reader, options.width))
+    some(list_file) => save = resume(edit game, story_file, list_file, options.width)
+    none => console.print(transcript.turn(game.player, options.width))
   }
 
   var input = io.stdin()
-  while not reader.menu.is_empty() {
-    index = console.ask(edit input, reader.menu_texts()) else return
-    if edit save is some(file) { file.add(index, reader.menu[index].text) }
-    reader.choose(index)
-    console.print(transcript.turn(reader, options.width))
+  while not game.player.menu.is_empty() {
+    match console.ask(edit input, game.player.menu_texts(), game.can_undo()) {
+      :choose(index) => {
+        if edit save is some(file) { file.add(index, game.player.menu[index].text) }
+        game.choose(index)
+      }
+      :undo => {
+        if edit save is some(file) { file.undo() }
+        game.undo()
+      }
+      :quit => return
+    }
+
+    console.print(transcript.turn(game.player, options.width))
   }
 
-  if reader.problem is some(problem) { fail Refusal { report: describe(story_file, [problem]) } }
+  if game.player.problem is some(problem) {
+    fail Refusal { report: describe(story_file, [problem]) }
+  }
 }
 
 fn replay(story_file: cli.File, list_file: cli.File, options: Replay) {
   parsed = read_playable(story_file)
-  var reader = Player(parsed)
-  follow(edit reader, list_file, io.read_text(list_file.path()), options.width)
-  if reader.problem is some(problem) { fail Refusal { report: describe(story_file, [problem]) } }
-  if not reader.menu.is_empty() { io.print_error("story: the choices ran out before the end") }
+  var game = Game(parsed)
+  follow(edit game, list_file, io.read_text(list_file.path()), options.width)
+  if game.player.problem is some(problem) {
+    fail Refusal { report: describe(story_file, [problem]) }
+  }
+
+  if not game.player.menu.is_empty() { io.print_error("story: the choices ran out before the end") }
 }
 
 // The problems are this command's output, so they go to standard output.

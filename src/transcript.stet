@@ -3,6 +3,7 @@
 import unicode
 import unicode/wrapping
 import ./choice_list { Entry }
+import ./game { Game }
 import ./paragraphs
 import ./player { Player }
 
@@ -19,18 +20,19 @@ pub fn turn(player: Player, width: Width) -> Text uses nothing {
 }
 
 pub const prompt = "> "
+pub const undo_answer = "{prompt}undo\n\n"
 
 pub fn answer(index: Size) -> Text { "{prompt}{index + 1}\n\n" }
 
 // Adds the current turn to `text`, and then the turn that follows each entry. Fails at the first
 // entry that isn't on its menu.
-pub fn replay(edit player: Player, entries: [Entry], width: Width, edit text: Text) uses nothing {
-  text.add(turn(player, width))
+pub fn replay(edit game: Game, entries: [Entry], width: Width, edit text: Text) uses nothing {
+  text.add(turn(game.player, width))
   for entry in entries {
-    if player.problem is not none { return }
-    index = entry.find_in(player.menu_texts())
-    player.choose(index)
-    text.add(answer(index) + turn(player, width))
+    if game.player.problem is not none { return }
+    index = entry.find_in(game.player.menu_texts())
+    game.choose(index)
+    text.add(answer(index) + turn(game.player, width))
   }
 }
 
