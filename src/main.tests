@@ -138,6 +138,7 @@ test "a saved game can be resumed and replayed" with scenarios {
 data ModelGame {
   source: Text,
   transcript: Text = "",
+  turns: List<Text> = [],  // The text and menu of each turn that has a menu.
   numbers: List<Text> = [],
   saved: List<Text> = [],
 }
@@ -147,10 +148,12 @@ fn generated_game(seed: Int) -> ModelGame {
   var game = ModelGame { source: draft.source }, rng = random.new(u64(seed))
   picks = List<Int>.filled_by(12, _ => rng.below(6))
   for at, turn in model.turns(draft, picks) {
+    start = game.transcript.size
     for paragraph in turn.paragraphs { game.transcript += "{paragraph}\n\n" }
     :menu(texts) = turn.ending else break
     for index, text in texts { game.transcript += "  {index + 1}. {text}\n" }
     game.transcript += "\n"
+    game.turns.push(game.transcript[start..])
 
     number = ((picks.get(at) else break) % texts.size) + 1
     game.transcript += "> {number}\n\n"
@@ -609,6 +612,75 @@ test "a resumed game can undo an earlier sitting's choice, and its save follows"
     expect read_file("game") == "// undone: 1. Wave.\n3. Leave\n"
     expect run_command(each("play gate --save game", "replay gate game"))
       == run_command("play gate", input: "3\n")
+  })
+}
+
+test "a generated game's undos print its turns again, and leave no trace in a replay"
+    with scenarios {
+  set_time_limit(120s)
+  first_seed = 20 * each(0..5)
+  with_tool(() => {
+    for seed in first_seed..first_seed + 20 {
+      game = generated_game(seed)
+      if game.numbers.is_empty() { continue }
+      write_file("story", game.source)
+
+      // The last choice may end the story, so she goes back from the one before, and starts again.
+      made = game.saved[..game.saved.size - 1]
+      write_file("game", made.join(""))
+      var expected = run_command("replay story game --width 0").stdout
+      for turn in reverse game.turns[..made.size] { expected += "> undo\n\n{turn}" }
+      expected += game.transcript.trim_prefix(game.turns[0])
+
+      input = "u\n".repeat(made.size) + game.numbers.join("")
+      expect run_command("play story --save game --width 0", input: input).stdout == expected
+      expect run_command("replay story game --width 0").stdout == game.transcript
+      expect read_file("game") == (made.map(line => "// undone: {line}") + game.saved).join("")
+    }
+  })
+}
+
+test "in a list, u and undo are a choice's text" with scenarios {
+  with_tool(() => {
+    word = each("u", "undo")
+    write_file("story", "* Go\n- \n* {word}")
+    write_file("list", "1\n{word}\n")
+    expect run_command(each("replay story list", "play story --save list"))
+      == CommandResult { stdout: "  1. Go\n\n> 1\n\nGo\n\n  1. {word}\n\n> 1\n\n{word}\n\n" }
+  })
+}
+
+test "with nothing to undo, no save is written" with scenarios {
+  with_tool(() => {
+    expect run_command("play gate --save game", input: "u\n")
+      == CommandResult { stdout: opening, stderr: "There's nothing to undo.\n" }
+    expect read_file("game") is none
+  })
+}
+
+test "of two games at once, one can't undo a choice that the other goes on from" with scenarios {
+  with_tool(() => {
+    write_file("game", "1. Wave.\n")
+    first = start_command("play gate --save game")
+    second = start_command("play gate --save game")
+    resumed = opening + after_wave
+    expect becomes_true(1m, () => first.stdout() == resumed and second.stdout() == resumed)
+    answers = each(("u", "1"), ("1", "u"), ("u", "u"))
+    first.type_text("{answers.0}\nq\n")
+    second.type_text("{answers.1}\nq\n")
+
+    codes = (first.wait_for_exit(1m), second.wait_for_exit(1m))
+    expect codes is (some(0), some(2)) | (some(2), some(0))
+    saved = if codes.0 == 0 { answers.0 } else { answers.1 }
+    expect read_file("game")
+      == if saved == "u" { "// undone: 1. Wave.\n" } else { "1. Wave.\n1. Wait\n" }
+  })
+}
+
+test "whatever fails, an undo is saved whole or not at all" with scenarios {
+  with_tool(() => {
+    write_file("game", "1. Wave.\n1. Wait\n")
+    check_all_or_nothing("play gate --save game", input: "u\n", reads: ["replay gate game"])
   })
 }
 
