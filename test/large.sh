@@ -16,6 +16,19 @@ awk 'BEGIN {
 cmp replayed played
 grep -qx Done. replayed
 
+# Going back 2,000 choices from the chain's last menu, and on again, ends just the same.
+{ head -n 49999 choices; yes u | head -n 2000; tail -n 2001 choices; } > answers
+"$PROGRAM" play chain.story < answers > played
+test "$(grep -cx '> undo' played)" -eq 2000
+test "$(tail -n 18000 played)" = "$(tail -n 18000 replayed)"
+
+# A game of 200,000 choices, undone all the way to its first menu.
+printf '== top\n{top}\n+ [Again] -> top\n' > count.story
+{ yes 1 | head -n 200000; yes u | head -n 200000; } > answers
+{ seq 1 200001; seq 200000 -1 1; } > expected
+"$PROGRAM" play count.story < answers > played
+grep '^[0-9]' played | cmp - expected
+
 # One menu of 100,000 choices, each with a broken jump.
 awk 'BEGIN { for (i = 0; i < 100000; i++) printf "* Door %d -> missing%d\n", i, i }' > wide.story
 test "$("$PROGRAM" check wide.story | grep -c 'broken jump')" -eq 100000
