@@ -73,7 +73,11 @@ pub fn Game.undo(edit self) uses nothing {
   @player = take start.player
   for count in start.count..standing {
     invariant comes_from(@player, @story, @choices[..count])
+
+    // The checkpoints stay in order, so the next undo can't leave one of an undone choice behind.
     invariant every checkpoint in @checkpoints { checkpoint.count < count }
+
+    // The proof is found without this, but only by a long search.
     invariant every at, checkpoint in @checkpoints {
       every earlier in 0..at { @checkpoints[earlier].count < checkpoint.count }
     }
