@@ -7,14 +7,31 @@ Plays a branching story that's written in a plain text file. Build it with `stet
     tmp/story replay examples/lighthouse.story examples/lighthouse.choices
     tmp/story check examples/lighthouse.story
 
-- **play** asks for each choice by its number, and `q` quits. With `--save`, it resumes from that
-  list of choices, and adds each new one to it.
+- **play** asks for each choice by its number. `u` takes back a choice, and `q` quits. With `--save`,
+  it resumes from that list of choices, and adds each new one to it.
 - **replay** follows a list and prints the transcript. Each line of the list is a number, a choice's
   text, or both, as in `2. Go back down.` The text wins, so a list survives reordered choices.
 - **check** lists broken jumps, passages that nothing leads to, and mistakes, as `FILE:LINE: message`.
 
 Text wraps at 72 columns, or at `--width N`, where 0 means no wrapping. The exit code is 1 for a
 problem in the story or the list, and 2 for a wrong option or a file that can't be read or saved.
+
+## Undo
+
+At any menu, `u` or `undo` takes back the latest choice that still stands. The game prints the turn
+before that choice again, and asks again. You can repeat this all the way back to the first menu, even
+in a game that you've resumed.
+
+- The choice counts as never taken, and so does all that its turn did. Visits, variables, phrases,
+  once-only choices and fallbacks are as they were. A fallback is no step of its own.
+- The game exits as soon as the story ends or stops with an error, so that last choice can't be taken
+  back. There's no redo.
+- If a choice's own text is `u` or `undo`, take it by its number.
+- With `--save`, the choice's line becomes a comment, as in `// undone: 2. Go back down.` So nothing is
+  erased, and resuming or replaying the list follows just the choices that stand.
+
+An undo silently plays earlier choices again, so the first in a long game takes about as long as
+resuming it would. Going further back is usually much quicker.
 
 ## Writing a story
 
@@ -162,8 +179,11 @@ Proved, for every story and every run of choices:
   over while it has such a choice. Only a fallback is taken without asking. Counting visits, working
   out a condition, whether a fallback is taken and which, choices whose words are all in braces, and
   that the parser keeps jumps out of a menu's text, are only tested.
-- **A once-only choice** is never offered or told again once it has been taken, and no other choice
-  is ever spent. That `*` is read as once-only is only tested.
+- **A once-only choice** is never offered or told again once it has been taken, unless its turn is
+  undone, and no other choice is ever spent. That `*` is read as once-only is only tested.
+- **An undo** takes back just the latest choice that stands. After any choices and undos, the turn's
+  text, its menu and all that the story remembers are just what they'd be if only the choices that stand
+  had been made. Reading `u`, when it's refused, and what's printed and saved for it, are only tested.
 - **A variable** keeps its value through a turn, unless that turn tells a line that has a change to it.
   Offering a menu, or asking a condition, changes none. That just the changes in the alternatives that
   are told act, once each and in order, is only tested.
@@ -177,9 +197,9 @@ Proved, for every story and every run of choices:
 - **A saved choice.** Looking up a choice's text in a menu gives a choice with just that text, and
   finds one whenever there is one. Its number, alone or with its text, gives that very choice. Writing
   and reading the list, which includes telling a number from a text, are only tested.
-- **Saving** adds just what it's given to the end of what it finds in the file, and a save is only
-  opened once it's been found not to be the story's own file. That each choice is saved, surviving a
-  crash, and two games at once, are only tested.
+- **Saving** keeps all that it finds in the file, and adds just what it's given, at the end for a new
+  choice. A save is only opened once it's been found not to be the story's own file. That each choice
+  is saved, which line an undo makes a comment, surviving a crash, and two games at once, are only tested.
 
 The compiler checks that nothing else writes a file, and that the code which parses a story, plays it
 and lays out its transcript can't use the clock, random numbers or anything else outside it. Indexes
@@ -191,6 +211,8 @@ Tested against separate, slow models:
   and loops that do and don't end. They're played again with a limit of a few lines on each turn.
 - The player, on 2,000 more with variables, sums, changes and their errors, at 1,000 lines a turn. That a
   loop is still found endless while a variable that doesn't steer it counts on is tested by examples.
+- Undo, by random choices and undos in 600 stories with and without variables, if they reach a menu. On
+  100 without, the real command resumes a save, goes back to its first menu, and plays on.
 - All that the check lists, on 2,000 stories of each kind. On 30 without variables, a mistake on any line
   but a heading has to hide no broken jump, and cut off no passage. On 1,000, so do marks that touch a brace.
 - The transcript, on 200 without variables, through the real commands. It has to be the same whether the
