@@ -161,45 +161,47 @@ One is found to be endless once all that steers it has repeated, variables inclu
 
 ## What's proved, and what's tested
 
-The proofs begin with a story's parsed lines, and end with which lines are told and offered, and what
-sums come to. Reading the file, and turning those lines into printed text, are only tested.
+The proofs cover which of a story's lines are told and offered, and what its sums come to. Every rule
+below also relies on these jobs, which are only tested:
+- Reading the story, your answers and a list of choices. That includes telling which choices are
+  once-only or fallbacks, and whether an answer is a number, a text or `u`.
+- Counting visits, looking up a name's value, working out a condition, and picking an alternative in
+  braces. These decide which of a line's jumps and changes are reached.
+- Stopping with an error just when there is one, with the right message and line.
+- Printing the text, including its spaces, paragraphs and numbers, and how much a stopped turn prints.
 
 Proved, for every story and every run of choices:
 - **Branches rejoin.** When a branch ends without a jump, the next line told is the next rejoining
   point at its depth or shallower, in the same passage and outside other choices' branches. The story
-  ends there only if there is none. A branch is never entered but by its own choice or by a jump.
+  ends there only if there is none. A branch is only entered by its own choice or by a jump.
 - **The player goes where the story leads.** The choice that's picked is the one that's told. A jump
   is only taken if it's written on the line just told, and goes to the line with that name. A turn
-  only stops at a menu, at an end or with an error. Which of a line's jumps is reached, if any, and
-  that an error is a real one, are only tested.
-- **Every turn ends,** and tells at most 1,000,000 lines. That a turn isn't stopped too soon, the line
-  that its error names, and how much of its text is printed, are only tested.
-- **Menus.** A menu offers only its own choices, in order, and only those whose conditions hold. It
-  leaves out none of those that isn't spent, if it has words outside braces, and is never passed
-  over while it has such a choice. Only a fallback is taken without asking. Counting visits, working
-  out a condition, whether a fallback is taken and which, choices whose words are all in braces, and
-  that the parser keeps jumps out of a menu's text, are only tested.
+  only stops at a menu, at an end or with an error.
+- **Every turn ends,** and tells at most 1,000,000 lines. A turn that stops with an error offers no menu.
+- **A menu** offers only its own choices, in order, and only those whose conditions hold. It offers
+  every such choice that isn't used up. That's only tested for a choice whose words are all in braces.
+- **Only a fallback** is taken without asking. That it's taken just when its menu has nothing to offer,
+  and which one is taken, are only tested.
 - **A once-only choice** is never offered or told again once it has been taken, unless its turn is
-  undone, and no other choice is ever spent. That `*` is read as once-only is only tested.
+  undone. No other choice is ever used up.
 - **An undo** takes back just the latest choice that stands. After any choices and undos, the turn's
   text, its menu and all that the story remembers are just what they'd be if only the choices that stand
-  had been made. Reading `u`, when it's refused, and what's printed and saved for it, are only tested.
+  had been made. That it's only refused when no choice stands is only tested.
 - **A variable** keeps its value through a turn, unless that turn tells a line that has a change to it.
-  Offering a menu, or asking a condition, changes none. That just the changes in the alternatives that
-  are told act, once each and in order, is only tested.
-- **Numbers.** A sum gives its exact value, and a change stores its exact value, or else they fail. They
-  fail just when they divide by zero, a step or the variable would go beyond a billion, or a written
-  number is too long to hold. A turn that stops with an error offers no menu. Looking up a name's value,
-  printing a number, and that a failure stops the turn with the right message, are only tested.
-- **The check** lists every broken jump in the text that the lines tell, however deep in braces, and
-  every passage, but one that begins the story, that no jump from outside it leads into. That it also
-  lists passages whose jumps can't be reached, and lists nothing wrongly, is only tested.
-- **A saved choice.** Looking up a choice's text in a menu gives a choice with just that text, and
-  finds one whenever there is one. Its number, alone or with its text, gives that very choice. Writing
-  and reading the list, which includes telling a number from a text, are only tested.
-- **Saving** keeps all that it finds in the file, and adds just what it's given, at the end for a new
-  choice. A save is only opened once it's been found not to be the story's own file. That each choice
-  is saved, which line an undo makes a comment, surviving a crash, and two games at once, are only tested.
+  Offering a menu, or asking a condition, changes none. That each change that's reached acts once, from
+  left to right, is only tested.
+- **Numbers are exact.** A sum or a change gives its exact value, or else it fails. It fails just when
+  it divides by zero, a step or the variable would go beyond a billion, or a written number is too long
+  to hold.
+- **The check** lists every broken jump, however deep in braces. It also lists every passage that no
+  jump from outside leads into, unless it begins the story. That it lists passages whose only ways in
+  can't be reached, and lists nothing wrongly, is only tested.
+- **A saved choice** finds the very choice that was taken, as long as its menu hasn't changed. If the
+  menu has changed, it finds a choice with the saved text whenever there is one. Where two have that
+  text, it may be the wrong one.
+- **Saving** only adds to the file, and puts a new choice at the end. It refuses the story's own file.
+  Only tests cover that each choice is written correctly, that an undo makes the right line a comment,
+  surviving a crash, and two games at once.
 
 The compiler checks that nothing else writes a file, and that the code which parses a story, plays it
 and lays out its transcript can't use the clock, random numbers or anything else outside it. Indexes
