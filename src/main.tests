@@ -684,6 +684,20 @@ test "whatever fails, an undo is saved whole or not at all" with scenarios {
   })
 }
 
+test "a web address keeps its line, with any invisible character in it" with scenarios {
+  with_tool(() => {
+    write_story([
+      "The note says https:\u{200b}//example.org is the key. // hint",
+      "\u{200b}// secret",
+      "Try https:\u{2060}//example.com too, or https:\u{200e}//example.net now.",
+    ])
+    expect run_command("play s.story --width 0") == CommandResult {
+      stdout: "The note says https:\u{200b}//example.org is the key. "
+        + "Try https:\u{2060}//example.com too, or https:\u{200e}//example.net now.\n\n",
+    }
+  })
+}
+
 const example_story: [u8] = embed "../examples/lighthouse.story"
 const example_choices: [u8] = embed "../examples/lighthouse.choices"
 const example_transcript: [u8] = embed "../examples/lighthouse.transcript"
