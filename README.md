@@ -67,12 +67,15 @@ resuming it would. Going further back is usually much quicker.
 | `{coins}`, `{coins * 2}` | The value of a sum. |
 | `{coins = 0}`, `{coins += 1}`, `{coins -= 2}` | A change to a variable. |
 | `<>` | Glue, which cancels a line or paragraph break, as in `You climb <> -> door`. |
-| `// note` | A comment. |
+| `// note` | A comment, at a line's start or after a space. |
 | `\` | Makes the next character plain text, as in `\{`, `\-` or `{Note\: a\|b}`. |
 
 The marks that begin a line can't touch a brace. `*{key} Go` and `-{5|6} degrees` are mistakes, and
 the story isn't played. Put a space after marks, as in `* {key} Go`, or `\` before what's meant as
 text, as in `\-{5|6} degrees` and `* \*{sigh|yawn}*`.
+
+`//` begins a comment only at a line's start or after a space, with zero-width characters ignored. So
+`https://example.org` is prose, even if it was pasted with one in it, and so is `Hello.// fix this`.
 
 Braces can hold jumps and other braces. A condition is a name, which holds once that place has been
 visited, or a comparison of visits or variables such as `gate >= 2`, with `==`, `!=`, `<`, `<=`, `>` or

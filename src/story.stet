@@ -96,7 +96,7 @@ fn without_comment(line: Str) -> Str {
   var begins_word = true
   for (at, c) in unicode.char_indices(line) {
     if begins_word and line.bytes[at..].starts_with("//") { return line[..at] }
-    begins_word = syntax.is_blank(c)
+    if not syntax.is_invisible(c) { begins_word = c.is_space() }
   }
 
   line

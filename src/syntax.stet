@@ -11,11 +11,12 @@ pub const end_name = "END"
 // How deeply braces or parentheses may nest in one line, so that parsing can't overflow the stack.
 pub const max_nesting = 100
 
+// A character that takes up no room, and so doesn't part two words.
+pub fn is_invisible(c: Char) -> Bool { c is '\u{200b}'..='\u{200d}' | '\u{2060}' | '\u{feff}' }
+
 // Any kind of space, or a zero-width character, as in `Str.is_blank`. A writer can't tell these
 // apart, so parsers skip them by the functions below. A Scanner's own only skip ASCII spaces.
-pub fn is_blank(c: Char) -> Bool {
-  c.is_space() or c is '\u{200b}'..='\u{200d}' | '\u{2060}' | '\u{feff}'
-}
+pub fn is_blank(c: Char) -> Bool { c.is_space() or is_invisible(c) }
 
 pub fn skip_blanks(edit input: Scanner) { _ = input.eat_chars_while(c => is_blank(c)) }
 
