@@ -698,6 +698,52 @@ test "a web address keeps its line, with any invisible character in it" with sce
   })
 }
 
+test "a direction mark doesn't run one branch into another" with scenarios {
+  with_tool(() => {
+    write_story(["* [Buy] You pay.", "\u{200f}* [Leave] You are robbed.", "- Night falls."])
+    expect run_command("play s.story", input: "1\n")
+      == CommandResult { stdout: "  1. Buy\n  2. Leave\n\n> 1\n\nYou pay. Night falls.\n\n" }
+  })
+}
+
+test "direction marks hide no variable, heading, comment, condition or name" with scenarios {
+  with_tool(() => {
+    write_story([
+      "\u{200e}VAR key = 0\u{200e}",
+      "\u{202b}=== hall ===\u{202c}",
+      "You have \{\u{2066}key\u{2069}} keys.",
+      "\u{200f}",
+      "You go on.",
+      "\u{61c}// secret",
+      "* \u{200f}-> vault\u{200f}",
+      "\u{2067}=== vault ===",
+      "* \u{200f}\{key} Open the vault",
+      "* \u{200f}(stay) [Stay] You stay.",
+      "\u{200f}- You stayed \{stay} time.",
+    ])
+    expect run_command("play s.story", input: "1\n") == CommandResult {
+      stdout: "You have 0 keys.\n\nYou go on.\n\n  1. Stay\n\n"
+        + "> 1\n\nYou stay. You stayed 1 time.\n\n",
+    }
+  })
+}
+
+test "a direction mark that touches a word is printed, and its save resumes" with scenarios {
+  with_tool(() => {
+    write_story([
+      "\u{200f}שלום.\u{200f}",
+      "* \u{200f}כן!\u{200f}",
+      "* לא",
+      "- \u{200f}סוף.\u{200f} // note",
+    ])
+    write_file("list", "1. \u{200f}כן!\u{200f}\n")
+    expect run_command(each("replay s.story list", "play s.story --save list")) == CommandResult {
+      stdout: "\u{200f}שלום.\u{200f}\n\n  1. \u{200f}כן!\u{200f}\n  2. לא\n\n"
+        + "> 1\n\n\u{200f}כן!\u{200f} \u{200f}סוף.\u{200f}\n\n",
+    }
+  })
+}
+
 const example_story: [u8] = embed "../examples/lighthouse.story"
 const example_choices: [u8] = embed "../examples/lighthouse.choices"
 const example_transcript: [u8] = embed "../examples/lighthouse.transcript"
