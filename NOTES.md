@@ -20,18 +20,22 @@
    changes one.
 10. Every number is exact, or the story stops with an error.
 11. A story with no `VAR` line that played before there were variables prints just what it did, and
-    its saves still resume.
+    its saves still resume. This and rule 14 give way only to the rules for direction marks, fallbacks
+    with glue, straight quotation marks, where `//` begins a comment, and the exit code for saving in
+    the story's own file.
 12. A loop that variables bring to an end is never called endless.
 13. After an undo, the story goes on exactly as if that choice had never been made.
 14. A game in which I never ask to undo prints the same transcript as it did before there was undo.
+15. Adding a direction mark or a zero-width character beside a mark, a name, a condition, a jump or a
+    comment's `//` never changes which choices are offered, or where the story goes.
 
 ## Other rules
 - A story with a mistake in it (bad syntax, a skipped depth, a repeated or unknown name, or a change
   that isn't allowed) isn't played. A broken jump only stops it when it's reached, so drafts can be played.
 - Marks that touch a brace are their line's one mistake, even if they mix `*` and `+` or skip a depth.
-  A zero-width character doesn't part them from it. Until they're mended, the lines below may have
-  any depth that some reading of them allows, and the check supposes that the story may go on to any
-  later line of their passage.
+  A zero-width character or a direction mark doesn't part them from it. Until they're mended, the lines
+  below may have any depth that some reading of them allows, and the check supposes that the story may
+  go on to any later line of their passage.
 - Names are case-sensitive, and shared by the whole file. `END`, `and`, `or` and `not` are reserved.
 - A name has letters of any script, with their accents however they're encoded, digits and `_`.
 - A branch never rejoins inside another choice's branch. The branches that weren't taken are skipped
@@ -78,8 +82,12 @@
   its word. Chinese and Japanese lines are joined with a space, and only wrap at spaces.
 - A special space, such as a no-break one, is kept between two words. It's dropped beside a plain
   space and at the ends of a paragraph, and so is a zero-width character that's alone in its fragment.
-- Around marks, names, conditions, jumps and comments, any kind of space counts as a plain one, and
-  zero-width characters are skipped.
+- Around marks, names, conditions, jumps and comments, any kind of space counts as a plain one.
+- A zero-width character or a direction mark may stand between the marks that begin a line, or a
+  heading's `=` signs. Inside a name, or a symbol such as `->`, `//`, `>=` or `{&`, it splits that.
+- A direction mark touches a word if it does so as the text is told, even across a brace. One between a
+  choice's marks and its `[` is skipped. One that stands between spaces in prose is printed, unless only
+  a jump or a comment follows it, or it's alone in its fragment.
 - A list that runs out before the story does is fine: replay stops at that menu, and says so on
   standard error. A choice that isn't on its menu, or comes after the end, is an error.
 - In a list, `2` or `2. Go` is first read as a number or a saved choice. If that finds nothing, it's

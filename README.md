@@ -74,8 +74,14 @@ The marks that begin a line can't touch a brace. `*{key} Go` and `-{5|6} degrees
 the story isn't played. Put a space after marks, as in `* {key} Go`, or `\` before what's meant as
 text, as in `\-{5|6} degrees` and `* \*{sigh|yawn}*`.
 
-`//` begins a comment only at a line's start or after a space, with zero-width characters ignored. So
-`https://example.org` is prose, even if it was pasted with one in it, and so is `Hello.// fix this`.
+`//` begins a comment only at a line's start or after a space, with zero-width characters and direction
+marks ignored. So `https://example.org` is prose, even if it was pasted with one in it, and so is
+`Hello.// fix this`.
+
+Direction marks, for Hebrew and Arabic, are U+200E, U+200F, U+061C, U+202A to U+202E and U+2066 to
+U+2069. Like zero-width characters, they're skipped around marks, names, headings, `VAR` lines,
+conditions, sums, jumps and comments. A line with nothing else is blank, and alone they make no
+paragraph or menu text. One that touches a word is printed, even at the start or end of a choice's text.
 
 Braces can hold jumps and other braces. A condition is a name, which holds once that place has been
 visited, or a comparison of visits or variables such as `gate >= 2`, with `==`, `!=`, `<`, `<=`, `>` or

@@ -1,5 +1,6 @@
 // Conditions compare visits and variables, as in `lamp and coins < 3 * cellar`.
 import scan { Scanner }
+import ./characters
 import ./sums { Sum, Values }
 import ./syntax { BadLine }
 
@@ -59,7 +60,7 @@ pub fn Condition.names(self) -> List<Text> { @tests().flat_map(test => test.name
 pub fn parse(source: Str) -> Condition {
   var input = scan.new(source)
   condition = parse_any(edit input)
-  if not input.rest.is_blank() { fail expected(input, "'and', 'or' or a comparison") }
+  if not characters.looks_blank(input.rest) { fail expected(input, "'and', 'or' or a comparison") }
   condition
 }
 

@@ -113,3 +113,14 @@ test "a direction mark that touches a word is kept, and alone makes no paragraph
     expect (text, printed.map(shown => lettered_words(shown))) == (text, expected)
   }
 }
+
+test "a direction mark beside a choice's syntax is no part of its text" {
+  line = each("*_ Go", "* _ Go", "*_[Go]", "* _[Go]", "* (a)_ Go", "* Go _-> END", "* Go _// note")
+  parsed = Story.parse(line.replace("_", each(direction_marks)))
+  expect Player(parsed).menu_texts() == ["Go"]
+}
+
+test "a zero-width character at the start of a choice's text is skipped" {
+  parsed = Story.parse("* {each("", "(a)", `{1 + 1} `)}{each(zero_width)}Go")
+  expect Player(parsed).menu_texts() == ["Go"]
+}

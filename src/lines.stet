@@ -1,6 +1,7 @@
 // Parses one line of a story: the marks that begin it, its name, and its text.
 import scan { Scanner }
 import unicode
+import ./characters
 import ./conditions { Condition }
 import ./flow { Mark }
 import ./prose { Piece }
@@ -30,7 +31,7 @@ pub type Choice {
 
 // A fallback is taken without asking, when its menu has nothing else to offer.
 pub fn Choice.is_fallback(self) -> Bool {
-  (@lead + @menu_only).all(piece => piece is :words(text) and text.is_blank())
+  (@lead + @menu_only).all(piece => piece is :words(text) and characters.looks_blank(text))
 }
 
 // Whether the choice is never spent, and never ruled out by a condition.
@@ -62,7 +63,7 @@ pub fn Line.pieces(self) -> List<read Piece> {
 // if this fails, so that one mistake doesn't make the lines below look wrong too.
 pub fn Line.parse(edit self, source: Str) {
   var input = scan.new(source)
-  if unicode.trim_where(source, c => syntax.is_blank(c)).starts_with("==") {
+  if is_heading(source) {
     @role = :heading
     @starts_paragraph = true
     @name = parse_heading(source)
@@ -111,8 +112,13 @@ fn Line.check_marks(edit self, marks: Marks) {
   fail BadLine { message: `the marks touch a brace: put a space after them, or \ before them` }
 }
 
+fn is_heading(source: Str) -> Bool {
+  var input = scan.new(source)
+  syntax.eat_symbol(edit input, "=") and not syntax.eat_space(edit input) and input.eat("=")
+}
+
 fn parse_heading(source: Str) -> Text {
-  var input = scan.new(unicode.trim_where(source, c => c == '=' or syntax.is_blank(c)))
+  var input = scan.new(unicode.trim_where(source, c => c == '=' or characters.is_blank(c)))
   name = syntax.read_name(edit input)
   if name.is_empty() or not input.is_at_end() {
     fail BadLine { message: "a passage needs a name that has only letters, digits and _" }
@@ -132,26 +138,41 @@ fn read_marks(edit input: Scanner, symbols: Str) -> Marks? {
   loop {
     var ahead = input
     syntax.skip_blanks(edit ahead)
-    run = ahead.eat_chars_while(c => symbols.chars.any(symbol => symbol == c))
-    has_space = syntax.eat_space(edit ahead)
-    if run.is_empty() or not (has_space or ahead.peek() is none | some('[' | '{')) { break }
+    run = read_run(edit ahead, symbols)
+    var beyond = copy ahead
+    has_space = syntax.eat_space(edit beyond)
+    if run.is_empty() or not (has_space or beyond.peek() is none | some('[' | '{')) { break }
     marks.symbols.add(run)
-    marks.touch_brace = not has_space and ahead.peek() == '{'
+    marks.touch_brace = not has_space and beyond.peek() == '{'
+    syntax.skip_to_text(edit ahead)
     input = ahead
   }
 
   if marks.symbols.is_empty() { none } else { marks }
 }
 
+// Reads the symbols that look as if they touch each other.
+fn read_run(edit input: Scanner, symbols: Str) -> Text {
+  var run = ""
+  loop {
+    var ahead = input
+    if syntax.eat_space(edit ahead) { return run }
+    more = ahead.eat_chars_while(c => symbols.chars.any(symbol => symbol == c))
+    if more.is_empty() { return run }
+    run.add(more)
+    input = ahead
+  }
+}
+
 // Reads `(name)`, if it comes next. Any other text in parentheses is prose.
 fn read_label(edit input: Scanner) -> Text? {
   var ahead = input
-  if not ahead.eat("(") { return none }
+  if not syntax.eat_symbol(edit ahead, "(") { return none }
   name = syntax.read_name(edit ahead)
   if name.is_empty() or not syntax.eat_symbol(edit ahead, ")") { return none }
 
   syntax.check_name(name)
-  syntax.skip_blanks(edit ahead)
+  syntax.skip_to_text(edit ahead)
   input = ahead
   name
 }

@@ -61,6 +61,12 @@ test "a special space is stray at either end of a paragraph, or beside a plain s
   expect joined("\u{a0}a \u{a0} b\u{3000} c\u{a0}|/|d\u{a0}") == ["a b c d"]
 }
 
+test "a direction mark that's alone in its fragment is only kept if it touches a word" {
+  expect joined("\u{2067}|a|\u{2069}|/|b| \u{200f}|c") == ["\u{2067}a\u{2069} b \u{200f}c"]
+  expect joined("a| |\u{200f}|/|b|//|\u{200f}|//|\u{200f}| c") == ["a b", "c"]
+  expect joined("un|<>|\u{200f}|/|lucky") == ["un\u{200f}lucky"]
+}
+
 table Sample      | text: Str {
   word            | "word"
   padded          | " two  wörds\t"
@@ -73,21 +79,24 @@ table Sample      | text: Str {
   no_break        | "\u{a0}"
   oddly_padded    | "\u{a0}1\u{a0}km \u{a0} off\u{3000}"
   joiner          | "\u{200d}"
+  direction       | "\u{200f}"
+  directions      | "\u{2069} \u{2067}"
   empty           | ""
   line_break      | "/"
   paragraph_break | "//"
   glue            | "<>"
 }
 
-// Which special spaces are kept is left to the tests against the model.
+// Which special spaces and direction marks are kept is left to the tests against the model.
 fn without_spaces(text: Str) -> Text {
-  text.replace(" ", "").replace("\u{a0}", "").replace("\u{3000}", "").replace("\u{200d}", "")
+  blanks = " \u{a0}\u{3000}\u{200d}\u{200f}\u{2067}\u{2069}".char_list()
+  text.chars.filter(c => not blanks.has(c)).map(c => "{c}").join("")
 }
 
 test "paragraphs are clean, and hold all of the text in order" (samples: List<Sample>) {
   paragraphs = joined(samples.map(sample => sample.text).join("|"))
   for text in paragraphs {
-    expect not text.is_blank() and text == unicode.trim(text) and not text.contains("  ")
+    expect without_spaces(text) != "" and text == unicode.trim(text) and not text.contains("  ")
     expect text.split(' ').all(word => word == unicode.trim(word))
   }
 

@@ -3,6 +3,16 @@
 import unicode
 import ./paragraphs { Fragment }
 
+const zero_width = "\u{200b}\u{200c}\u{200d}\u{2060}\u{feff}"
+
+const direction_marks =
+  "\u{200e}\u{200f}\u{61c}\u{202a}\u{202b}\u{202c}\u{202d}\u{202e}\u{2066}\u{2067}\u{2068}\u{2069}"
+
+fn is_unseen(c: Char) -> Bool {
+  zero_width.contains("{c}") or direction_marks.contains("{c}")
+}
+
+// `spaces` is all that's been written since the last word, with a newline for each break.
 pub fn join(fragments: [Fragment]) -> List<Text> {
   var paragraphs = List<Text>(), breaks = List<Fragment>(), spaces = ""
   for fragment in fragments {
@@ -11,11 +21,12 @@ pub fn join(fragments: [Fragment]) -> List<Text> {
       :number(number) => "{number}"
       else => {
         breaks.push(fragment)
+        if fragment != :glue { spaces += "\n" }
         continue
       }
     }
 
-    if text.is_blank() {
+    if text.chars.all(c => c.is_space() or is_unseen(c)) {
       spaces += text
       continue
     }
@@ -24,19 +35,33 @@ pub fn join(fragments: [Fragment]) -> List<Text> {
     spaces += leading
     words = text.words().map(word => unicode.trim(word)).filter(word => word != "").join(" ")
     if breaks.has(:glue) { breaks = [] }
+    (ending, beginning) = touching_marks(spaces)
     if paragraphs.is_empty() or breaks.has(:paragraph_break) {
-      paragraphs.push(words)
+      if not paragraphs.is_empty() { paragraphs[paragraphs.size - 1] += ending }
+      paragraphs.push(beginning + words)
     } else {
-      edit paragraph = paragraphs[paragraphs.size - 1]
-      if breaks.has(:line_break) or spaces.has(' ') or spaces.has('\t') { spaces = "\n" }
-      paragraph += spaces + words
+      is_parted = breaks.has(:line_break) or spaces.has(' ') or spaces.has('\t')
+      seam = if is_parted { "{ending}\n{beginning}" } else { spaces.replace("\n", "") }
+      paragraphs[paragraphs.size - 1] += seam + words
     }
 
     breaks = []
     spaces = trailing else ""
   }
 
+  if not paragraphs.is_empty() { paragraphs[paragraphs.size - 1] += touching_marks(spaces).0 }
   paragraphs.map(paragraph => close_seams(paragraph))
+}
+
+// Returns what's kept at each end of the spaces between two words.
+fn touching_marks(spaces: Str) -> (Text, Text) {
+  (first, _) = unicode.split_prefix_where(spaces, c => is_unseen(c))
+  (_, last) = unicode.split_suffix_where(spaces, c => is_unseen(c))
+  (if_directed(first), if_directed(last))
+}
+
+fn if_directed(unseen: Str) -> Text {
+  if unseen.chars.any(c => direction_marks.contains("{c}")) { unseen } else { "" }
 }
 
 fn close_seams(paragraph: Str) -> Text {

@@ -1,6 +1,7 @@
 // Parses the text of a line, which is all that follows its marks.
 import scan { Scanner }
 import ./changes { Change }
+import ./characters { looks_blank }
 import ./conditions { Condition }
 import ./sums { Sum }
 import ./syntax { BadLine }
@@ -149,13 +150,13 @@ fn parse_alternatives(edit input: Scanner) -> Alternatives {
 // Reads the `{condition}` that says when a choice is offered, if it has one.
 pub fn read_choice_condition(edit input: Scanner) -> Condition? {
   var ahead = input
-  if not ahead.eat(`{`) or ahead.peek() is some('&' | '!') { return none }
+  if not syntax.eat_symbol(edit ahead, `{`) or ahead.peek() is some('&' | '!') { return none }
   source = try read_formula(edit ahead, `}`)
 
   // A change is left to the choice's text, where it's a mistake.
   if changes.parse(source) is not none { return none }
 
-  syntax.skip_blanks(edit ahead)
+  syntax.skip_to_text(edit ahead)
   input = ahead
   conditions.parse(source)
 }
@@ -195,7 +196,7 @@ fn parse_words(edit input: Scanner, stops: Str) -> Text {
     if input.rest.starts_with(`}`) { fail BadLine { message: `a } has no { to open it` } }
 
     // The space before an arrow isn't part of the prose.
-    if input.rest.starts_with("->") { return words.trim_end() }
+    if input.rest.starts_with("->") { return syntax.trim_direction_marks(words).trim_end() }
     _ = input.eat(`\`)
     words.push_char(input.next() else fail BadLine { message: `a \ needs a character after it` })
   }
@@ -252,7 +253,7 @@ pub spec fn changes_nothing(pieces: [Piece]) -> Bool {
 
 // Whether the text has words outside any braces, and no jump to cut it short.
 pub spec fn has_fixed_words(pieces: [Piece]) -> Bool {
-  (any piece in pieces { piece is :words(text) and not text.is_blank() })
+  (any piece in pieces { piece is :words(text) and not looks_blank(text) })
     and every target: Text { not has_jump(pieces, target) }
 }
 
@@ -305,7 +306,7 @@ fn Piece.always_jumps(self) -> Bool {
 // Whether the text has words to show, whichever alternatives are told.
 pub fn always_has_words(pieces: [Piece]) -> Bool {
   pieces.any(piece => match piece {
-    :words(text) => not text.is_blank()
+    :words(text) => not looks_blank(text)
     :sum(_) => true
     :jump(_) | :glue | :change(_) => false
     :phrase(phrase, _) if phrase.order == :once => false
@@ -317,7 +318,7 @@ pub fn always_has_words(pieces: [Piece]) -> Bool {
 // Whether some of its alternatives would give the text words to show.
 pub fn may_have_words(pieces: [Piece]) -> Bool {
   pieces.any(piece => match piece {
-    :words(text) => not text.is_blank()
+    :words(text) => not looks_blank(text)
     :sum(_) => true
     else => piece.alternatives().any(inner => may_have_words(inner))
   })

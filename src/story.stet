@@ -1,5 +1,6 @@
 // Parses a whole story. Other modules refer to a line by its index in `lines`.
 import unicode
+import ./characters
 import ./flow { Flow }
 import ./lines { Choice, Line }
 import ./prose
@@ -53,9 +54,9 @@ fn parse_lines(
       mistakes.push(Problem { line: index + 1, message: "this line has a control character in it" })
     }
 
-    if whole.is_blank() { follows_blank = true }
+    if characters.looks_blank(whole) { follows_blank = true }
     content = unicode.trim(without_comment(whole))
-    if content.is_blank() { continue }
+    if characters.looks_blank(content) { continue }
 
     var line = Line { number: index + 1, starts_paragraph: follows_blank, has_control }
     declaration = variables.after_keyword(content)
@@ -95,8 +96,11 @@ fn parse_lines(
 fn without_comment(line: Str) -> Str {
   var begins_word = true
   for (at, c) in unicode.char_indices(line) {
-    if begins_word and line.bytes[at..].starts_with("//") { return line[..at] }
-    if not syntax.is_invisible(c) { begins_word = c.is_space() }
+    if begins_word and line.bytes[at..].starts_with("//") {
+      return syntax.trim_direction_marks(line[..at])
+    }
+
+    if not characters.is_invisible(c) { begins_word = c.is_space() }
   }
 
   line

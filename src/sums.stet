@@ -1,5 +1,6 @@
 // Parses sums, such as `coins - 2 * shop`, and works them out.
 import scan { Scanner }
+import ./characters
 import ./syntax
 import ./variables { Number }
 
@@ -170,7 +171,7 @@ fn Product.names(self) -> List<Text> {
 pub fn parse(source: Str) -> Sum? {
   var input = scan.new(source)
   sum = try read_sum(edit input)
-  if input.rest.is_blank() { sum } else { none }
+  if characters.looks_blank(input.rest) { sum } else { none }
 }
 
 // Reads the longest sum that comes next, and so leaves an operator that has no operand after it.

@@ -1,6 +1,7 @@
 // What the parsers of a story's lines have in common.
 import scan { Scanner }
 import unicode
+import ./characters { has_direction_mark, is_blank, is_direction_mark }
 
 // A line that can't be understood. The message is for the writer.
 pub data BadLine { message: Text }
@@ -11,18 +12,32 @@ pub const end_name = "END"
 // How deeply braces or parentheses may nest in one line, so that parsing can't overflow the stack.
 pub const max_nesting = 100
 
-// A character that takes up no room, and so doesn't part two words.
-pub fn is_invisible(c: Char) -> Bool { c is '\u{200b}'..='\u{200d}' | '\u{2060}' | '\u{feff}' }
-
-// Any kind of space, or a zero-width character, as in `Str.is_blank`. A writer can't tell these
-// apart, so parsers skip them by the functions below. A Scanner's own only skip ASCII spaces.
-pub fn is_blank(c: Char) -> Bool { c.is_space() or is_invisible(c) }
-
+// Parsers skip blanks by these functions, since a Scanner's own only skip ASCII spaces.
 pub fn skip_blanks(edit input: Scanner) { _ = input.eat_chars_while(c => is_blank(c)) }
 
-// Skips any blanks, and returns whether they part two words, which zero-width characters don't.
+// Skips any blanks, and returns whether they part two words, which invisible characters don't.
 pub fn eat_space(edit input: Scanner) -> Bool {
   input.eat_chars_while(c => is_blank(c)).chars.any(c => c.is_space())
+}
+
+// Skips the blanks before a line's text, apart from direction marks that touch it, which are part
+// of it. A bracket or an arrow isn't text.
+pub fn skip_to_text(edit input: Scanner) {
+  (blanks, rest) = unicode.split_prefix_where(input.rest, c => is_blank(c))
+  if rest.is_empty() or rest.starts_with("[") or rest.starts_with("->") {
+    return skip_blanks(edit input)
+  }
+
+  (apart, _) = unicode.split_suffix_where(blanks, c => not c.is_space())
+  _ = input.eat(apart)
+  _ = input.eat_chars_while(c => is_blank(c) and not is_direction_mark(c))
+}
+
+// Drops the direction marks before a jump or a comment, unless they touch the text before them.
+pub fn trim_direction_marks(text: Str) -> Str {
+  (_, blanks) = unicode.split_suffix_where(text, c => is_blank(c))
+  (_, apart) = unicode.split_prefix_where(blanks, c => not c.is_space())
+  if has_direction_mark(apart) { text.trim_suffix(apart) } else { text }
 }
 
 // Reads the symbol if it comes next, after any blanks.

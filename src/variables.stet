@@ -1,6 +1,7 @@
 // Parses the lines that declare variables, as in `VAR coins = 5`.
 import scan
 import unicode
+import ./characters
 import ./syntax { BadLine }
 
 // What a variable can hold.
@@ -36,6 +37,6 @@ fn parse_start(source: Str) -> Number? {
   if not syntax.eat_symbol(edit input, "=") { return none }
   is_negative = syntax.eat_symbol(edit input, "-")
   size = try syntax.read_name(edit input).to_int()
-  if not input.rest.is_blank() { return none }
+  if not characters.looks_blank(input.rest) { return none }
   Number.of(if is_negative { -size } else { size })
 }

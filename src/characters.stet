@@ -1,0 +1,18 @@
+// The characters that a writer can't see, which parsing and printing have to agree on.
+
+// These keep right-to-left text, such as Hebrew and Arabic, in order.
+pub fn is_direction_mark(c: Char) -> Bool {
+  c is '\u{200e}' | '\u{200f}' | '\u{61c}' | '\u{202a}'..='\u{202e}' | '\u{2066}'..='\u{2069}'
+}
+
+pub fn has_direction_mark(text: Str) -> Bool { text.chars.any(c => is_direction_mark(c)) }
+
+// A zero-width character or a direction mark. It takes up no room, so it doesn't part two words.
+pub fn is_invisible(c: Char) -> Bool {
+  c is '\u{200b}'..='\u{200d}' | '\u{2060}' | '\u{feff}' or is_direction_mark(c)
+}
+
+pub fn is_blank(c: Char) -> Bool { c.is_space() or is_invisible(c) }
+
+// Use this in place of `Str.is_blank`, which takes a direction mark for text.
+pub fn looks_blank(text: Str) -> Bool { text.chars.all(c => is_blank(c)) }
