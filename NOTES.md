@@ -92,6 +92,8 @@
   standard error. A choice that isn't on its menu, or comes after the end, is an error.
 - In a list, `2` or `2. Go` is first read as a number or a saved choice. If that finds nothing, it's
   read as a choice's own text. `02` and `+2` are always text.
+- A saved choice that has a direction mark, and isn't on its menu, finds a choice that looks the same.
+  Older saves may have marks that are now skipped.
 - An answer that's typed is read like a line of a list, but `q` and `quit` always quit, and `u` and
   `undo` always undo. In a list, all four are a choice's text.
 - A resumed game can undo the choices of earlier sittings. Resuming or replaying a save prints only the

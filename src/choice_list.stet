@@ -1,4 +1,6 @@
 // A saved list of choices. Each line is a menu's number, a choice's text, or both, as in `2. Run`.
+import unicode
+import ./characters
 import ./story { Problem }
 
 pub data Entry { line: Int, pick: Pick }
@@ -78,9 +80,25 @@ pub fn Pick.index_in(self, menu: [Text]) -> Size? {
   }
 }
 
+// An older save may have direction marks that its menu no longer shows, as from `* <U+200F>[Go]`.
+fn Pick.index_by_sight(self, menu: [Text]) -> Size? {
+  :both(number, text) = self else return none
+  if not characters.has_direction_mark(text) { return none }
+  Pick.both(number, as_seen(text)).index_in(menu.map(shown => as_seen(shown)))
+}
+
+fn as_seen(text: Str) -> Text {
+  var visible = ""
+  for c in text.chars {
+    if not characters.is_invisible(c) { visible.push_char(c) }
+  }
+
+  unicode.words(visible).join(" ")
+}
+
 // Like `index_in`, but fails with the reason if the entry isn't on the menu.
 pub fn Entry.find_in(self, menu: [Text]) -> Size {
-  if @pick.index_in(menu) is some(index) { return index }
+  if (@pick.index_in(menu) else @pick.index_by_sight(menu)) is some(index) { return index }
 
   message = match @pick {
     _ if menu.is_empty() => "the story ended before this choice"

@@ -744,6 +744,23 @@ test "a direction mark that touches a word is printed, and its save resumes" wit
   })
 }
 
+test "an older save resumes, even if it has a direction mark that's now skipped" with scenarios {
+  with_tool(() => {
+    write_story(["* \u{200f}[Go] Left.", "* \u{200f} Go", "* Go on \u{200f}-> END"])
+    (saved, told) = each(
+      ("1. \u{200f}Go", "> 1\n\nLeft."),
+      ("2. \u{200f} Go", "> 2\n\nGo"),
+      ("3. Go on \u{200f}", "> 3\n\nGo on"),
+    )
+    write_file("game", saved)
+    expect run_command("play s.story --save game")
+      == CommandResult { stdout: "  1. Go\n  2. Go\n  3. Go on\n\n{told}\n\n" }
+
+    write_file("game", "1. \u{200f}Goon")
+    expect run_command("play s.story --save game").exit_code == 1
+  })
+}
+
 const example_story: [u8] = embed "../examples/lighthouse.story"
 const example_choices: [u8] = embed "../examples/lighthouse.choices"
 const example_transcript: [u8] = embed "../examples/lighthouse.transcript"
