@@ -761,6 +761,25 @@ test "an older save resumes, even if it has a direction mark that's now skipped"
   })
 }
 
+test "a fallback with glue is taken, and the check follows it" with scenarios {
+  with_tool(() => {
+    write_story(["You climb", "* <> -> door", "=== door ===", ", slowly."])
+    expect run_command("play s.story") == CommandResult { stdout: "You climb, slowly.\n\n" }
+    expect run_command("check s.story") == CommandResult { stdout: "No problems found.\n" }
+
+    write_story([
+      "=== yard ===",
+      `You {wait.|climb}`,
+      "* [Look] -> yard",
+      "* <> -> door",
+      "=== door ===",
+      ", slowly.",
+    ])
+    expect run_command("play s.story", input: "1\n")
+      == CommandResult { stdout: "You wait.\n\n  1. Look\n\n> 1\n\nYou climb, slowly.\n\n" }
+  })
+}
+
 const example_story: [u8] = embed "../examples/lighthouse.story"
 const example_choices: [u8] = embed "../examples/lighthouse.choices"
 const example_transcript: [u8] = embed "../examples/lighthouse.transcript"
