@@ -24,7 +24,7 @@ pub data Branch {
   body: List<Step>,
 }
 
-pub fn Branch.is_fallback(self) -> Bool { (@lead + @menu_only).all(bit => bit is :space) }
+pub fn Branch.is_fallback(self) -> Bool { (@lead + @menu_only).all(bit => bit is :space | :glue) }
 
 pub type Bit =
   | word(Text)

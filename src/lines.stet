@@ -31,6 +31,14 @@ pub type Choice {
 
 // A fallback is taken without asking, when its menu has nothing else to offer.
 pub fn Choice.is_fallback(self) -> Bool {
+  // No choice is lost for want of words, unless braces or a jump are in its menu text. And none
+  // that has words to show is taken without asking.
+  claim result or @may_be_offered() or any piece in @lead + @menu_only {
+    piece is :conditional(_, _) | :phrase(_, _) | :change(_) | :jump(_)
+  }
+
+  claim not (result and @may_be_offered())
+
   (@lead + @menu_only).all(piece => piece is :words(text) and characters.looks_blank(text))
 }
 

@@ -192,6 +192,7 @@ fn Model.play_menu(edit self, branches: [Branch]) -> Outcome {
 
   if menu.is_empty() {
     fallback = available.first_where(branch => branch.is_fallback()) else return :fell_through
+    @told += @tell(fallback.lead).fragments
     return @play_branch(fallback)
   }
 
