@@ -58,6 +58,7 @@
   into the middle of a passage is a visit to it too.
 - A menu with nothing to offer and no fallback continues at its rejoining point.
 - A blank line above a fallback is the menu's layout, so the fallback's text runs on from the last.
+- A fallback tells its glue, unless that's inside its `[ ]`.
 - A space inside braces is text, so `door{many: s}` gives "door s".
 - A phrase moves on only when it's told. In a choice's menu text, that's each time it's offered. A
   choice whose text comes out empty isn't offered.
@@ -86,8 +87,8 @@
 - A zero-width character or a direction mark may stand between the marks that begin a line, or a
   heading's `=` signs. Inside a name, or a symbol such as `->`, `//`, `>=` or `{&`, it splits that.
 - A direction mark touches a word if it does so as the text is told, even across a brace. One between a
-  choice's marks and its `[` is skipped. One that stands between spaces in prose is printed, unless only
-  a jump or a comment follows it, or it's alone in its fragment.
+  line's marks and a `[` or glue is skipped. One that touches no word in prose is printed, unless it's
+  alone in its fragment, or only a jump or a comment follows it.
 - A list that runs out before the story does is fine: replay stops at that menu, and says so on
   standard error. A choice that isn't on its menu, or comes after the end, is an error.
 - In a list, `2` or `2. Go` is first read as a number or a saved choice. If that finds nothing, it's

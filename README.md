@@ -56,7 +56,7 @@ resuming it would. Going further back is usually much quicker.
 | `+ text` | A choice that can be taken again. |
 | `* both[menu]story` | Text for both places, for the menu only, and for the story only. |
 | `* {condition} text` | A choice that's only offered while the condition holds. |
-| `* -> name` | A fallback, taken without asking when the menu is empty. With `+` it can be taken again. |
+| `* -> name` | A fallback, taken without asking when the menu is empty. With `+` it can be taken again. Its menu text may have glue and spaces, as in `* <> -> name`. |
 | `- text` | A rejoining point. `- -` is one level deeper. Without one, the lines below a menu belong to its last choice. |
 | `* (name)`, `- (name)` | A name for a choice or a rejoining point. It comes before any condition. |
 | `-> name`, `-> END` | A jump to a passage, to a rejoining point or to the end. |

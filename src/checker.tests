@@ -49,7 +49,7 @@ test "a fallback leads nowhere if its menu never runs out, or another always com
 }
 
 test "a choice that never has words to show leads nowhere" {
-  expect listed([each("* <> -> a", `* [{ |}] -> a`), "== a"])
+  expect listed([each(`* {&<>} -> a`, `* [{ |}] -> a`), "== a"])
     == ["2: nothing leads to the passage 'a'"]
   expect listed([`* [{|Go.}] -> a`, "== a"]).is_empty()
 }

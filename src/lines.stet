@@ -39,7 +39,7 @@ pub fn Choice.is_fallback(self) -> Bool {
 
   claim not (result and @may_be_offered())
 
-  (@lead + @menu_only).all(piece => piece is :words(text) and characters.looks_blank(text))
+  prose.is_only_spacing(@lead + @menu_only)
 }
 
 // Whether the choice is never spent, and never ruled out by a condition.

@@ -55,6 +55,13 @@ test "an empty menu takes its fallback, or else goes on to its rejoining point" 
   expect turn(source, [1]) == "A Once. Done."
 }
 
+test "a fallback's glue is told, unless it's only for the menu" {
+  glued = each("<>", "[]<>", "<>[]", "<>[ <>]", "\u{200f}<>", "<> \u{200f}")
+  expect turn("un\n* {glued}-> a\n== a\nlucky") == "unlucky"
+  expect turn("un\n* [<>] -> a\n== a\nlucky") == "un / lucky"
+  expect turn("un\n* <> [] lucky") == "un lucky"
+}
+
 test "a story begins at its first line, and ends with its passage" {
   expect turn("== a\nOne.\n== b\nTwo.") == "One."
   expect turn("") == ""

@@ -53,6 +53,11 @@ pub fn parse_choice(edit input: Scanner) -> ChoiceText {
     fail BadLine { message: "a change can't be in the text that a menu shows, so put it after a ]" }
   }
 
+  // No menu shows a fallback, so its glue is told with the rest of its text.
+  if lead.has(:glue) and is_only_spacing(lead + menu_only) {
+    return ChoiceText { lead: [], menu_only, after: lead + after }
+  }
+
   ChoiceText { lead, menu_only, after }
 }
 
@@ -301,6 +306,11 @@ fn Piece.always_jumps(self) -> Bool {
     :conditional(_, alternatives) | :phrase(_, alternatives) =>
       alternatives.all(inner => always_jumps(inner))
   }
+}
+
+// Whether the text has nothing but glue and blanks.
+pub fn is_only_spacing(pieces: [Piece]) -> Bool {
+  pieces.all(piece => piece is :glue or (piece is :words(text) and looks_blank(text)))
 }
 
 // Whether the text has words to show, whichever alternatives are told.

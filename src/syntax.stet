@@ -21,10 +21,10 @@ pub fn eat_space(edit input: Scanner) -> Bool {
 }
 
 // Skips the blanks before a line's text, apart from direction marks that touch it, which are part
-// of it. A bracket or an arrow isn't text.
+// of it. A bracket, glue or an arrow isn't text.
 pub fn skip_to_text(edit input: Scanner) {
   (blanks, rest) = unicode.split_prefix_where(input.rest, c => is_blank(c))
-  if rest.is_empty() or rest.starts_with("[") or rest.starts_with("->") {
+  if rest.is_empty() or ["[", "<>", "->"].any(symbol => rest.starts_with(symbol)) {
     return skip_blanks(edit input)
   }
 
