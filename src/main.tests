@@ -780,6 +780,28 @@ test "a fallback with glue is taken, and the check follows it" with scenarios {
   })
 }
 
+test "an unpaired quotation mark doesn't turn the later ones round" with scenarios {
+  with_tool(() => {
+    write_story([
+      `=== shop ===`,
+      `She holds a 12" record.`,
+      `"{shop: Come again|Bye}," she says.`,
+      "",
+      `"Which will it be?`,
+      `* [Red] Red`,
+      `* [Blue] Blue`,
+      `- it is." She nods.`,
+      `"{shop: Good|Bad}`,
+      `" is all she adds.`,
+    ])
+    expect run_command("play s.story", input: "1\n") == CommandResult {
+      stdout: "She holds a 12\" record. \"Come again,\" she says.\n\n"
+        + "\"Which will it be?\n\n  1. Red\n  2. Blue\n\n"
+        + "> 1\n\nRed it is.\" She nods. \"Good\" is all she adds.\n\n",
+    }
+  })
+}
+
 const example_story: [u8] = embed "../examples/lighthouse.story"
 const example_choices: [u8] = embed "../examples/lighthouse.choices"
 const example_transcript: [u8] = embed "../examples/lighthouse.transcript"
