@@ -73,6 +73,7 @@ table Sample      | text: Str {
   comma           | ","
   quote           | "\""
   empty_quotes    | "\"\""
+  ending_quote    | "12\","
   bracket         | "("
   punctuated      | ") and ( so ["
   space           | " "
@@ -136,6 +137,24 @@ test "closing punctuation closes up, whichever quotation mark follows it" {
       expect joined("{start}|/|{mark}{quote}|/|z") == ["{start}{mark}{quote} z"]
     }
   }
+}
+
+test "whatever came before, a quotation after a closing mark is spaced as usual" (
+  before: List<Sample>,
+) {
+  start = before.map(sample => sample.text).join("|")
+  stems: List<Text> = ["is", "12", "שם", "٣", "cafe\u{301}", "किला", "is.\u{200f}", `"so`, `a"b`]
+  for stem in stems + closing_samples.chars.map(mark => "{mark}") {
+    for ending in ["", ",", ")…", "\u{a0}on"] {
+      text = joined("{start}|/|{stem}\"{ending}|/|So|/|\"| Hello |\"|/|z").join("\n")
+      expect (stem, ending, text.ends_with(` So "Hello" z`)) == (stem, ending, true)
+    }
+  }
+}
+
+test "any other straight quotation mark opens and closes by turns" {
+  word = each(`a"b`, `6"x`, `."5`, `a"-é`, `("`, `-"`, `'"`, `"a`, `a""`)
+  expect joined("{word} so|/|\"|/|z") == ["{word} so\" z"]
 }
 
 test "cutting a word in two, as braces do, changes nothing" (before: List<Sample>) {

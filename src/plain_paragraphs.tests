@@ -8,6 +8,8 @@ const zero_width = "\u{200b}\u{200c}\u{200d}\u{2060}\u{feff}"
 const direction_marks =
   "\u{200e}\u{200f}\u{61c}\u{202a}\u{202b}\u{202c}\u{202d}\u{202e}\u{2066}\u{2067}\u{2068}\u{2069}"
 
+const closing: List<Char> = ",.;:!?…)]”’。、，；：！？」』）।\u{60c}\u{61b}\u{61f}".char_list()
+
 fn is_unseen(c: Char) -> Bool {
   zero_width.contains("{c}") or direction_marks.contains("{c}")
 }
@@ -79,7 +81,6 @@ fn close_seams(paragraph: Str) -> Text {
 fn closes_up(left: Str, right: Str) -> Bool {
   words = curl_quotes("{left} {right}").split(' ').list()
   seam = left.count(" ")
-  closing = ",.;:!?…)]”’。、，；：！？」』）।\u{60c}\u{61b}\u{61f}".char_list()
   next = words[seam + 1].char_list()
   is_quotation = right.starts_with("\"") and right.cut(' ').0.count("\"") > 1
   words[seam].chars.all(c => "([“‘¿¡„「『（".char_list().has(c))
@@ -88,16 +89,25 @@ fn closes_up(left: Str, right: Str) -> Bool {
       and next.all(c => (closing + "'“‘«»‹›".char_list()).has(c)))
 }
 
-// Straight quotation marks open and close by turns.
+// Straight quotation marks open and close by turns, apart from those that always close.
 fn curl_quotes(text: Str) -> Text {
-  var curled = ""
-  for at, part in text.split('"').list() {
-    if at > 0 {
-      curled += if at % 2 == 1 { "“" } else { "”" }
+  var curled = "", latest = '”'
+  for (at, c) in unicode.char_indices(text) {
+    if c == '"' {
+      latest = if latest == '“' or always_closes(text[..at], text[at..]) { '”' } else { '“' }
     }
 
-    curled += part
+    curled.push_char(if c == '"' { latest } else { c })
   }
 
   curled
 }
+
+fn always_closes(before: Str, after: Str) -> Bool {
+  previous = before.char_list().last_where(c => not is_unseen(c)) else return false
+  (rest_of_word, _) = unicode.split_prefix_where(after, c => not c.is_space())
+  (is_alphanumeric(previous) or closing.has(previous))
+    and not rest_of_word.chars.any(c => is_alphanumeric(c))
+}
+
+fn is_alphanumeric(c: Char) -> Bool { unicode.is_letter(c) or unicode.is_digit(c) }
