@@ -79,6 +79,8 @@
   condition that can never hold, as in `* {vault} Go -> vault`.
 - Where two fragments meet, there's no space before closing punctuation or after opening punctuation,
   if it stands alone. So `, slowly` and `,'` close up, and `.5` and `.{38|45}` don't.
+- A straight `"` still directly follows a letter if accents or invisible characters come between them.
+  Any kind of space ends its word.
 - `'`, `«` and `»` may open or close, so a space beside one stays, unless closing punctuation begins
   its word. Chinese and Japanese lines are joined with a space, and only wrap at spaces.
 - A special space, such as a no-break one, is kept between two words. It's dropped beside a plain

@@ -91,6 +91,11 @@ so write `door{many:s}` to add to a word.
 Lines run together into one paragraph. A new one begins at a passage, after a choice is made, and at
 any line but a choice that has a blank line above it.
 
+Where lines or braces meet, punctuation closes up, so the player has to guess which way a straight `"`
+faces. They open and close by turns in each paragraph. But one that directly follows a letter, a digit
+or closing punctuation, and has no letter or digit later in its word, always closes, as in `is."` and
+`12",`. The next one then opens. Curly quotation marks, `“` and `”`, need no guess.
+
 ## Variables
 
 This is examples/shop.story:

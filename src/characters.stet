@@ -1,4 +1,5 @@
-// The characters that a writer can't see, which parsing and printing have to agree on.
+// The kinds of character that parsing and printing have to agree on.
+import unicode
 
 // These keep right-to-left text, such as Hebrew and Arabic, in order.
 pub fn is_direction_mark(c: Char) -> Bool {
@@ -16,3 +17,8 @@ pub fn is_blank(c: Char) -> Bool { c.is_space() or is_invisible(c) }
 
 // Use this in place of `Str.is_blank`, which takes a direction mark for text.
 pub fn looks_blank(text: Str) -> Bool { text.chars.all(c => is_blank(c)) }
+
+// An accent or a vowel sign that's stored after its letter.
+pub fn is_accent(c: Char) -> Bool {
+  unicode.category(c) is :nonspacing_mark | :spacing_mark | :enclosing_mark
+}

@@ -80,6 +80,22 @@ fn Word.is_closer(self, is_quote_open: Bool) -> Bool {
   (not closing.is_empty() or closes_quote) and @text.chars.all(c => is_closing(c) or is_quote(c))
 }
 
+// Straight quotation marks open and close by turns. But one that follows a letter, a digit or
+// closing punctuation, with no letter or digit later in its word, always closes, as in `is."` and
+// `12",`.
+fn leaves_quote_open(word: Str, was_open: Bool) -> Bool {
+  (stem, tail) =
+    unicode.split_suffix_where(word, c => not unicode.is_letter(c) and not unicode.is_digit(c))
+  var is_open = if stem.count("\"") % 2 == 1 { not was_open } else { was_open }
+  var must_close = not stem.is_empty()
+  for c in tail.chars {
+    if c == '"' { is_open = not is_open and not must_close }
+    if not characters.is_invisible(c) and not characters.is_accent(c) { must_close = is_closing(c) }
+  }
+
+  is_open
+}
+
 // Call this once nothing more will be joined to the last word.
 fn Paragraph.end_word(edit self, gap: Gap) {
   if edit @words.last() is some(word) { word.text += gap.marks_on_last_word() }
@@ -110,9 +126,10 @@ fn Paragraph.spaced(self) -> Text {
     if not closes_up and not text.is_empty() { text.push(' ') }
     text.add(word.text)
     follows_opener = word.is_opener(is_quote_open)
+    if not word.text.has('"') { continue }
 
-    // A straight quotation mark opens or closes according to how many came before it.
-    if word.text.count("\"") % 2 == 1 { is_quote_open = not is_quote_open }
+    // A special space parts two words too.
+    for part in unicode.words(word.text) { is_quote_open = leaves_quote_open(part, is_quote_open) }
   }
 
   text

@@ -54,10 +54,7 @@ pub fn read_name(edit input: Scanner) -> Text {
 }
 
 fn is_name_char(c: Char) -> Bool {
-  c == '_'
-    or unicode.is_letter(c)
-    or unicode.is_digit(c)
-    or unicode.category(c) is :nonspacing_mark | :spacing_mark | :enclosing_mark
+  c == '_' or unicode.is_letter(c) or unicode.is_digit(c) or characters.is_accent(c)
 }
 
 pub fn is_keyword(word: Str) -> Bool { word is "and" | "or" | "not" }
