@@ -208,7 +208,7 @@ test "saving keeps what was there, and leaves other files alone" with scenarios 
     write_file("notes", "Buy milk")
     expect run_command("play gate --save notes", input: "1\n").exit_code == 1
     expect run_command("play gate --save ./gate", input: "1\n") == CommandResult {
-      exit_code: 1,
+      exit_code: 2,
       stderr: "story: choices can't be saved in the story's own file\n",
     }
 

@@ -29,7 +29,7 @@ cp hello.story before
 ln hello.story hard
 ln -s hello.story soft
 for link in hard soft; do
-  expect_exit 1 "$PROGRAM" play hello.story --save "$link" < choices
+  expect_exit 2 "$PROGRAM" play hello.story --save "$link" < choices
   expect_text err "the story's own file"
   cmp before hello.story
 done
