@@ -840,6 +840,26 @@ test "a missing file or a wrong option exits with 2" with scenarios {
   })
 }
 
+test "exit code 1 always names a line to mend, and any other refusal exits with 2" with scenarios {
+  command = each("play A --save B", "replay A B")
+  with_tool(() => {
+    files = ["gate", "./gate", "list", "bad", "bytes", "missing", "no/folder", "gate/inside", "."]
+    for first in files {
+      for second in files {
+        write_file("list", "1\n")
+        write_file("bad", "* [Go")
+        write_file("bytes", [u8(255)])
+        line = command.replace("A", first).replace("B", second)
+        ran = run_command(line, input: "1\n")
+        names_line = ran.stderr.starts_with("{first}:1: ") or ran.stderr.starts_with("{second}:1: ")
+        is_refused = ran.stderr != "" and not ran.stderr.contains("the choices ran out")
+        expected = if names_line { 1 } else if is_refused { 2 } else { 0 }
+        expect (line, Int(ran.exit_code)) == (line, expected)
+      }
+    }
+  })
+}
+
 test "a reader that goes away ends the tool with 141" with scenarios {
   with_tool(() => {
     process = start_command("replay gate list")
