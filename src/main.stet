@@ -37,6 +37,9 @@ Replay is cli.Cli
 // What's wrong with a story or a list of choices, ready to print.
 data Refusal { report: Text }
 
+// The file to save in is the story's own.
+data SaveIsStory {}
+
 fn describe(file: cli.File, problems: [Problem]) -> Text {
   problems.map(problem => "{file.text()}:{problem.line}: {problem.message}").join("\n")
 }
@@ -66,9 +69,7 @@ fn resume(edit game: Game, story_file: cli.File, list_file: cli.File, width: Wid
     }
   }
 
-  if io.is_same_file(story_file.path(), list_file.path()) {
-    fail Refusal { report: "story: choices can't be saved in the story's own file" }
-  }
+  if io.is_same_file(story_file.path(), list_file.path()) { fail SaveIsStory {} }
 
   save = SaveFile.open(list_file.path())
   follow(edit game, list_file, save.contents, width)
@@ -147,6 +148,7 @@ fn main() -> u8 {
         io.print_error(refusal.report)
         1
       }
+      SaveIsStory(_) => io.report(2, "story: choices can't be saved in the story's own file")
       io.Error(e) => io.report(2, "story: {e}")
     }
   }
