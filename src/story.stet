@@ -94,6 +94,7 @@ fn parse_lines(
 
 // A comment has to begin a word, so that a web address can be part of the prose.
 fn without_comment(line: Str) -> Str {
+  if not line.contains("//") { return line }  // Most lines have none, and this is much quicker.
   var begins_word = true
   for (at, c) in unicode.char_indices(line) {
     if begins_word and line.bytes[at..].starts_with("//") {

@@ -48,3 +48,13 @@ awk 'BEGIN {
   print "}"
 }' > sums.story
 test "$("$PROGRAM" play sums.story < /dev/null)" = 2000000
+
+# Long runs of direction marks and quotation marks, in each place that they're looked for.
+awk 'function many(text) { for (i = 0; i < 200000; i++) printf "%s", text }
+BEGIN {
+  mark = "\342\200\217"
+  many("a\""); many("\""); many("{&" mark "}"); many(" " mark); print "// note"
+  many(mark); printf "*"; many(" " mark); printf "Go"; many(" " mark); print "-> END"
+}' > marks.story
+"$PROGRAM" check marks.story > out
+test "$("$PROGRAM" play marks.story < /dev/null | tail -n 2)" = "$(printf '  1. \342\200\217Go')"
