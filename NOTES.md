@@ -1,9 +1,10 @@
 # Notes
 
 ## Open questions about the spec
-- **What should an undo do to a save?** The choice has to count as never taken, but saving may never
-  lose a choice (rule 6). So I keep its line and make it a comment, as in `// undone: 2. Go`, even if
-  it's from an earlier sitting or was written by hand. Deleting the line would be tidier, but for good.
+- **Should an invisible character inside a symbol be skipped too?** Rule 15 covers one that's beside a
+  mark, a name, a condition, a jump or a `//`. One inside `->`, `<>`, `//`, `>=`, `{&` or `{!` still
+  splits it, as one inside a name does, since rule 11 keeps older stories as they were. So
+  `-<U+200F>> door` is prose, and `{<U+200F>&a|b}` prints its `&`, and the check is silent.
 
 ## Rules that must always hold
 1. A branch that ends without a jump continues at the next rejoining point at its depth or
@@ -87,7 +88,7 @@
   space and at the ends of a paragraph, and so is a zero-width character that's alone in its fragment.
 - Around marks, names, conditions, jumps and comments, any kind of space counts as a plain one.
 - A zero-width character or a direction mark may stand between the marks that begin a line, or a
-  heading's `=` signs. Inside a name, or a symbol such as `->`, `//`, `>=` or `{&`, it splits that.
+  heading's `=` signs.
 - A direction mark touches a word if it does so as the text is told, even across a brace. One between a
   line's marks and a `[` or glue is skipped. One that touches no word in prose is printed, unless it's
   alone in its fragment, or only a jump or a comment follows it.
@@ -99,8 +100,8 @@
   Older saves may have marks that are now skipped.
 - An answer that's typed is read like a line of a list, but `q` and `quit` always quit, and `u` and
   `undo` always undo. In a list, all four are a choice's text.
-- A resumed game can undo the choices of earlier sittings. Resuming or replaying a save prints only the
-  choices that still stand, with no `> undo`.
+- A resumed game can undo the choices of earlier sittings, even those written by hand. Resuming or
+  replaying a save prints only the choices that still stand, with no `> undo`.
 - A list may have blank lines, and lines that begin with `//`.
 - A game stops with an error if something else changes its save file.
 - Files are UTF-8. A story may have no control characters but tabs, even in its comments. Braces,

@@ -16,6 +16,9 @@ Plays a branching story that's written in a plain text file. Build it with `stet
 Text wraps at 72 columns, or at `--width N`, where 0 means no wrapping. The exit code is 1 for a
 problem in the story or the list, and 2 for a wrong option or a file that can't be read or saved.
 
+A save can't tell that its story has changed, so a saved `Yes` will answer a new question that's put
+ahead of its own. To reopen a finished save, delete its last choice.
+
 ## Undo
 
 At any menu, `u` or `undo` takes back the latest choice that still stands. The game prints the turn
@@ -73,6 +76,12 @@ resuming it would. Going further back is usually much quicker.
 The marks that begin a line can't touch a brace. `*{key} Go` and `-{5|6} degrees` are mistakes, and
 the story isn't played. Put a space after marks, as in `* {key} Go`, or `\` before what's meant as
 text, as in `\-{5|6} degrees` and `* \*{sigh|yawn}*`.
+
+Some slips are read as something else, and **check** doesn't list them:
+- `* (Lie) At home.` names the choice, and doesn't print `(Lie)`. `* \(Lie)` prints the word.
+- `{!key}` and `{key || pick}` are phrases. For conditions, write `{not key}` and `{key or pick}`.
+- A choice has just one condition. In `* {key} {pick} Go`, the second is printed as a number, so write
+  `* {key and pick} Go`.
 
 `//` begins a comment only at a line's start or after a space, with zero-width characters and direction
 marks ignored. So `https://example.org` is prose, even if it was pasted with one in it, and so is
@@ -178,7 +187,7 @@ One is found to be endless once all that steers it has repeated, variables inclu
 The proofs cover which of a story's lines are told and offered, and what its sums come to. Every rule
 below also relies on these jobs, which are only tested:
 - Reading the story, your answers and a list of choices. That includes telling which choices are
-  once-only or fallbacks, and whether an answer is a number, a text or `u`.
+  once-only, what their menu text is, and whether an answer is a number, a text or `u`.
 - Counting visits, looking up a name's value, working out a condition, and picking an alternative in
   braces. These decide which of a line's jumps and changes are reached.
 - Stopping with an error just when there is one, with the right message and line.
@@ -194,8 +203,9 @@ Proved, for every story and every run of choices:
 - **Every turn ends,** and tells at most 1,000,000 lines. A turn that stops with an error offers no menu.
 - **A menu** offers only its own choices, in order, and only those whose conditions hold. It offers
   every such choice that isn't used up. That's only tested for a choice whose words are all in braces.
-- **Only a fallback** is taken without asking. That it's taken just when its menu has nothing to offer,
-  and which one is taken, are only tested.
+- **Only a fallback** is taken without asking. A fallback has no words to show, and a choice that has
+  none is a fallback, unless its menu text has braces. That a fallback is taken just when its menu has
+  nothing to offer, which one is taken, and which characters count as blank, are only tested.
 - **A once-only choice** is never offered or told again once it has been taken, unless its turn is
   undone. No other choice is ever used up.
 - **An undo** takes back just the latest choice that stands. After any choices and undos, the turn's
@@ -212,7 +222,8 @@ Proved, for every story and every run of choices:
   can't be reached, and lists nothing wrongly, is only tested.
 - **A saved choice** finds the very choice that was taken, as long as its menu hasn't changed. If the
   menu has changed, it finds a choice with the saved text whenever there is one. Where two have that
-  text, it may be the wrong one.
+  text, it may be the wrong one. That an older save finds a choice whose direction marks are now
+  skipped is only tested.
 - **Saving** only adds to the file, and puts a new choice at the end. It refuses the story's own file.
   Only tests cover that each choice is written correctly, that an undo makes the right line a comment,
   surviving a crash, and two games at once.
@@ -234,6 +245,9 @@ Tested against separate, slow models:
 - The transcript, on 200 without variables, through the real commands. It has to be the same whether the
   choices are typed, replayed, or saved and resumed in several sittings.
 - Paragraphs, on drawn fragments, with every space and break compared, and wrapping, on drawn words.
+
+With zero-width characters and direction marks scattered between their words and symbols, 400 generated
+stories have to give the same problems, menus, paths, words and paragraphs as without them.
 
 The example story is also checked and played with random slips in it. The messages for mistakes, the
 command line, and turns of a million lines, are tested by examples.
