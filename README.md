@@ -92,6 +92,16 @@ U+2069. Like zero-width characters, they're skipped around marks, names, heading
 conditions, sums, jumps and comments. A line with nothing else is blank, and alone they make no
 paragraph or menu text. One that touches a word is printed, even at the start or end of a choice's text.
 
+An invisible character inside a name or a symbol splits it. The symbols include `->`, `<>`, `//`, `>=`,
+`{&` and `{!`. So `-<U+200F>> door` is prose, and `{<U+200F>&a|b}` prints its `&`, and **check** lists
+neither.
+
+A name has letters, digits and `_`. Names are case-sensitive, and shared by the whole file. `END`, `and`,
+`or` and `not` are reserved. A visit counts as it begins, so inside a passage its own count is at least 1.
+
+A story with a mistake in it (bad syntax, a skipped depth, a repeated or unknown name, or a change that
+isn't allowed) isn't played. A broken jump only stops it when it's reached, so drafts can be played.
+
 Braces can hold jumps and other braces. A condition is a name, which holds once that place has been
 visited, or a comparison of visits or variables such as `gate >= 2`, with `==`, `!=`, `<`, `<=`, `>` or
 `>=`. Combine them with `not`, `and`, `or` and parentheses. Spaces inside braces are part of the text,
