@@ -1,6 +1,6 @@
 // Keeps the stories in examples/, and what README.md shows of them, true.
 import server/scenarios { CommandResult, run_command, write_file }
-import ./main { with_tool }
+import ./main { with_tool, write_story }
 
 const example_story: [u8] = embed "../examples/lighthouse.story"
 const example_choices: [u8] = embed "../examples/lighthouse.choices"
@@ -8,12 +8,12 @@ const example_transcript: [u8] = embed "../examples/lighthouse.transcript"
 
 test "the example has no problems, and always gives its transcript" with scenarios {
   with_tool(() => {
-    write_file("example", example_story)
+    write_story(example_story.utf8_lossy().lines())
     write_file("list", example_choices)
     expected = CommandResult { stdout: example_transcript.utf8_lossy() }
-    expect run_command("check example").exit_code == 0
-    expect run_command("replay example list") == expected
-    expect run_command("play example", input: "2\n1\n2\n1\n1\n1\n1\n1\n") == expected
+    expect run_command("check s.story").exit_code == 0
+    expect run_command("replay s.story list") == expected
+    expect run_command("play s.story", input: "2\n1\n2\n1\n1\n1\n1\n1\n") == expected
   })
 }
 
@@ -25,9 +25,9 @@ test "the shop in the README runs as it's shown" with scenarios {
   shown = readme.utf8_lossy().replace("\n    ", "\n")
   expect shown.contains(shop_story.utf8_lossy()) and shown.contains(shop_transcript.utf8_lossy())
   with_tool(() => {
-    write_file("shop", shop_story)
-    expect run_command("check shop").exit_code == 0
-    expect run_command("play shop", input: "1\n1\n1\n")
+    write_story(shop_story.utf8_lossy().lines())
+    expect run_command("check s.story").exit_code == 0
+    expect run_command("play s.story", input: "1\n1\n1\n")
       == CommandResult { stdout: shop_transcript.utf8_lossy() }
   })
 }

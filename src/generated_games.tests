@@ -2,7 +2,7 @@
 import random
 import server/scenarios { read_file, run_command, write_file }
 import ./author
-import ./main { with_tool }
+import ./main { with_tool, write_story }
 import ./model
 
 // A game of a generated story, as the model plays it. The transcript isn't wrapped.
@@ -41,31 +41,31 @@ test "a generated game has one transcript, whether it's typed, replayed or resum
   with_tool(() => {
     for seed in first_seed..first_seed + 20 {
       game = generated_game(seed)
-      write_file("story", game.source)
+      write_story(game.source.lines())
       write_file("list", game.numbers.join(""))
-      expect run_command("replay story list --width 0").stdout == game.transcript
+      expect run_command("replay s.story list --width 0").stdout == game.transcript
 
       width = "--width {seed % 40}"
-      replayed = run_command("replay story list {width}")
-      typed = run_command("play story {width}", input: game.numbers.join(""))
+      replayed = run_command("replay s.story list {width}")
+      typed = run_command("play s.story {width}", input: game.numbers.join(""))
       expect typed.stdout == replayed.stdout and typed.exit_code == replayed.exit_code
       expect typed.stderr
         == replayed.stderr.trim_prefix("story: the choices ran out before the end\n")
-      expect run_command("play story {width}", input: game.saved.join("")) == typed
+      expect run_command("play s.story {width}", input: game.saved.join("")) == typed
 
       // The reader quits after every few choices, and later goes on from her save.
       write_file("game", "")
       var made = 0
       for sitting in game.numbers.chunks(1 + seed % 5) {
-        resumed = run_command("play story --save game {width}", input: sitting.join("") + "q\n")
+        resumed = run_command("play s.story --save game {width}", input: sitting.join("") + "q\n")
         made += sitting.size
         expect typed.stdout.starts_with(resumed.stdout)
         expect made < game.numbers.size or resumed == typed
         expect read_file("game") == game.saved[..made].join("")
       }
 
-      expect run_command("play story --save game {width}") == typed
-      expect run_command("replay story game {width}") == replayed
+      expect run_command("play s.story --save game {width}") == typed
+      expect run_command("replay s.story game {width}") == replayed
     }
   })
 }
@@ -78,18 +78,18 @@ test "a generated game's undos print its turns again, and leave no trace in a re
     for seed in first_seed..first_seed + 20 {
       game = generated_game(seed)
       if game.numbers.is_empty() { continue }
-      write_file("story", game.source)
+      write_story(game.source.lines())
 
       // The last choice may end the story, so she goes back from the one before, and starts again.
       made = game.saved[..game.saved.size - 1]
       write_file("game", made.join(""))
-      var expected = run_command("replay story game --width 0").stdout
+      var expected = run_command("replay s.story game --width 0").stdout
       for turn in reverse game.turns[..made.size] { expected += "> undo\n\n{turn}" }
       expected += game.transcript.trim_prefix(game.turns[0])
 
       input = "u\n".repeat(made.size) + game.numbers.join("")
-      expect run_command("play story --save game --width 0", input: input).stdout == expected
-      expect run_command("replay story game --width 0").stdout == game.transcript
+      expect run_command("play s.story --save game --width 0", input: input).stdout == expected
+      expect run_command("replay s.story game --width 0").stdout == game.transcript
       expect read_file("game") == (made.map(line => "// undone: {line}") + game.saved).join("")
     }
   })

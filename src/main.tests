@@ -22,6 +22,7 @@ pub const opening = "A guard blocks the gate.\n\n  1. Wave.\n  2. Wait\n  3. Lea
 pub const after_wave = "> 1\n\nWave. He yawns.\n\n  1. Wait\n  2. Leave\n\n"
 pub const after_leave = "> 2\n\nYou walk home.\n\n"
 
+// The machine starts with the story `gate`, and a `list` of choices that finishes it.
 pub fn with_tool(scene: fn()) {
   scenarios.run(main, autostart: false, files: [("gate", gate), ("list", "1\nLeave\n")], scene)
 }
@@ -63,8 +64,8 @@ test "replay says when the list and the story don't fit" with scenarios {
 test "playing prints the same transcript as replaying" with scenarios {
   with_tool(() => {
     expect run_command("play gate", input: "1\n 2 \n") == run_command("replay gate list")
-    write_file("bad", each("* Go -> x", "* [Go"))
-    expect run_command("play bad", input: "1\n") == run_command("replay bad list")
+    write_story([each("* Go -> x", "* [Go")])
+    expect run_command("play s.story", input: "1\n") == run_command("replay s.story list")
   })
 }
 
@@ -81,8 +82,8 @@ test "a wrong answer is asked again, and the reader can quit" with scenarios {
 test "q quits, even if a choice says the same" with scenarios {
   with_tool(() => {
     word = each("q", "quit")
-    write_file("story", "* {word}")
-    expect run_command("play story --save game", input: "{word}\n")
+    write_story(["* {word}"])
+    expect run_command("play s.story --save game", input: "{word}\n")
       == CommandResult { stdout: "  1. {word}\n\n" }
     expect read_file("game") is none
   })
@@ -90,12 +91,12 @@ test "q quits, even if a choice says the same" with scenarios {
 
 test "a choice that begins with a number can be listed or typed by its text" with scenarios {
   with_tool(() => {
-    write_file("story", "* -1\n* +1\n* 1984\n* 1066. Hastings")
+    write_story(["* -1", "* +1", "* 1984", "* 1066. Hastings"])
     text = each("+1", "-1", "1984", "1066. Hastings")
     write_file("list", text)
-    replayed = run_command("replay story list")
+    replayed = run_command("replay s.story list")
     expect replayed.exit_code == 0 and replayed.stdout.ends_with("\n\n{text}\n\n")
-    expect run_command("play story", input: text) == replayed
+    expect run_command("play s.story", input: text) == replayed
   })
 }
 
@@ -114,14 +115,14 @@ test "a terminal shows the prompt before it waits" with scenarios {
 
 test "a mistake stops a story at once, and a broken jump when it's reached" with scenarios {
   with_tool(() => {
-    write_file("bad", "Hi.\n* [Go")
-    expect run_command("replay bad list")
-      == CommandResult { exit_code: 1, stderr: "bad:2: a [ has no ] to close it\n" }
-    write_file("bad", "Hi.\n-> x")
-    expect run_command("replay bad list") == CommandResult {
+    write_story(["Hi.", "* [Go"])
+    expect run_command("replay s.story list")
+      == CommandResult { exit_code: 1, stderr: "s.story:2: a [ has no ] to close it\n" }
+    write_story(["Hi.", "-> x"])
+    expect run_command("replay s.story list") == CommandResult {
       exit_code: 1,
       stdout: "Hi.\n\n",
-      stderr: "bad:2: broken jump: nothing is named 'x'\n",
+      stderr: "s.story:2: broken jump: nothing is named 'x'\n",
     }
   })
 }
@@ -129,12 +130,12 @@ test "a mistake stops a story at once, and a broken jump when it's reached" with
 test "check lists the problems, and exits with 1 if there are any" with scenarios {
   with_tool(() => {
     expect run_command("check gate") == CommandResult { stdout: "No problems found.\n" }
-    write_file("bad", "* [Go\n* Run -> rode\n== road")
-    expect run_command("check bad") == CommandResult {
+    write_story(["* [Go", "* Run -> rode", "== road"])
+    expect run_command("check s.story") == CommandResult {
       exit_code: 1,
-      stdout: "bad:1: a [ has no ] to close it\n"
-        + "bad:2: broken jump: nothing is named 'rode'\n"
-        + "bad:3: nothing leads to the passage 'road'\n",
+      stdout: "s.story:1: a [ has no ] to close it\n"
+        + "s.story:2: broken jump: nothing is named 'rode'\n"
+        + "s.story:3: nothing leads to the passage 'road'\n",
     }
   })
 }
@@ -150,11 +151,13 @@ test "a missing file or a wrong option exits with 2" with scenarios {
 test "exit code 1 always names a line to mend, and any other refusal exits with 2" with scenarios {
   command = each("play A --save B", "replay A B")
   with_tool(() => {
-    files = ["gate", "./gate", "list", "bad", "bytes", "missing", "no/folder", "gate/inside", "."]
+    files = [
+      "gate", "./gate", "list", "s.story", "bytes", "missing", "no/folder", "gate/inside", ".",
+    ]
     for first in files {
       for second in files {
         write_file("list", "1\n")
-        write_file("bad", "* [Go")
+        write_story(["* [Go"])
         write_file("bytes", [u8(255)])
         line = command.replace("A", first).replace("B", second)
         ran = run_command(line, input: "1\n")

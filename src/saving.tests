@@ -88,34 +88,31 @@ test "an older save resumes, even if it has a direction mark that's now skipped"
   })
 }
 
+// Starts two games on one save, and answers both once each has printed `shown`. Just one of them
+// may succeed, and this returns its answer.
+fn winning_answer(shown: Str, answers: (Str, Str)) -> Text {
+  first = start_command("play gate --save game")
+  second = start_command("play gate --save game")
+  expect becomes_true(1s, () => first.stdout() == shown and second.stdout() == shown)
+  first.type_text("{answers.0}\nq\n")
+  second.type_text("{answers.1}\nq\n")
+
+  codes = (first.wait_for_exit(1m), second.wait_for_exit(1m))
+  expect codes is (some(0), some(2)) | (some(2), some(0))
+  if codes.0 == 0 { answers.0 } else { answers.1 }
+}
+
 test "two games at once can't mix their choices in one file" with scenarios {
   with_tool(() => {
-    first = start_command("play gate --save game")
-    second = start_command("play gate --save game")
-    expect becomes_true(1s, () => first.stdout() == opening and second.stdout() == opening)
-    first.type_text("1\nq\n")
-    second.type_text("2\nq\n")
-
-    codes = (first.wait_for_exit(1m), second.wait_for_exit(1m))
-    expect codes is (some(0), some(2)) | (some(2), some(0))
-    expect read_file("game") == if codes.0 == 0 { "1. Wave.\n" } else { "2. Wait\n" }
+    saved = winning_answer(opening, ("1", "2"))
+    expect read_file("game") == if saved == "1" { "1. Wave.\n" } else { "2. Wait\n" }
   })
 }
 
 test "of two games at once, one can't undo a choice that the other goes on from" with scenarios {
   with_tool(() => {
     write_file("game", "1. Wave.\n")
-    first = start_command("play gate --save game")
-    second = start_command("play gate --save game")
-    resumed = opening + after_wave
-    expect becomes_true(1m, () => first.stdout() == resumed and second.stdout() == resumed)
-    answers = each(("u", "1"), ("1", "u"), ("u", "u"))
-    first.type_text("{answers.0}\nq\n")
-    second.type_text("{answers.1}\nq\n")
-
-    codes = (first.wait_for_exit(1m), second.wait_for_exit(1m))
-    expect codes is (some(0), some(2)) | (some(2), some(0))
-    saved = if codes.0 == 0 { answers.0 } else { answers.1 }
+    saved = winning_answer(opening + after_wave, each(("u", "1"), ("1", "u"), ("u", "u")))
     expect read_file("game")
       == if saved == "u" { "// undone: 1. Wave.\n" } else { "1. Wave.\n1. Wait\n" }
   })

@@ -2,15 +2,17 @@
 import server/scenarios { CommandResult, becomes_true, run_command, start_command, write_file }
 import ./main { after_wave, opening, with_tool, write_story }
 
+const fork = [
+  `=== fork ===`,
+  `The road forks at an old oak tree.`,
+  `* [Left] You reach a ford.`,
+  `  * * [Wade] You drown.`,
+  `* [Right] You reach home.`,
+]
+
 test "an undo prints the turn before again, wrapped as it was" with scenarios {
   with_tool(() => {
-    write_story([
-      `=== fork ===`,
-      `The road forks at an old oak tree.`,
-      `* [Left] You reach a ford.`,
-      `  * * [Wade] You drown.`,
-      `* [Right] You reach home.`,
-    ])
+    write_story(fork)
     expect run_command("play s.story --width 20", input: "1\nu\n2\n") == CommandResult {
       stdout: "The road forks at an\nold oak tree.\n\n  1. Left\n  2. Right\n\n"
         + "> 1\n\nYou reach a ford.\n\n  1. Wade\n\n"
@@ -89,13 +91,7 @@ test "a fallback is undone with the choice that led to it" with scenarios {
 
 test "Undo is a wrong answer, and the choice that ends the story can't be undone" with scenarios {
   with_tool(() => {
-    write_story([
-      `=== fork ===`,
-      `The road forks at an old oak tree.`,
-      `* [Left] You reach a ford.`,
-      `  * * [Wade] You drown.`,
-      `* [Right] You reach home.`,
-    ])
+    write_story(fork)
     expect run_command("play s.story", input: "1\nUndo\n1\nu\n2\n") == CommandResult {
       stdout: "The road forks at an old oak tree.\n\n  1. Left\n  2. Right\n\n"
         + "> 1\n\nYou reach a ford.\n\n  1. Wade\n\n"
@@ -142,9 +138,9 @@ test "u and undo win over a choice with the same text" with scenarios {
 test "in a list, u and undo are a choice's text" with scenarios {
   with_tool(() => {
     word = each("u", "undo")
-    write_file("story", "* Go\n- \n* {word}")
+    write_story(["* Go", "- ", "* {word}"])
     write_file("list", "1\n{word}\n")
-    expect run_command(each("replay story list", "play story --save list"))
+    expect run_command(each("replay s.story list", "play s.story --save list"))
       == CommandResult { stdout: "  1. Go\n\n> 1\n\nGo\n\n  1. {word}\n\n> 1\n\n{word}\n\n" }
   })
 }

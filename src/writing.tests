@@ -1,5 +1,5 @@
 // Plays and checks each part of the story format through the real command.
-import server/scenarios { CommandResult, read_file, run_command, write_file }
+import server/scenarios { CommandResult, read_file, run_command }
 import ./main { with_tool, write_story }
 
 // Marks and choices
@@ -8,45 +8,39 @@ const touching = `the marks touch a brace: put a space after them, or \ before t
 
 test "marks that touch a brace are a mistake, and the story isn't played" with scenarios {
   with_tool(() => {
-    write_file(
-      "story",
-      [
-        "=== yard ===",
-        "It is",
-        `-{5|6} degrees.`,
-        `*{yard} Go -> gate`,
-        "+ Stay",
-        `* *{sigh|yawn}* he says.`,
-        "=== gate ===",
-        "Out.",
-      ].join("\n"),
-    )
-    expect run_command("check story") == CommandResult {
+    write_story([
+      "=== yard ===",
+      "It is",
+      `-{5|6} degrees.`,
+      `*{yard} Go -> gate`,
+      "+ Stay",
+      `* *{sigh|yawn}* he says.`,
+      "=== gate ===",
+      "Out.",
+    ])
+    expect run_command("check s.story") == CommandResult {
       exit_code: 1,
-      stdout: "story:3: {touching}\nstory:4: {touching}\nstory:6: {touching}\n",
+      stdout: "s.story:3: {touching}\ns.story:4: {touching}\ns.story:6: {touching}\n",
     }
 
-    write_file("story", "It is\n-\{5|6} degrees.\n")
-    expect run_command(each("play story", "replay story list"))
-      == CommandResult { exit_code: 1, stderr: "story:2: {touching}\n" }
+    write_story(["It is", "-\{5|6} degrees."])
+    expect run_command(each("play s.story", "replay s.story list"))
+      == CommandResult { exit_code: 1, stderr: "s.story:2: {touching}\n" }
   })
 }
 
 test "a space or a backslash says whether marks before a brace are text" with scenarios {
   with_tool(() => {
-    write_file(
-      "story",
-      [
-        "=== yard ===",
-        "It is",
-        `\-{5|6} degrees.`,
-        `\*{sigh|yawn}* he says.`,
-        "*[Stay] You stay.",
-        `* {yard} Go.`,
-        `* -{5|6} degrees?`,
-      ].join("\n"),
-    )
-    expect run_command("play story", input: "1\n") == CommandResult {
+    write_story([
+      "=== yard ===",
+      "It is",
+      `\-{5|6} degrees.`,
+      `\*{sigh|yawn}* he says.`,
+      "*[Stay] You stay.",
+      `* {yard} Go.`,
+      `* -{5|6} degrees?`,
+    ])
+    expect run_command("play s.story", input: "1\n") == CommandResult {
       stdout: "It is -5 degrees. *sigh* he says.\n\n  1. Stay\n  2. Go.\n  3. -5 degrees?\n\n"
         + "> 1\n\nYou stay.\n\n",
     }
@@ -189,17 +183,17 @@ test "check lists the mistakes with variables" with scenarios {
 
 test "an endless turn shows how it began, whether it's played, replayed or resumed" with scenarios {
   with_tool(() => {
-    write_file("story", "=== hall ===\nThe hall.\n* [Look] Dust.\n* [Listen] Nothing.\n- -> hall\n")
+    write_story(["=== hall ===", "The hall.", "* [Look] Dust.", "* [Listen] Nothing.", "- -> hall"])
     expected = CommandResult {
       exit_code: 1,
       stdout: "The hall.\n\n  1. Look\n  2. Listen\n\n> 1\n\nDust.\n\n"
         + "The hall.\n\n  1. Listen\n\n> 1\n\nNothing.\n\nThe hall.\n\n",
-      stderr: "story:5: the story loops here for ever, with no choice to offer\n",
+      stderr: "s.story:5: the story loops here for ever, with no choice to offer\n",
     }
 
-    expect run_command("play story --save game", input: "1\n1\n") == expected
-    expect run_command("replay story game") == expected
-    expect run_command("play story --save game") == expected
+    expect run_command("play s.story --save game", input: "1\n1\n") == expected
+    expect run_command("replay s.story game") == expected
+    expect run_command("play s.story --save game") == expected
   })
 }
 
