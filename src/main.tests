@@ -61,6 +61,19 @@ test "replay says when the list and the story don't fit" with scenarios {
   })
 }
 
+test "a list may have comments, blank lines and numbers that have changed" with scenarios {
+  with_tool(() => {
+    write_story(["- (talk)", "* Wave.", "+ [Wait] Time passes.", "- He yawns. -> talk"])
+    write_file("list", "// mine\n\n1. Wait\nWave.\n")
+    expect run_command("replay s.story list") == CommandResult {
+      stdout: "  1. Wave.\n  2. Wait\n\n"
+        + "> 2\n\nTime passes. He yawns.\n\n  1. Wave.\n  2. Wait\n\n"
+        + "> 1\n\nWave. He yawns.\n\n  1. Wait\n\n",
+      stderr: "story: the choices ran out before the end\n",
+    }
+  })
+}
+
 test "playing prints the same transcript as replaying" with scenarios {
   with_tool(() => {
     expect run_command("play gate", input: "1\n 2 \n") == run_command("replay gate list")
@@ -127,6 +140,19 @@ test "a mistake stops a story at once, and a broken jump when it's reached" with
   })
 }
 
+test "a broken jump that a list leads to is the story's problem, and not the list's"
+    with scenarios {
+  with_tool(() => {
+    write_story(["* Stay.", "* Go on. -> unwritten"])
+    write_file("list", "2\n1\n")
+    expect run_command("replay s.story list") == CommandResult {
+      exit_code: 1,
+      stdout: "  1. Stay.\n  2. Go on.\n\n> 2\n\nGo on.\n\n",
+      stderr: "s.story:2: broken jump: nothing is named 'unwritten'\n",
+    }
+  })
+}
+
 test "check lists the problems, and exits with 1 if there are any" with scenarios {
   with_tool(() => {
     expect run_command("check gate") == CommandResult { stdout: "No problems found.\n" }
@@ -136,6 +162,30 @@ test "check lists the problems, and exits with 1 if there are any" with scenario
       stdout: "s.story:1: a [ has no ] to close it\n"
         + "s.story:2: broken jump: nothing is named 'rode'\n"
         + "s.story:3: nothing leads to the passage 'road'\n",
+    }
+  })
+}
+
+test "mistakes of several kinds hide no problem, and cut off no passage" with scenarios {
+  with_tool(() => {
+    write_story([
+      "VAR says no. -> b",
+      "=== a ===",
+      "* (pick) Go -> pick",
+      "* [Stay -> c",
+      "=== b ===",
+      "\u{7}* (d) \{d} Hi",
+      "=== c ===",
+      "=== lost ===",
+      "-> lost",
+    ])
+    expect run_command("check s.story") == CommandResult {
+      exit_code: 1,
+      stdout: "s.story:1: write a variable as VAR name = number\n"
+        + "s.story:3: broken jump: 'pick' is a choice, and not a passage or a rejoining point\n"
+        + "s.story:4: a [ has no ] to close it\n"
+        + "s.story:6: this line has a control character in it\n"
+        + "s.story:8: nothing leads to the passage 'lost'\n",
     }
   })
 }

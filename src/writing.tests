@@ -1,8 +1,35 @@
 // Plays and checks each part of the story format through the real command.
-import server/scenarios { CommandResult, read_file, run_command }
+import server/scenarios { CommandResult, read_file, run_command, write_file }
 import ./main { with_tool, write_story }
 
 // Marks and choices
+
+test "a nested branch rejoins at its depth or shallower, within its passage" with scenarios {
+  with_tool(() => {
+    write_story([
+      "Start.",
+      "* A.",
+      "  * * A1.",
+      "  * * A2.",
+      "* B.",
+      "  * * B1.",
+      "  - - After B.",
+      "- Together.",
+      "* C.",
+      "  * * C1.",
+      "  - - After C.",
+      "=== next ===",
+      "- Never told. -> unwritten",
+    ])
+    expect run_command("play s.story", input: "1\n2\n1\n1\n") == CommandResult {
+      stdout: "Start.\n\n  1. A.\n  2. B.\n\n"
+        + "> 1\n\nA.\n\n  1. A1.\n  2. A2.\n\n"
+        + "> 2\n\nA2. Together.\n\n  1. C.\n\n"
+        + "> 1\n\nC.\n\n  1. C1.\n\n"
+        + "> 1\n\nC1. After C.\n\n",
+    }
+  })
+}
 
 const touching = `the marks touch a brace: put a space after them, or \ before them`
 
@@ -281,5 +308,33 @@ test "direction marks hide no variable, heading, comment, condition or name" wit
       stdout: "You have 0 keys.\n\nYou go on.\n\n  1. Stay\n\n"
         + "> 1\n\nYou stay. You stayed 1 time.\n\n",
     }
+  })
+}
+
+test "an invisible character inside a symbol splits it" with scenarios {
+  with_tool(() => {
+    write_story(["* \u{200f}[Go] Left -\u{200f}> door \{\u{200f}&a|b}", "* Stay"])
+    write_file("game", "1. \u{200f}Go\n")
+    expect run_command("play s.story --save game") == CommandResult {
+      stdout: "  1. Go\n  2. Stay\n\n> 1\n\nLeft -\u{200f}> door \u{200f}&a\n\n",
+    }
+  })
+}
+
+test "blanks that are alone in braces are only printed where they touch a word" with scenarios {
+  with_tool(() => {
+    write_story([
+      "\{&\u{2067}}Walk\{&\u{2069}}",
+      "10\{&\u{a0}}km. \{&\u{200f}}",
+      "A key (",
+      "rusty",
+      ").",
+      "",
+      "\{&\u{200f}}",
+      "",
+      "End.",
+    ])
+    expect run_command("play s.story")
+      == CommandResult { stdout: "\u{2067}Walk\u{2069} 10\u{a0}km. A key (rusty).\n\nEnd.\n\n" }
   })
 }

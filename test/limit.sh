@@ -65,3 +65,11 @@ expect_turns '1\n\n' 2 play story
 printf 'VAR n = 0\n=== a ===\n{n += 1}{n} -> a\n' > story
 test "$("$PROGRAM" play story < /dev/null 2> err || echo "exit $?")" = "$(printf '1\n\nexit 1')"
 test "$(cat err)" = 'story:3: the story loops here for ever, with no choice to offer'
+
+# A spent choice's condition keeps a loop from being called endless, unless there's a VAR line.
+printf -- '- (a) Hall.\n* {a < 5000000} Go.\n- -> a\n' > story
+printf '1\n' > choices
+expect_turns 'Hall.\n\n  1. Go.\n\n> 1\n\nGo. Hall.\n\n' 1 replay story choices
+echo 'VAR n = 0' >> story
+test "$("$PROGRAM" play story < choices 2> err || echo "exit $?")" = "$(cat out; echo 'exit 1')"
+test "$(cat err)" = 'story:3: the story loops here for ever, with no choice to offer'
