@@ -1,6 +1,6 @@
 // Makes these choices, counted from 1, and describes the last turn: its paragraphs, then its menu
 // in brackets, and then any problem.
-fn turn(source: Str, numbers: [Int] = [], line_limit: LineLimit = max_turn_lines) -> Text {
+pub fn turn(source: Str, numbers: [Int] = [], line_limit: LineLimit = max_turn_lines) -> Text {
   parsed = Story.parse(source)
   if parsed.mistakes.first() is some(mistake) { return "mistake: {mistake.message}" }
   var player = Player(parsed, line_limit)
@@ -10,6 +10,8 @@ fn turn(source: Str, numbers: [Int] = [], line_limit: LineLimit = max_turn_lines
   if player.problem is some(problem) { parts.push("{problem.line}: {problem.message}") }
   parts.join(" / ")
 }
+
+// Choices and branches
 
 const nested = """
   Start.
@@ -62,6 +64,13 @@ test "a fallback's glue is told, unless it's only for the menu" {
   expect turn("un\n* <> [] lucky") == "un lucky"
 }
 
+test "spaces that the writer can't see don't hide a choice" {
+  expect turn("\u{a0}\u{3000}* A") == "[A]"
+  expect turn("* [ ] Fallback.") == "Fallback."
+}
+
+// Passages, jumps and visits
+
 test "a story begins at its first line, and ends with its passage" {
   expect turn("== a\nOne.\n== b\nTwo.") == "One."
   expect turn("") == ""
@@ -90,6 +99,23 @@ test "a condition chooses text or a jump, and the current visit counts" {
   expect turn(source, [1, 1]) == "Old hall, at last."
 }
 
+test "a jump into the middle of a passage is a visit to it, unless it comes from inside" {
+  source = [
+    "-> stairs",
+    "== hall",
+    `- (stairs) {hall == 0: Never here.}{hall == 1: First time.}{hall == 2: Back again.}`,
+    "+ [Stay] -> stairs",
+    "+ [Go round] -> yard",
+    "== yard",
+    "-> stairs",
+  ].join("\n")
+  expect turn(source) == "First time. / [Stay] / [Go round]"
+  expect turn(source, [1]) == "First time. / [Stay] / [Go round]"
+  expect turn(source, [1, 2]) == "Back again. / [Stay] / [Go round]"
+}
+
+// Phrases
+
 // What a line says on each of its first five visits, with commas between them.
 fn five_visits(line: Str) -> Text {
   turns = List.filled_by(5, earlier => turn("== a\n{line}\n+ [On] -> a", List.filled(earlier, 1)))
@@ -116,71 +142,7 @@ test "a choice is told as its menu showed it, and is hidden while it has no text
   expect turn(source, [1]) == "Knock. / [Bang.]"
 }
 
-test "an endless loop is reported" {
-  message = "the story loops here for ever, with no choice to offer"
-  expect turn("- (a) -> a") == "1: {message}"
-  expect turn("- (top)\n* A\n- -> top", [1]) == "A / 3: {message}"
-  expect turn("- (top)\n+ -> top") == "2: {message}"
-  expect turn(`- (a) {&x|y|z} {&p|q} {a > 500: late} -> a`) == "x p / 1: {message}"
-}
-
-test "an endless turn is told as far as the first line that it repeats" {
-  message = "the story loops here for ever, with no choice to offer"
-
-  // Earlier turns don't count, and nor does passing over a choice that's spent.
-  expect turn("== a\nHall.\n* Look. -> a\n- Bare. -> a", [1])
-    == "Look. / Hall. Bare. / 4: {message}"
-
-  // The line may be a fallback, or be in an earlier loop that did end.
-  expect turn("- (a)\n* [] Once. -> b\n+ [] Again. -> b\n- (b) B. -> a")
-    == "Once. B. / 4: {message}"
-  expect turn("- (a) One. \{a < 3: -> a}\n- (b) Two. -> b") == "One. / 2: {message}"
-
-  // What would have been glued on is left out.
-  expect turn("In\n- (a) to ( <> -> a") == "In to ( / 2: {message}"
-}
-
-test "an endless loop is reported promptly, whatever counts or cycles go on inside it" {
-  cycles = [2, 3, 5, 7, 11, 13, 17, 19, 23].map(size => "\{&{"w|".repeat(size - 1)}}").join(" ")
-  problem = "1: the story loops here for ever, with no choice to offer"
-  expect turn("- (a) {cycles} -> a") == "w w w w w w w w w / {problem}"
-  expect turn("- (a) -> a\n== draft\n* \{a > 999999999} Not yet.") == problem
-}
-
-test "a long loop that does end is played" {
-  expect turn(`- (a) {a < 5000: -> a} Done.`) == "Done."
-  expect turn(`- (a) {&` + "|".repeat(200) + `Done. -> END} -> a`) == "Done."
-  expect turn("- (a)\n* \{a == 200} Go.\n- -> a") == "[Go.]"
-  expect turn("- (a)\n+ [] \{a == 200: Done. -> END}\n- -> a") == "Done."
-  expect turn("- (a)\n* \{{"|".repeat(200)}Go.}\n- -> a") == "[Go.]"
-  expect turn("- (a)\n* [\{&\{a == 200: Go.}}]\n- -> a") == "[Go.]"
-  expect turn("- (a)\n" + "* -> a\n".repeat(100) + "- Done.") == "Done."
-}
-
-test "spaces that the writer can't see don't hide a choice" {
-  expect turn("\u{a0}\u{3000}* A") == "[A]"
-  expect turn("* [ ] Fallback.") == "Fallback."
-}
-
-test "a long run of jumps back, each to another line, isn't taken for a loop" {
-  chain = List<Text>.filled_by(100, at => "- (r{at + 1}) -> r{at}")
-  expect turn("-> r100\n- (r0) Done. -> END\n{chain.join("\n")}") == "Done."
-}
-
-test "a jump into the middle of a passage is a visit to it, unless it comes from inside" {
-  source = [
-    "-> stairs",
-    "== hall",
-    `- (stairs) {hall == 0: Never here.}{hall == 1: First time.}{hall == 2: Back again.}`,
-    "+ [Stay] -> stairs",
-    "+ [Go round] -> yard",
-    "== yard",
-    "-> stairs",
-  ].join("\n")
-  expect turn(source) == "First time. / [Stay] / [Go round]"
-  expect turn(source, [1]) == "First time. / [Stay] / [Go round]"
-  expect turn(source, [1, 2]) == "Back again. / [Stay] / [Go round]"
-}
+// Sums and changes
 
 test "a sum is told as a word, in prose or a menu" {
   source = [
@@ -214,27 +176,6 @@ test "an error in a choice's condition names that choice, unless it's spent" {
   expect turn("- (a)\n* \{a * 600000000} Go -> a\n* Stay", [1]) == "Go / [Stay]"
 }
 
-const for_ever = "the story loops here for ever, with no choice to offer"
-const too_long = "the story runs for over a million lines here, with no choice to offer"
-
-test "a loop that a sum stops gets that sum's error, and all of its text" {
-  zero = each(`{1 / 0}`, `{1 / b:}`)
-  late = each("\{a == 200: {zero}}", "\{{"|".repeat(199)}{zero}}")
-  expect turn("- (a) x {late} -> a\n== b") == "{"x ".repeat(200)}/ 1: this divides by zero"
-  expect turn(`- (a) x {a * 5000000:} -> a`)
-    == "{"x ".repeat(201)}/ 1: a number here goes beyond a billion"
-}
-
-test "a loop is still endless if no sum has stopped it by the limit" {
-  expect turn(`- (a) {a * 2} -> a`, line_limit: 1000) == "2 / 1: {for_ever}"
-}
-
-test "a spent choice only counts as steering in a story with no variables" {
-  source = "- (a)\n* \{a < 5000} Go\n- -> a"
-  expect turn(source, [1], 1000) == "Go / 1: {too_long}"
-  expect turn("{source}\nVAR n = 0", [1], 1000) == "Go / 3: {for_ever}"
-}
-
 test "changes act from left to right, each time that they're told" {
   expect five_visits("VAR n = 1\n" + `{n}:{n += n}{n -= a}{n = n * 2}{n}`)
     == "1:2,2:4,4:10,10:32,32:118"
@@ -247,47 +188,4 @@ test "a choice's change waits until it's taken" {
     ["VAR n = 5", "- (a)", `+ Pay {n}[] {n -= 1}`, "+ Wait", `+ [] {n = 0}`, "- -> a"].join("\n")
   expect turn(source, [2, 2]) == "Wait / [Pay 5] / [Wait]"
   expect turn(source, [2, 1]) == "Pay 5 / [Pay 4] / [Wait]"
-}
-
-// Plays a loop that has these lines in it, for at most 2,000 lines.
-fn looped(body: Str) -> Text {
-  turn("- (a)\n{body}\n- -> a\n== out\nOut.\nVAR x = 0\nVAR y = 0\nVAR z = 0", line_limit: 2000)
-}
-
-test "a loop that variables end is played, however they come to steer it" {
-  expect looped(
-    each(
-      `{x += 1}{x == 200: -> out}`,
-      `{x == 200: -> out}{x += 1}`,
-      `{z: -> out}{z = y}{y = x / 200}{x += 1}`,
-      `{x += 1}{y = x / 200}{z = y}{z: -> out}`,
-      `{x -= 1}{x > -200: |{y = 1}}{y: -> out}`,
-      `{x = a / 200}{x: -> out}`,
-      `{x = 200}{a > x: -> out}{x = 0}`,
-      `{x += 2}{a + 200 < x: -> out}`,
-      `{` + "|".repeat(200) + `{x = 1}}{x: -> out}`,
-      "\{x += 1}\n+ \{x == 200} -> out",
-      `+ [] {x += 1}{x == 200: -> out}`,
-    )
-  ) == "Out."
-  expect looped("\{x += 1}\n+ [\{x == 200: \{x}}]") == "[200]"
-}
-
-test "a loop is endless once the variables that steer it repeat, whatever the others do" {
-  expect looped(
-    each(
-      `{x = 1 - x}{x == 2: -> out}`,
-      `{x < 50: {x += 1}|{x = 0}}{x == 51: -> out}`,
-      `{x += 1}`,
-      `{x += 1}{x > 5:}{y = 1 - y}{y == 2: -> out}`,
-      `+ {y} Go[] {x > 5: -> out}{y = x}` + "\n" + `- {x += 1}`,
-    )
-  ).ends_with(for_ever)
-  expect looped(`{x += 1}{x < 0: -> out}`) == "3: {too_long}"
-}
-
-test "a variable that doesn't steer a loop can still stop it with an error" {
-  expect looped(`{x = x * 2 + 1}`) == "2: a number here goes beyond a billion"
-  expect looped(`{x += 1}{y = 1}{x == 200: {y = 0}}{z = 1 / y}`) == "2: this divides by zero"
-  expect looped(`{a == 200: {x = 1000000001}}`) == "2: a number here goes beyond a billion"
 }
