@@ -1,9 +1,7 @@
 // Plays generated stories through the real command, and compares its transcripts with the model's.
-import random
 import server/scenarios { read_file, run_command, write_file }
-import ./author
 import ./main { with_tool, write_story }
-import ./model
+import ./model { Trial }
 
 // A game of a generated story, as the model plays it. The transcript isn't wrapped.
 data ModelGame {
@@ -15,10 +13,10 @@ data ModelGame {
 }
 
 fn generated_game(seed: Int) -> ModelGame {
-  draft = author.draft(seed)
-  var game = ModelGame { source: draft.source }, rng = random.new(u64(seed))
-  picks = List<Int>.filled_by(12, _ => rng.below(6))
-  for at, turn in model.turns(draft, picks) {
+  Trial { draft, picks: all_picks, .. } = Trial(seed)
+  picks = all_picks[..12]
+  var game = ModelGame { source: draft.source }
+  for at, turn in model.played(draft, picks).turns {
     start = game.transcript.size
     for paragraph in turn.paragraphs { game.transcript += "{paragraph}\n\n" }
     :menu(texts) = turn.ending else break

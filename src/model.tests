@@ -1,7 +1,7 @@
 // Compares the player with a slow model on generated stories. The model treats a story as nested
 // blocks that it never parses, so it shares nothing with the real code but the rules.
 import random
-import ./author { Bit, Branch, Draft, Question, Row, Step }
+import ./author { Bit, Branch, Draft, Question, Row, Step, Subject }
 import ./checker
 import ./game { Game }
 import ./paragraphs { Fragment }
@@ -33,10 +33,10 @@ const long_loop_jumps = 20
 // `text_size` is how many fragments the turn had when it came to the row.
 data ToldRow { line: Int, text_size: Size }
 
-data Model {
+pub type Model {
   picks: List<Int>,
-  line_limit: Int = 1_000_000,
-  turns: List<Turn> = [],
+  line_limit: Int,
+  pub turns: List<Turn> = [],
   told: List<Fragment> = [],
   visits: Map<Text, Int> = Map(),
   variables: Map<Text, Int> = author.starting_values,
@@ -49,11 +49,11 @@ data Model {
   long_loops: Int = 0,        // How many turns went round for a long time, and then ended.
 }
 
-// Each pick is an index, which is wrapped round to fit its menu.
-pub fn turns(draft: Draft, picks: [Int]) -> List<Turn> {
-  var model = Model { picks: picks.reversed() }
+// Plays a whole game. Each pick is an index, which is wrapped round to fit its menu.
+pub fn played(draft: Draft, picks: [Int], line_limit: Int = 1_000_000) -> Model {
+  var model = Model { picks: picks.reversed(), line_limit }
   model.play(draft)
-  model.turns
+  model
 }
 
 fn Model.play(edit self, draft: Draft) {
@@ -312,27 +312,39 @@ fn real_turn(reader: Player) -> Turn {
 }
 
 fn real_turns(take reader: Player, picks: [Int]) -> List<Turn> {
-  var played = List<Turn>(), left = picks.reversed()
+  var turns = List<Turn>(), left = picks.reversed()
   loop {
-    played.push(real_turn(reader))
-    if reader.menu.is_empty() { return played }
-    pick = left.pop() else return played
+    turns.push(real_turn(reader))
+    if reader.menu.is_empty() { return turns }
+    pick = left.pop() else return turns
     reader.choose(pick % reader.menu.size)
   }
+}
+
+// A generated story, and the picks to play it with.
+pub data Trial {
+  draft: Draft,
+  parsed: Story,
+  picks: List<Int>,
+  few_lines: Int,  // A limit for a turn, so low that no endless loop is found before it.
+}
+
+pub fn Trial.new(seed: Int, subject: Subject = :visits) -> Trial {
+  draft = author.draft(seed, subject)
+  parsed = Story.parse(draft.source)
+  expect (draft.source, parsed.mistakes) == (draft.source, [])
+
+  var rng = random.new(u64(seed))
+  picks = List<Int>.filled_by(30, _ => rng.below(6))
+  Trial { draft, parsed, picks, few_lines: rng.between(1, 16) }
 }
 
 test "generated stories play as the model does" {
   set_time_limit(120s)
   var endings = List<Ending>(), long_loops = 0
   for seed in 0..2000 {
-    draft = author.draft(seed)
-    var rng = random.new(u64(seed))
-    picks = List<Int>.filled_by(30, _ => rng.below(6))
-    var model = Model { picks: picks.reversed() }
-    model.play(draft)
-
-    parsed = Story.parse(draft.source)
-    expect (draft.source, parsed.mistakes) == (draft.source, [])
+    Trial { draft, parsed, picks, .. } = Trial(seed)
+    model = played(draft, picks)
     expect (draft.source, real_turns(Player(parsed), picks)) == (draft.source, model.turns)
     endings += model.turns.map(turn => turn.ending)
     long_loops += model.long_loops
@@ -360,17 +372,9 @@ test "generated stories stop where the model does, when a turn may tell only a f
   set_time_limit(120s)
   var too_long = 0
   for seed in 0..2000 {
-    draft = author.draft(seed)
-    var rng = random.new(u64(seed))
-    picks = List<Int>.filled_by(30, _ => rng.below(6))
-
-    // An endless loop can't be found as soon as this.
-    line_limit = rng.between(1, 16)
-    var model = Model { picks: picks.reversed(), line_limit }
-    model.play(draft)
-
-    parsed = Story.parse(draft.source)
-    expect (draft.source, real_turns(Player(parsed, line_limit), picks))
+    Trial { draft, parsed, picks, few_lines } = Trial(seed)
+    model = played(draft, picks, few_lines)
+    expect (draft.source, real_turns(Player(parsed, few_lines), picks))
       == (draft.source, model.turns)
     too_long += model.turns.count(turn => turn.ending is :too_long(_))
   }
@@ -384,22 +388,16 @@ test "generated stories with variables play as the model does" {
   subject = each(author.Subject.variables, :both)
   var endings = List<Ending>(), long_loops = 0
   for seed in 0..1000 {
-    draft = author.draft(seed, subject)
-    var rng = random.new(u64(seed))
-    picks = List<Int>.filled_by(30, _ => rng.below(6))
-    var model = Model { picks: picks.reversed(), line_limit: 1000 }
-    model.play(draft)
-
-    parsed = Story.parse(draft.source)
-    expect (draft.source, parsed.mistakes) == (draft.source, [])
-    played = real_turns(Player(parsed, 1000), picks)
+    Trial { draft, parsed, picks, .. } = Trial(seed, subject)
+    var model = played(draft, picks, 1000)
+    real = real_turns(Player(parsed, 1000), picks)
     endings += model.turns.map(turn => turn.ending)
     long_loops += model.long_loops
 
     // The model doesn't know what steers a loop, so it runs some endless ones to the limit.
     edit last = model.turns[model.turns.size - 1]
-    if last.ending is :too_long(_) and played.last()?.ending == :endless { last.ending = :endless }
-    expect (draft.source, played) == (draft.source, model.turns)
+    if last.ending is :too_long(_) and real.last()?.ending == :endless { last.ending = :endless }
+    expect (draft.source, real) == (draft.source, model.turns)
   }
 
   // The stories have to stay varied, or they'd test little.
@@ -430,9 +428,8 @@ test "silent cycles, and conditions that are never reached, change no game" {
 
 // The turns of a game with these picks, unless the story has stopped by the last of them.
 fn unfinished_turns(draft: Draft, picks: [Int]) -> List<Turn>? {
-  var model = Model { picks: picks.reversed(), line_limit: 200 }
-  model.play(draft)
-  if (try model.turns.last()).ending is :menu(_) { model.turns } else { none }
+  turns = played(draft, picks, 200).turns
+  if (try turns.last()).ending is :menu(_) { turns } else { none }
 }
 
 test "after any choices and undos, a game is where the model is after those that stand" {
@@ -440,9 +437,8 @@ test "after any choices and undos, a game is where the model is after those that
   subject = each(author.Subject.all)
   var undos = 0, deep_undos = 0
   for seed in 0..200 {
-    draft = author.draft(seed, subject)
+    Trial { draft, parsed, .. } = Trial(seed, subject)
     var expected = unfinished_turns(draft, []) else continue
-    parsed = Story.parse(draft.source)
     var game = Game(parsed), standing = List<Int>(), rng = random.new(u64(seed))
 
     // The reader mostly goes on at first, and then mostly goes back.
