@@ -6,6 +6,7 @@ import ./checker
 import ./paragraphs
 import ./player { Player }
 import ./story { Story }
+import ./texts { texts_of }
 
 const zero_width: List<Text> = ["\u{200b}", "\u{200c}", "\u{200d}", "\u{2060}", "\u{feff}"]
 
@@ -22,12 +23,6 @@ fn as_seen(text: Str) -> Text {
 }
 
 fn seen_words(text: Str) -> List<Text> { unicode.words(as_seen(text)).map(word => "{word}") }
-
-// Every text of up to this many parts.
-fn texts_of(parts: [Text], count: Int) -> List<Text> {
-  if count == 0 { return [""] }
-  [""] + texts_of(parts, count - 1).flat_map(rest => parts.map(first => first + rest))
-}
 
 test "a line prints every word that's seen, up to the first that begins with //" {
   unseen = each(invisibles)

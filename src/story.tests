@@ -1,5 +1,6 @@
 import ./author
 import ./conditions { Condition }
+import ./texts { texts_of }
 
 fn mistakes(source: Str) -> List<Text> {
   Story.parse(source).mistakes.map(mistake => "{mistake.line}: {mistake.message}")
@@ -148,15 +149,9 @@ test "each kind of nesting is refused just when it's more than 100 deep" {
   }
 }
 
-// Every text of up to this many marks and spaces.
-fn line_starts(size: Int) -> List<Text> {
-  if size == 0 { return [""] }
-  [""] + line_starts(size - 1).flat_map(rest => ["*", "+", "-", " "].map(first => "{first}{rest}"))
-}
-
 test "a mark that touches a brace is kept as text, or else is its line's one mistake" {
   braces = each(`{a|b}`, `{top} Go`, `{top: a}`, `{&a}`, `{`, "\u{200b}\{a|b}")
-  for start in line_starts(5) {
+  for start in texts_of(["*", "+", "-", " "], 5) {
     story = Story.parse("== top\n{start}{braces}")
     messages = story.mistakes.map(mistake => mistake.message)
     marks = start.replace(" ", "")

@@ -44,10 +44,3 @@ fn wrap(prefix: Str, text: Str, width: Width) -> Text {
   indent = " ".repeat(prefix.size)
   "{prefix}{rows.join("\n{indent}")}\n"
 }
-
-test "text wraps by its width on screen" {
-  expect wrap("  1. ", "one two three", 12) == "  1. one two\n     three\n"
-  expect wrap("", "éé éé 日本", 7) == "éé éé\n日本\n"
-  expect wrap("  1. ", "too wide", 1) == "  1. too\n     wide\n"
-  expect wrap("", "one two", 0) == "one two\n"
-}

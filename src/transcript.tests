@@ -1,5 +1,12 @@
 import ./story { Story }
 
+test "text wraps by its width on screen" {
+  expect wrap("  1. ", "one two three", 12) == "  1. one two\n     three\n"
+  expect wrap("", "éé éé 日本", 7) == "éé éé\n日本\n"
+  expect wrap("  1. ", "too wide", 1) == "  1. too\n     wide\n"
+  expect wrap("", "one two", 0) == "one two\n"
+}
+
 table Word   | text: Str    | columns: Int {
   letter     | "a"          | 1
   short      | "on,"        | 3
