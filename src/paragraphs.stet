@@ -1,6 +1,6 @@
 // Joins the fragments of text that a story produces into clean paragraphs.
 import unicode
-import ./characters { has_direction_mark, looks_blank }
+import ./characters { has_direction_mark, is_invisible, looks_blank }
 import ./punctuation { Word }
 
 pub type Fragment =
@@ -12,48 +12,45 @@ pub type Fragment =
 
 // What has come since the last word.
 data Gap {
-  has_space: Bool = false,
-  has_line_break: Bool = false,
+  blanks: Text = "",  // If the gap doesn't separate its words, all of these are printed.
+  breaks: Breaks? = none,
   has_paragraph_break: Bool = false,
   has_glue: Bool = false,
-  // No-break spaces, zero-width joiners and the like. They're kept if nothing else parts the words.
-  special: Text = "",
-  // The invisible characters that touch the last word. This is set at the first space or break.
-  ending: Text? = none,
-  // Those that have come since the latest space or break, and so may touch the next word.
-  invisible: Text = "",
 }
 
-fn Gap.add(edit self, blanks: Str) {
-  if blanks.bytes.any(byte => byte.is_space()) { @has_space = true } else { @special.add(blanks) }
-  for c in blanks.chars {
-    if c.is_space() { @part() } else { @invisible.push_char(c) }
-  }
-}
+// Where a gap's first and last breaks came, as offsets into its blanks.
+data Breaks { first: Size, last: Size }
 
-fn Gap.part(edit self) {
-  if @ending is none { @ending = @invisible }
-  @invisible.clear()
-}
-
-// Of the invisible characters between two words that are parted, just these are printed.
-fn Gap.marks_on_last_word(self) -> Str {
-  touching = @ending else @invisible
-  if has_direction_mark(touching) { touching } else { "" }
-}
-
-fn Gap.marks_on_next_word(self) -> Str {
-  if has_direction_mark(@invisible) { @invisible } else { "" }
+fn Gap.add_break(edit self) {
+  @breaks = Breaks { first: @breaks?.first else @blanks.size, last: @blanks.size }
 }
 
 fn Gap.separates_paragraphs(self) -> Bool { @has_paragraph_break and not @has_glue }
-fn Gap.separates_words(self) -> Bool { @has_space or (@has_line_break and not @has_glue) }
+
+// Only a plain space counts here, so that a special one, such as a no-break space, is kept.
+fn Gap.separates_words(self) -> Bool {
+  (@breaks is not none and not @has_glue) or @blanks.bytes.any(byte => byte.is_space())
+}
+
+// What a gap that does separate its words leaves on the end of the one before it.
+fn Gap.kept_on_last_word(self) -> Str {
+  unbroken = @blanks[..(@breaks?.first else @blanks.size)]
+  (touching, _) = unicode.split_prefix_where(unbroken, c => is_invisible(c))
+  if has_direction_mark(touching) { touching } else { "" }
+}
+
+// What it leaves on the start of the one after it.
+fn Gap.kept_on_next_word(self) -> Str {
+  unbroken = @blanks[(@breaks?.last else 0)..]
+  (_, touching) = unicode.split_suffix_where(unbroken, c => is_invisible(c))
+  if has_direction_mark(touching) { touching } else { "" }
+}
 
 data Paragraph { words: List<Word> = [] }
 
 // Call this once nothing more will be joined to the last word.
 fn Paragraph.end_word(edit self, gap: Gap) {
-  if edit @words.last() is some(word) { word.text += gap.marks_on_last_word() }
+  if edit @words.last() is some(word) { word.text += gap.kept_on_last_word() }
 }
 
 fn Paragraph.add(edit self, gap: Gap, fragment: Str) {
@@ -63,10 +60,10 @@ fn Paragraph.add(edit self, gap: Gap, fragment: Str) {
     text = unicode.trim(padded)
     if text.is_empty() { continue }
     if begins_fragment and not gap.separates_words() and not @words.is_empty() {
-      @words[@words.size - 1].text += gap.special + text
+      @words[@words.size - 1].text += gap.blanks + text
     } else {
-      marks = if begins_fragment { gap.marks_on_next_word() } else { "" }
-      @words.push(Word { text: marks + text, begins_fragment })
+      kept = if begins_fragment { gap.kept_on_next_word() } else { "" }
+      @words.push(Word { text: kept + text, begins_fragment })
     }
 
     begins_fragment = false
@@ -87,7 +84,7 @@ fn end_paragraph(edit paragraphs: List<Paragraph>, gap: Gap) {
 fn add_words(edit paragraphs: List<Paragraph>, edit gap: Gap, text: Str) {
   (leading, rest) = unicode.split_prefix_where(text, c => c.is_space())
   (words, trailing) = unicode.split_suffix_where(rest, c => c.is_space())
-  gap.add(leading)
+  gap.blanks.add(leading)
   if paragraphs.is_empty() or gap.separates_paragraphs() {
     end_paragraph(edit paragraphs, gap)
     paragraphs.push(Paragraph {})
@@ -95,7 +92,7 @@ fn add_words(edit paragraphs: List<Paragraph>, edit gap: Gap, text: Str) {
 
   paragraphs[paragraphs.size - 1].add(gap, words)
   gap = Gap {}
-  gap.add(trailing)
+  gap.blanks.add(trailing)
 }
 
 pub fn join(fragments: [Fragment]) -> List<Text> {
@@ -112,16 +109,13 @@ pub fn join(fragments: [Fragment]) -> List<Text> {
     }
 
     match fragment {
-      :line_break => {
-        gap.has_line_break = true
-        gap.part()
-      }
+      :line_break => gap.add_break()
       :paragraph_break => {
         gap.has_paragraph_break = true
-        gap.part()
+        gap.add_break()
       }
       :glue => gap.has_glue = true
-      :words(text) if looks_blank(text) => gap.add(text)
+      :words(text) if looks_blank(text) => gap.blanks.add(text)
       :words(text) => add_words(edit paragraphs, edit gap, text)
       :number(number) => add_words(edit paragraphs, edit gap, "{number}")
     }

@@ -37,7 +37,7 @@ pub fn join(fragments: [Fragment]) -> List<Text> {
     spaces += leading
     words = text.words().map(word => unicode.trim(word)).filter(word => word != "").join(" ")
     if breaks.has(:glue) { breaks = [] }
-    (ending, beginning) = touching_marks(spaces)
+    (ending, beginning) = kept_at_ends(spaces)
     if paragraphs.is_empty() or breaks.has(:paragraph_break) {
       if not paragraphs.is_empty() { paragraphs[paragraphs.size - 1] += ending }
       paragraphs.push(beginning + words)
@@ -51,12 +51,12 @@ pub fn join(fragments: [Fragment]) -> List<Text> {
     spaces = trailing else ""
   }
 
-  if not paragraphs.is_empty() { paragraphs[paragraphs.size - 1] += touching_marks(spaces).0 }
+  if not paragraphs.is_empty() { paragraphs[paragraphs.size - 1] += kept_at_ends(spaces).0 }
   paragraphs.map(paragraph => close_seams(paragraph))
 }
 
 // Returns what's kept at each end of the spaces between two words.
-fn touching_marks(spaces: Str) -> (Text, Text) {
+fn kept_at_ends(spaces: Str) -> (Text, Text) {
   (first, _) = unicode.split_prefix_where(spaces, c => is_unseen(c))
   (_, last) = unicode.split_suffix_where(spaces, c => is_unseen(c))
   (if_directed(first), if_directed(last))

@@ -55,6 +55,6 @@ BEGIN {
   mark = "\342\200\217"
   many("a\""); many("\""); many("{&" mark "}"); many(" " mark); print "// note"
   many(mark); printf "*"; many(" " mark); printf "Go"; many(" " mark); print "-> END"
-}' > marks.story
-"$PROGRAM" check marks.story > out
-test "$("$PROGRAM" play marks.story < /dev/null | tail -n 2)" = "$(printf '  1. \342\200\217Go')"
+}' > runs.story
+"$PROGRAM" check runs.story > out
+test "$("$PROGRAM" play runs.story < /dev/null | tail -n 2)" = "$(printf '  1. \342\200\217Go')"
