@@ -60,7 +60,7 @@ pub fn Condition.names(self) -> List<Text> { @tests().flat_map(test => test.name
 pub fn parse(source: Str) -> Condition {
   var input = scan.new(source)
   condition = parse_any(edit input)
-  if not characters.looks_blank(input.rest) { fail expected(input, "'and', 'or' or a comparison") }
+  if not characters.is_all_blank(input.rest) { fail expected(input, "'and', 'or' or a comparison") }
   condition
 }
 

@@ -4,6 +4,7 @@ import unicode
 import ./characters
 import ./conditions { Condition }
 import ./flow { Mark }
+import ./margins
 import ./prose { Piece }
 import ./syntax { BadLine }
 
@@ -81,6 +82,7 @@ pub fn Line.parse(edit self, source: Str) {
     @role = :rejoin(marks.symbols.size)
     @check_marks(marks)
     @name = read_label(edit input)
+    margins.skip_leading(edit input)
     @text = prose.parse(edit input)
   } else {
     @text = prose.parse(edit input)
@@ -99,6 +101,7 @@ fn Line.parse_choice(edit self, edit input: Scanner, marks: Marks) {
   }
 
   condition = prose.read_choice_condition(edit input)
+  margins.skip_leading(edit input)
   if input.is_at_end() { fail BadLine { message: "a choice needs text or a jump" } }
 
   text = prose.parse_choice(edit input)
@@ -122,7 +125,7 @@ fn Line.check_marks(edit self, marks: Marks) {
 
 fn is_heading(source: Str) -> Bool {
   var input = scan.new(source)
-  syntax.eat_symbol(edit input, "=") and not syntax.eat_space(edit input) and input.eat("=")
+  syntax.eat_symbol(edit input, "=") and syntax.peek_touching(input) == '='
 }
 
 fn parse_heading(source: Str) -> Text {
@@ -147,12 +150,10 @@ fn read_marks(edit input: Scanner, symbols: Str) -> Marks? {
     var ahead = input
     syntax.skip_blanks(edit ahead)
     run = read_run(edit ahead, symbols)
-    var beyond = copy ahead
-    has_space = syntax.eat_space(edit beyond)
-    if run.is_empty() or not (has_space or beyond.peek() is none | some('[' | '{')) { break }
+    touching = syntax.peek_touching(ahead)
+    if run.is_empty() or touching is not none | some('[' | '{') { break }
     marks.symbols.add(run)
-    marks.touch_brace = not has_space and beyond.peek() == '{'
-    syntax.skip_to_text(edit ahead)
+    marks.touch_brace = touching == '{'
     input = ahead
   }
 
@@ -162,14 +163,13 @@ fn read_marks(edit input: Scanner, symbols: Str) -> Marks? {
 // Reads the symbols that look as if they touch each other.
 fn read_run(edit input: Scanner, symbols: Str) -> Text {
   var run = ""
-  loop {
-    var ahead = input
-    if syntax.eat_space(edit ahead) { return run }
-    more = ahead.eat_chars_while(c => symbols.chars.any(symbol => symbol == c))
-    if more.is_empty() { return run }
-    run.add(more)
-    input = ahead
+  while syntax.peek_touching(input) is some(next) and symbols.chars.has(next) {
+    syntax.skip_blanks(edit input)
+    _ = input.next()
+    run.push_char(next)
   }
+
+  run
 }
 
 // Reads `(name)`, if it comes next. Any other text in parentheses is prose.
@@ -180,7 +180,6 @@ fn read_label(edit input: Scanner) -> Text? {
   if name.is_empty() or not syntax.eat_symbol(edit ahead, ")") { return none }
 
   syntax.check_name(name)
-  syntax.skip_to_text(edit ahead)
   input = ahead
   name
 }

@@ -1,6 +1,6 @@
 // Joins the fragments of text that a story produces into clean paragraphs.
 import unicode
-import ./characters { has_direction_mark, is_invisible, looks_blank }
+import ./characters { has_direction_mark, is_invisible, is_all_blank }
 import ./punctuation { Word }
 
 pub type Fragment =
@@ -72,7 +72,7 @@ fn Paragraph.add(edit self, gap: Gap, fragment: Str) {
 
 pub spec fn has_words(fragments: [Fragment]) -> Bool {
   any fragment in fragments {
-    fragment is :number(_) or (fragment is :words(text) and not looks_blank(text))
+    fragment is :number(_) or (fragment is :words(text) and not is_all_blank(text))
   }
 }
 
@@ -115,7 +115,7 @@ pub fn join(fragments: [Fragment]) -> List<Text> {
         gap.add_break()
       }
       :glue => gap.has_glue = true
-      :words(text) if looks_blank(text) => gap.blanks.add(text)
+      :words(text) if is_all_blank(text) => gap.blanks.add(text)
       :words(text) => add_words(edit paragraphs, edit gap, text)
       :number(number) => add_words(edit paragraphs, edit gap, "{number}")
     }

@@ -1,8 +1,9 @@
 // Parses the text of a line, which is all that follows its marks.
 import scan { Scanner }
 import ./changes { Change }
-import ./characters { looks_blank }
+import ./characters { is_all_blank }
 import ./conditions { Condition }
+import ./margins
 import ./sums { Sum }
 import ./syntax { BadLine }
 
@@ -161,7 +162,6 @@ pub fn read_choice_condition(edit input: Scanner) -> Condition? {
   // A change is left to the choice's text, where it's a mistake.
   if changes.parse(source) is not none { return none }
 
-  syntax.skip_to_text(edit ahead)
   input = ahead
   conditions.parse(source)
 }
@@ -199,9 +199,7 @@ fn parse_words(edit input: Scanner, stops: Str) -> Text {
   while not is_at_stop(input, stops) {
     if input.rest.starts_with("<>") or input.rest.starts_with(`{`) { break }
     if input.rest.starts_with(`}`) { fail BadLine { message: `a } has no { to open it` } }
-
-    // The space before an arrow isn't part of the prose.
-    if input.rest.starts_with("->") { return syntax.trim_direction_marks(words).trim_end() }
+    if input.rest.starts_with("->") { return margins.trim_trailing(words) }
     _ = input.eat(`\`)
     words.push_char(input.next() else fail BadLine { message: `a \ needs a character after it` })
   }
@@ -258,7 +256,7 @@ pub spec fn changes_nothing(pieces: [Piece]) -> Bool {
 
 // Whether the text has words outside any braces, and no jump to cut it short.
 pub spec fn has_fixed_words(pieces: [Piece]) -> Bool {
-  (any piece in pieces { piece is :words(text) and not looks_blank(text) })
+  (any piece in pieces { piece is :words(text) and not is_all_blank(text) })
     and every target: Text { not has_jump(pieces, target) }
 }
 
@@ -310,13 +308,13 @@ fn Piece.always_jumps(self) -> Bool {
 
 // Whether the text has nothing but glue and blanks.
 pub fn is_only_spacing(pieces: [Piece]) -> Bool {
-  pieces.all(piece => piece is :glue or (piece is :words(text) and looks_blank(text)))
+  pieces.all(piece => piece is :glue or (piece is :words(text) and is_all_blank(text)))
 }
 
 // Whether the text has words to show, whichever alternatives are told.
 pub fn always_has_words(pieces: [Piece]) -> Bool {
   pieces.any(piece => match piece {
-    :words(text) => not looks_blank(text)
+    :words(text) => not is_all_blank(text)
     :sum(_) => true
     :jump(_) | :glue | :change(_) => false
     :phrase(phrase, _) if phrase.order == :once => false
@@ -328,7 +326,7 @@ pub fn always_has_words(pieces: [Piece]) -> Bool {
 // Whether some of its alternatives would give the text words to show.
 pub fn may_have_words(pieces: [Piece]) -> Bool {
   pieces.any(piece => match piece {
-    :words(text) => not looks_blank(text)
+    :words(text) => not is_all_blank(text)
     :sum(_) => true
     else => piece.alternatives().any(inner => may_have_words(inner))
   })

@@ -3,6 +3,7 @@ import unicode
 import ./characters
 import ./flow { Flow }
 import ./lines { Choice, Line }
+import ./margins
 import ./prose
 import ./scope { Scope }
 import ./syntax
@@ -54,9 +55,9 @@ fn parse_lines(
       mistakes.push(Problem { line: index + 1, message: "this line has a control character in it" })
     }
 
-    if characters.looks_blank(whole) { follows_blank = true }
+    if characters.is_all_blank(whole) { follows_blank = true }
     content = unicode.trim(without_comment(whole))
-    if characters.looks_blank(content) { continue }
+    if characters.is_all_blank(content) { continue }
 
     var line = Line { number: index + 1, starts_paragraph: follows_blank, has_control }
     declaration = variables.after_keyword(content)
@@ -98,7 +99,7 @@ fn without_comment(line: Str) -> Str {
   var begins_word = true
   for (at, c) in unicode.char_indices(line) {
     if begins_word and line.bytes[at..].starts_with("//") {
-      return syntax.trim_direction_marks(line[..at])
+      return margins.trim_trailing(line[..at])
     }
 
     if not characters.is_invisible(c) { begins_word = c.is_space() }

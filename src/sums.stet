@@ -171,7 +171,7 @@ fn Product.names(self) -> List<Text> {
 pub fn parse(source: Str) -> Sum? {
   var input = scan.new(source)
   sum = try read_sum(edit input)
-  if characters.looks_blank(input.rest) { sum } else { none }
+  if characters.is_all_blank(input.rest) { sum } else { none }
 }
 
 // Reads the longest sum that comes next, and so leaves an operator that has no operand after it.

@@ -1,7 +1,9 @@
-// What the parsers of a story's lines have in common.
+// What the parsers of a story's lines have in common. Any blanks may come before a symbol or a
+// name, so the functions that read one skip them. Blanks beside prose may be printed: see
+// margins.stet.
 import scan { Scanner }
 import unicode
-import ./characters { has_direction_mark, is_blank, is_direction_mark }
+import ./characters { is_blank, is_invisible }
 
 // A line that can't be understood. The message is for the writer.
 pub data BadLine { message: Text }
@@ -12,32 +14,13 @@ pub const end_name = "END"
 // How deeply braces or parentheses may nest in one line, so that parsing can't overflow the stack.
 pub const max_nesting = 100
 
-// Parsers skip blanks by these functions, since a Scanner's own only skip ASCII spaces.
+// A Scanner's own functions only skip ASCII spaces.
 pub fn skip_blanks(edit input: Scanner) { _ = input.eat_chars_while(c => is_blank(c)) }
 
-// Skips any blanks, and returns whether they part two words, which invisible characters don't.
-pub fn eat_space(edit input: Scanner) -> Bool {
-  input.eat_chars_while(c => is_blank(c)).chars.any(c => c.is_space())
-}
-
-// Skips the blanks before a line's text, apart from direction marks that touch it, which are part
-// of it. A bracket, glue or an arrow isn't text.
-pub fn skip_to_text(edit input: Scanner) {
-  (blanks, rest) = unicode.split_prefix_where(input.rest, c => is_blank(c))
-  if rest.is_empty() or ["[", "<>", "->"].any(symbol => rest.starts_with(symbol)) {
-    return skip_blanks(edit input)
-  }
-
-  (apart, _) = unicode.split_suffix_where(blanks, c => not c.is_space())
-  _ = input.eat(apart)
-  _ = input.eat_chars_while(c => is_blank(c) and not is_direction_mark(c))
-}
-
-// Drops the direction marks before a jump or a comment, unless they touch the text before them.
-pub fn trim_direction_marks(text: Str) -> Str {
-  (_, blanks) = unicode.split_suffix_where(text, c => is_blank(c))
-  (_, apart) = unicode.split_prefix_where(blanks, c => not c.is_space())
-  if has_direction_mark(apart) { text.trim_suffix(apart) } else { text }
+// Returns the next character that can be seen, unless a space or the line's end comes first.
+pub fn peek_touching(input: Scanner) -> Char? {
+  next = try input.rest.chars.first_where(c => not is_invisible(c))
+  if next.is_space() { none } else { next }
 }
 
 // Reads the symbol if it comes next, after any blanks.

@@ -13,7 +13,7 @@ pub data Declaration { line: Int, name: Text, start: Number }
 pub fn after_keyword(line: Str) -> Str? {
   var input = scan.new(line)
   if not syntax.eat_symbol(edit input, "VAR") { return none }
-  if syntax.eat_space(edit input) or input.is_at_end() { input.rest } else { none }
+  if syntax.peek_touching(input) is none { input.rest } else { none }
 }
 
 // Adds the variable that `name = number` declares. A readable name is added even if this fails, so
@@ -37,6 +37,6 @@ fn parse_start(source: Str) -> Number? {
   if not syntax.eat_symbol(edit input, "=") { return none }
   is_negative = syntax.eat_symbol(edit input, "-")
   size = try syntax.read_name(edit input).to_int()
-  if not characters.looks_blank(input.rest) { return none }
+  if not characters.is_all_blank(input.rest) { return none }
   Number.of(if is_negative { -size } else { size })
 }
