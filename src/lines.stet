@@ -14,7 +14,6 @@ pub data Line {
   passage: Text? = none,  // The name of the passage that the line is in.
   role: Role = :prose,
   has_unclear_marks: Bool = false,  // Any of its marks may be meant as text, so `role` is a guess.
-  has_control: Bool = false,        // Whether it has a control character, which is a mistake.
   name: Text? = none,
   text: List<Piece> = [],  // For a choice, this is the part that's only told once it's taken.
 }

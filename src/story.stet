@@ -4,7 +4,9 @@ import ./characters
 import ./flow { Flow }
 import ./lines { Choice, Line }
 import ./margins
+import ./mistakes { Mistake }
 import ./prose
+import ./recovery
 import ./scope { Scope }
 import ./syntax
 import ./variables { Declaration, Number }
@@ -30,36 +32,46 @@ pub type Story {
   }
 
 pub fn Story.parse(source: Str) -> Story uses nothing {
-  var mistakes = List<Problem>(), declared = List<Declaration>()
-  parsed = parse_lines(source.trim_prefix("\u{feff}"), edit declared, edit mistakes)
-  check_depths(parsed, edit mistakes)
-  check_repeats(parsed, edit declared, edit mistakes)
+  var found = List<Mistake>(), declared = List<Declaration>()
+  parsed = parse_lines(source.trim_prefix("\u{feff}"), edit declared, edit found)
+  check_depths(parsed, edit found)
+  check_repeats(parsed, edit declared, edit found)
   names = index_names(parsed)
   starting_values = Map.of(declared, variable => (variable.name, variable.start))
-  check_names(parsed, Scope { places: names, variables: starting_values }, edit mistakes)
-  mistakes.sort_by(mistake => mistake.line)
+  check_names(parsed, Scope { places: names, variables: starting_values }, edit found)
+  recovery.drop_side_effects(edit found)
 
   marks = parsed.map(line => line.mark())
-  Story { lines: parsed, flow: Flow(marks), names, starting_values, mistakes }
+  Story { lines: parsed, flow: Flow(marks), names, starting_values, mistakes: in_order(found) }
+}
+
+fn in_order(take found: List<Mistake>) -> List<Problem> {
+  var problems = List<Problem>()
+  for mistake in take found {
+    problems.push(Problem { line: mistake.line, message: mistake.reason.message() })
+  }
+
+  problems.sort_by(problem => problem.line)
+  problems
 }
 
 fn parse_lines(
   source: Str,
   edit declared: List<Declaration>,
-  edit mistakes: List<Problem>,
+  edit found: List<Mistake>,
 ) -> List<Line> {
   var parsed = List<Line>(), follows_blank = false, passage: Text? = none, has_begun = false
   for index, whole in source.lines() {
     has_control = whole.chars.any(c => c != '\t' and Int(c) is 0..=31 | 127..=159)
     if has_control {
-      mistakes.push(Problem { line: index + 1, message: "this line has a control character in it" })
+      found.push(Mistake { line: index + 1, reason: :control_character })
     }
 
     if characters.is_all_blank(whole) { follows_blank = true }
     content = unicode.trim(without_comment(whole))
     if characters.is_all_blank(content) { continue }
 
-    var line = Line { number: index + 1, starts_paragraph: follows_blank, has_control }
+    var line = Line { number: index + 1, starts_paragraph: follows_blank }
     declaration = variables.after_keyword(content)
     match declaration {
       some(rest) => variables.declare(line.number, rest, edit declared)
@@ -71,8 +83,7 @@ fn parse_lines(
         TooDeep(_) => "this line is nested more than {syntax.max_nesting} deep"
       }
 
-      // A message may quote the line, and mustn't send a control character to the terminal.
-      if not has_control { mistakes.push(Problem { line: line.number, message }) }
+      found.push(Mistake { line: line.number, reason: :bad_syntax(message) })
     }
 
     if line.role is :heading { passage = line.name }
@@ -108,15 +119,14 @@ fn without_comment(line: Str) -> Str {
   line
 }
 
-fn check_depths(parsed: [Line], edit mistakes: List<Problem>) {
+fn check_depths(parsed: [Line], edit found: List<Mistake>) {
   var open_branches = 0
   for line in parsed {
     mark = line.mark()
     if not line.has_unclear_marks
         and mark is :choice(depth) | :rejoin(depth)
         and depth > open_branches + 1 {
-      message = "this is at depth {depth}, but isn't under a choice at depth {depth - 1}"
-      mistakes.push(Problem { line: line.number, message })
+      found.push(Mistake { line: line.number, reason: :skipped_depth(depth) })
     }
 
     left_open = match mark {
@@ -132,7 +142,7 @@ fn check_depths(parsed: [Line], edit mistakes: List<Problem>) {
 }
 
 // A name belongs to the first line that has it, so this drops any later declaration.
-fn check_repeats(parsed: [Line], edit declared: List<Declaration>, edit mistakes: List<Problem>) {
+fn check_repeats(parsed: [Line], edit declared: List<Declaration>, edit found: List<Mistake>) {
   var named = declared.map(variable => (variable.line, variable.name))
   for line in parsed {
     if line.name is some(name) { named.push((line.number, name)) }
@@ -142,7 +152,7 @@ fn check_repeats(parsed: [Line], edit declared: List<Declaration>, edit mistakes
   var first_lines = Map<Text, Int>()
   for (line, name) in named {
     if first_lines.get(name) is some(first) {
-      mistakes.push(Problem { line, message: "the name '{name}' is already used on line {first}" })
+      found.push(Mistake { line, reason: :repeated_name(name, first) })
     } else {
       first_lines[name] = line
     }
@@ -166,9 +176,9 @@ fn index_names(parsed: [Line]) -> Map<Text, Size> {
   names
 }
 
-fn check_names(parsed: [Line], known: Scope, edit mistakes: List<Problem>) {
+fn check_names(parsed: [Line], known: Scope, edit found: List<Mistake>) {
   for line in parsed {
-    for message in known.mistakes(line) { mistakes.push(Problem { line: line.number, message }) }
+    for reason in known.mistakes(line) { found.push(Mistake { line: line.number, reason }) }
   }
 }
 

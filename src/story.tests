@@ -121,6 +121,15 @@ test "any control character, at any place in a line, is that line's one mistake"
   }
 }
 
+test "a control character hides no skipped depth, repeated name or unknown name in a condition" {
+  expect mistakes("== a\n* * (a) \{x} Go[] \{y} \{z = 1}\u{7}") == [
+    "2: this line has a control character in it",
+    "2: this is at depth 2, but isn't under a choice at depth 1",
+    "2: the name 'a' is already used on line 1",
+    "2: a condition asks about 'x', but nothing has that name",
+  ]
+}
+
 test "every letter, mark and digit can be in a name, which is the same in either normal form" {
   for code in 128..0x3100 {
     c = Char.of(u32(code)) else continue

@@ -1,6 +1,5 @@
 // What the parsers of a story's lines have in common. Any blanks may come before a symbol or a
-// name, so the functions that read one skip them. Blanks beside prose may be printed: see
-// margins.stet.
+// name, so reading one skips them. Blanks beside prose may be printed, and are margins.stet's job.
 import scan { Scanner }
 import unicode
 import ./characters { is_blank, is_invisible }
