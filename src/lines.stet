@@ -5,7 +5,9 @@ import ./characters
 import ./conditions { Condition }
 import ./flow { Mark }
 import ./margins
+import ./openings { Marks }
 import ./prose { Piece }
+import ./source_lines { SourceLine }
 import ./syntax { BadLine }
 
 pub data Line {
@@ -28,6 +30,11 @@ pub type Choice {
   pub readonly menu_only: List<Piece> = [],
 }
   claim prose.changes_nothing(@lead) and prose.changes_nothing(@menu_only)
+
+// The choice that `* words` makes, at this depth.
+pub fn Choice.plain(depth: Size, words: Str) -> Choice {
+  Choice { depth, is_once_only: true, lead: [:words(words)] }
+}
 
 // A fallback is taken without asking, when its menu has nothing else to offer.
 pub fn Choice.is_fallback(self) -> Bool {
@@ -67,35 +74,39 @@ pub fn Line.pieces(self) -> List<read Piece> {
   prose.flatten(choice.lead) + prose.flatten(choice.menu_only) + prose.flatten(@text)
 }
 
-// Fills in a new line from its source, which has no comment or outer spaces. The role is set even
-// if this fails, so that one mistake doesn't make the lines below look wrong too.
-pub fn Line.parse(edit self, source: Str) {
+pub fn parse(written: SourceLine) -> Line {
+  var line = Line { number: written.number, starts_paragraph: written.follows_blank }
+  line.fill_in(written.content) catch TooDeep(_) {
+    fail BadLine { message: "this line is nested more than {syntax.max_nesting} deep" }
+  }
+
+  line
+}
+
+fn Line.fill_in(edit self, source: Str) {
   var input = scan.new(source)
-  if is_heading(source) {
-    @role = :heading
-    @starts_paragraph = true
-    @name = parse_heading(source)
-  } else if read_marks(edit input, "*+") is some(marks) {
-    @parse_choice(edit input, marks)
-  } else if read_marks(edit input, "-") is some(marks) {
-    @role = :rejoin(marks.symbols.size)
-    @check_marks(marks)
-    @name = read_label(edit input)
-    margins.skip_leading(edit input)
-    @text = prose.parse(edit input)
-  } else {
-    @text = prose.parse(edit input)
+  match openings.read(edit input) {
+    :heading => {
+      @role = :heading
+      @starts_paragraph = true
+      @name = parse_heading(source)
+    }
+    :choice(marks) => @parse_choice(edit input, marks)
+    :rejoin(marks) => {
+      check_marks(marks)
+      @role = :rejoin(marks.depth())
+      @name = openings.read_label(edit input)
+      margins.skip_leading(edit input)
+      @text = prose.parse(edit input)
+    }
+    :prose => @text = prose.parse(edit input)
   }
 }
 
 fn Line.parse_choice(edit self, edit input: Scanner, marks: Marks) {
-  symbols = marks.symbols
-
-  // If the line has a mistake, the check sees a choice that may or may not be offered.
-  @role = :choice(Choice { depth: symbols.size, is_once_only: true, lead: [:words("?")] })
-  @check_marks(marks)
-  @name = read_label(edit input)
-  if symbols.has('*') and symbols.has('+') {
+  check_marks(marks)
+  @name = openings.read_label(edit input)
+  if marks.symbols.has('*') and marks.symbols.has('+') {
     fail BadLine { message: "a choice can't mix * and +" }
   }
 
@@ -105,8 +116,8 @@ fn Line.parse_choice(edit self, edit input: Scanner, marks: Marks) {
 
   text = prose.parse_choice(edit input)
   @role = :choice(Choice {
-    depth: symbols.size,
-    is_once_only: symbols.has('*'),
+    depth: marks.depth(),
+    is_once_only: marks.symbols.has('*'),
     condition,
     lead: text.lead,
     menu_only: text.menu_only,
@@ -116,15 +127,10 @@ fn Line.parse_choice(edit self, edit input: Scanner, marks: Marks) {
 }
 
 // Nobody can tell the mark in `*{key} Go` from the text in `*{sigh|yawn}*`.
-fn Line.check_marks(edit self, marks: Marks) {
-  if not marks.touch_brace { return }
-  @has_unclear_marks = true
-  fail BadLine { message: `the marks touch a brace: put a space after them, or \ before them` }
-}
-
-fn is_heading(source: Str) -> Bool {
-  var input = scan.new(source)
-  syntax.eat_symbol(edit input, "=") and syntax.peek_touching(input) == '='
+fn check_marks(marks: Marks) {
+  if marks.touch_brace {
+    fail BadLine { message: `the marks touch a brace: put a space after them, or \ before them` }
+  }
 }
 
 fn parse_heading(source: Str) -> Text {
@@ -135,50 +141,5 @@ fn parse_heading(source: Str) -> Text {
   }
 
   syntax.check_name(name)
-  name
-}
-
-// The marks that begin a line, without their spaces.
-data Marks { symbols: Text = "", touch_brace: Bool = false }
-
-// Reads a run of marks, such as `**` or `* *`. Marks that touch a word are left as prose, as in
-// `*sigh*` and `-5 degrees`.
-fn read_marks(edit input: Scanner, symbols: Str) -> Marks? {
-  var marks = Marks {}
-  loop {
-    var ahead = input
-    syntax.skip_blanks(edit ahead)
-    run = read_run(edit ahead, symbols)
-    touching = syntax.peek_touching(ahead)
-    if run.is_empty() or touching is not none | some('[' | '{') { break }
-    marks.symbols.add(run)
-    marks.touch_brace = touching == '{'
-    input = ahead
-  }
-
-  if marks.symbols.is_empty() { none } else { marks }
-}
-
-// Reads the symbols that look as if they touch each other.
-fn read_run(edit input: Scanner, symbols: Str) -> Text {
-  var run = ""
-  while syntax.peek_touching(input) is some(next) and symbols.chars.has(next) {
-    syntax.skip_blanks(edit input)
-    _ = input.next()
-    run.push_char(next)
-  }
-
-  run
-}
-
-// Reads `(name)`, if it comes next. Any other text in parentheses is prose.
-fn read_label(edit input: Scanner) -> Text? {
-  var ahead = input
-  if not syntax.eat_symbol(edit ahead, "(") { return none }
-  name = syntax.read_name(edit ahead)
-  if name.is_empty() or not syntax.eat_symbol(edit ahead, ")") { return none }
-
-  syntax.check_name(name)
-  input = ahead
   name
 }

@@ -62,23 +62,6 @@ pub fn parse_choice(edit input: Scanner) -> ChoiceText {
   ChoiceText { lead, menu_only, after }
 }
 
-// Stands in for the text of a line that can't be parsed, so that the check still sees its jumps.
-// The result may take any of them, or none.
-pub fn salvage_jumps(source: Str) -> List<Piece> {
-  var input = scan.new(source), alternatives: Alternatives = [[]]
-  while not input.is_at_end() {
-    if input.eat("->") {
-      target = syntax.read_name(edit input)
-      if not target.is_empty() { alternatives.push([:jump(target)]) }
-    } else {
-      _ = input.eat(`\`)
-      _ = input.next()
-    }
-  }
-
-  [:phrase(Phrase { order: :cycle, offset: 0 }, alternatives)]
-}
-
 // Stops at the end of the line, or before any of the characters in `stops`.
 fn parse_until(edit input: Scanner, stops: Str) -> List<Piece> {
   var pieces = List<Piece>()

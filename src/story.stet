@@ -1,13 +1,10 @@
 // Parses a whole story. Other modules refer to a line by its index in `lines`.
-import unicode
-import ./characters
 import ./flow { Flow }
 import ./lines { Choice, Line }
-import ./margins
 import ./mistakes { Mistake }
-import ./prose
 import ./recovery
 import ./scope { Scope }
+import ./source_lines { SourceLine }
 import ./syntax
 import ./variables { Declaration, Number }
 
@@ -32,8 +29,13 @@ pub type Story {
   }
 
 pub fn Story.parse(source: Str) -> Story uses nothing {
-  var found = List<Mistake>(), declared = List<Declaration>()
-  parsed = parse_lines(source.trim_prefix("\u{feff}"), edit declared, edit found)
+  var found = List<Mistake>()
+  written = source_lines.split(source, edit found)
+  var parsed = parse_lines(written.story, edit found), malformed = List<SourceLine>()
+  var declared = parse_declarations(written.declarations, edit malformed, edit found)
+  recovery.salvage_declarations(malformed, edit declared, edit parsed)
+  set_passages(edit parsed)
+
   check_depths(parsed, edit found)
   check_repeats(parsed, edit declared, edit found)
   names = index_names(parsed)
@@ -55,68 +57,37 @@ fn in_order(take found: List<Mistake>) -> List<Problem> {
   problems
 }
 
-fn parse_lines(
-  source: Str,
-  edit declared: List<Declaration>,
-  edit found: List<Mistake>,
-) -> List<Line> {
-  var parsed = List<Line>(), follows_blank = false, passage: Text? = none, has_begun = false
-  for index, whole in source.lines() {
-    has_control = whole.chars.any(c => c != '\t' and Int(c) is 0..=31 | 127..=159)
-    if has_control {
-      found.push(Mistake { line: index + 1, reason: :control_character })
-    }
-
-    if characters.is_all_blank(whole) { follows_blank = true }
-    content = unicode.trim(without_comment(whole))
-    if characters.is_all_blank(content) { continue }
-
-    var line = Line { number: index + 1, starts_paragraph: follows_blank }
-    declaration = variables.after_keyword(content)
-    match declaration {
-      some(rest) => variables.declare(line.number, rest, edit declared)
-      none => line.parse(content)
-    } catch e {
-      line.text = prose.salvage_jumps(content)
-      message: Text = match e {
-        syntax.BadLine(bad) => bad.message
-        TooDeep(_) => "this line is nested more than {syntax.max_nesting} deep"
-      }
-
-      found.push(Mistake { line: line.number, reason: :bad_syntax(message) })
-    }
-
-    if line.role is :heading { passage = line.name }
-    line.passage = passage
-
-    // A VAR line is like a comment, but the check has to see any jumps on a malformed one.
-    if declaration is not none {
-      if not prose.jumps(line.text).is_empty() { parsed.push(line) }
-      continue
-    }
-
-    // A passage that has only such lines above it still begins the story.
-    if line.role is :heading and not has_begun { parsed.insert(0, line) } else { parsed.push(line) }
-    has_begun = true
-    follows_blank = false
-  }
-
-  parsed
+fn parse_lines(written: [SourceLine], edit found: List<Mistake>) -> List<Line> {
+  written.map(line => lines.parse(line) catch bad {
+    found.push(Mistake { line: line.number, reason: :bad_syntax(bad.message) })
+    recovery.stand_in(line)
+  })
 }
 
-// A comment has to begin a word, so that a web address can be part of the prose.
-fn without_comment(line: Str) -> Str {
-  if not line.contains("//") { return line }  // Most lines have none, and this is much quicker.
-  var begins_word = true
-  for (at, c) in unicode.char_indices(line) {
-    if begins_word and line.bytes[at..].starts_with("//") {
-      return margins.trim_trailing(line[..at])
-    }
+fn parse_declarations(
+  written: [SourceLine],
+  edit malformed: List<SourceLine>,
+  edit found: List<Mistake>,
+) -> List<Declaration> {
+  from written
 
-    if not characters.is_invisible(c) { begins_word = c.is_space() }
+  var declared = List<Declaration>()
+  for line in written {
+    declared.push(variables.parse(line)) catch bad {
+      found.push(Mistake { line: line.number, reason: :bad_syntax(bad.message) })
+      malformed.push(line)
+    }
   }
 
-  line
+  declared
+}
+
+fn set_passages(edit parsed: [Line]) {
+  var passage: Text? = none
+  for edit line in parsed {
+    if line.role is :heading { passage = line.name }
+    line.passage = passage
+  }
 }
 
 fn check_depths(parsed: [Line], edit found: List<Mistake>) {

@@ -1,6 +1,8 @@
+import unicode
 import ./author
 import ./conditions { Condition }
 import ./texts { texts_of }
+import ./prose
 
 fn mistakes(source: Str) -> List<Text> {
   Story.parse(source).mistakes.map(mistake => "{mistake.line}: {mistake.message}")

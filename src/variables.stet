@@ -2,6 +2,7 @@
 import scan
 import unicode
 import ./characters
+import ./source_lines { SourceLine }
 import ./syntax { BadLine }
 
 // What a variable can hold.
@@ -9,27 +10,29 @@ pub type Number = Int where -1_000_000_000 <= it <= 1_000_000_000
 
 pub data Declaration { line: Int, name: Text, start: Number }
 
-// If the line's first word is VAR, returns the rest of it.
-pub fn after_keyword(line: Str) -> Str? {
-  var input = scan.new(line)
-  if not syntax.eat_symbol(edit input, "VAR") { return none }
-  if syntax.peek_touching(input) is none { input.rest } else { none }
+const how_to_declare = "write a variable as VAR name = number"
+
+// Whether the line's first word is VAR.
+pub fn is_declaration(content: Str) -> Bool {
+  var input = scan.new(content)
+  syntax.eat_symbol(edit input, "VAR") and syntax.peek_touching(input) is none
 }
 
-// Adds the variable that `name = number` declares. A readable name is added even if this fails, so
-// that one mistake doesn't make the lines that use it look wrong too.
-pub fn declare(line: Int, source: Str, edit declared: List<Declaration>) {
-  malformed = BadLine { message: "write a variable as VAR name = number" }
-  var input = scan.new(source)
-  name = syntax.read_name(edit input)
-  first = name.chars.first() else fail malformed
-  if unicode.is_digit(first) { fail malformed }
-  syntax.check_name(name)
+pub fn parse(line: SourceLine) -> Declaration {
+  (name, rest) = split_name(line.content)
+  start = parse_start(rest) else fail BadLine { message: how_to_declare }
+  Declaration { line: line.number, name, start }
+}
 
-  // A story with a mistake is never played, so nobody sees the 0.
-  start = parse_start(input.rest)
-  declared.push(Declaration { line, name, start: start else 0 })
-  if start is none { fail malformed }
+// Returns the name that a VAR line declares, and the rest of the line.
+pub fn split_name(content: Str) -> (Text, Str) {
+  var input = scan.new(content)
+  _ = syntax.eat_symbol(edit input, "VAR")
+  name = syntax.read_name(edit input)
+  first = name.chars.first() else fail BadLine { message: how_to_declare }
+  if unicode.is_digit(first) { fail BadLine { message: how_to_declare } }
+  syntax.check_name(name)
+  (name, input.rest)
 }
 
 fn parse_start(source: Str) -> Number? {
