@@ -36,11 +36,13 @@ pub fn Story.parse(source: Str) -> Story uses nothing {
   recovery.salvage_declarations(malformed, edit declared, edit parsed)
   set_passages(edit parsed)
 
-  check_depths(parsed, edit found)
-  check_repeats(parsed, edit declared, edit found)
+  repeats = repeated_names(parsed, declared)
   names = index_names(parsed)
-  starting_values = Map.of(declared, variable => (variable.name, variable.start))
-  check_names(parsed, Scope { places: names, variables: starting_values }, edit found)
+  starting_values = index_variables(declared, repeats)
+
+  found.append(skipped_depths(parsed))
+  found.append(repeats)
+  found.append(misused_names(parsed, Scope { places: names, variables: starting_values }))
   recovery.drop_side_effects(edit found)
 
   marks = parsed.map(line => line.mark())
@@ -90,8 +92,8 @@ fn set_passages(edit parsed: [Line]) {
   }
 }
 
-fn check_depths(parsed: [Line], edit found: List<Mistake>) {
-  var open_branches = 0
+fn skipped_depths(parsed: [Line]) -> List<Mistake> {
+  var found = List<Mistake>(), open_branches = 0
   for line in parsed {
     mark = line.mark()
     if not line.has_unclear_marks
@@ -110,26 +112,45 @@ fn check_depths(parsed: [Line], edit found: List<Mistake>) {
     // Marks that may be text may close no branch.
     open_branches = if line.has_unclear_marks { max(open_branches, left_open) } else { left_open }
   }
+
+  found
 }
 
-// A name belongs to the first line that has it, so this drops any later declaration.
-fn check_repeats(parsed: [Line], edit declared: List<Declaration>, edit found: List<Mistake>) {
-  var named = declared.map(variable => (variable.line, variable.name))
+// Returns each name that's given to a variable or a place, after the number of its line, in order.
+fn given_names(parsed: [Line], declared: [Declaration]) -> List<(Int, Str)> {
+  var given = List<(Int, Str)>()
+  for variable in declared { given.push((variable.line, variable.name)) }
   for line in parsed {
-    if line.name is some(name) { named.push((line.number, name)) }
+    if line.name is some(name) { given.push((line.number, name)) }
   }
 
-  named.sort()
-  var first_lines = Map<Text, Int>()
-  for (line, name) in named {
+  given.sort()
+  given
+}
+
+// A name belongs to the first line that has it.
+fn repeated_names(parsed: [Line], declared: [Declaration]) -> List<Mistake> {
+  var repeats = List<Mistake>(), first_lines = Map<Text, Int>()
+  for (line, name) in given_names(parsed, declared) {
     if first_lines.get(name) is some(first) {
-      found.push(Mistake { line, reason: :repeated_name(name, first) })
+      repeats.push(Mistake { line, reason: :repeated_name(name, first) })
     } else {
       first_lines[name] = line
     }
   }
 
-  declared.retain(variable => first_lines.get(variable.name) == variable.line)
+  repeats
+}
+
+// A VAR line that repeats a name declares nothing.
+fn index_variables(declared: [Declaration], repeats: [Mistake]) -> Map<Text, Number> {
+  repeating = Set.of(repeats.map(repeat => repeat.line))
+  var starting_values = Map<Text, Number>()
+  for variable in declared {
+    if not repeating.has(variable.line) { starting_values[variable.name] = variable.start }
+  }
+
+  starting_values
 }
 
 fn index_names(parsed: [Line]) -> Map<Text, Size> {
@@ -147,10 +168,13 @@ fn index_names(parsed: [Line]) -> Map<Text, Size> {
   names
 }
 
-fn check_names(parsed: [Line], known: Scope, edit found: List<Mistake>) {
+fn misused_names(parsed: [Line], known: Scope) -> List<Mistake> {
+  var found = List<Mistake>()
   for line in parsed {
     for reason in known.mistakes(line) { found.push(Mistake { line: line.number, reason }) }
   }
+
+  found
 }
 
 pub fn Story.choice_at(self, line: Size) -> read Choice {

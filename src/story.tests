@@ -218,6 +218,11 @@ test "variables and places share their names" {
     == ["2: the name 'a' is already used on line 1", "3: the name 'a' is already used on line 1"]
 }
 
+test "a VAR line that repeats a name declares nothing" {
+  expect Story.parse("== a\nVAR a = 1\nVAR b = 2\nVAR b = 3").starting_values
+    == Map.of_pairs([("b", 2)])
+}
+
 test "an unknown name in a sum is listed once for its line" {
   expect mistakes(each(`{x}`, `{1 + 2 * -x} {x}`, `* Pay {x}`, `* [{x}]`, `- (a) {a: {b|{a / x}}}`))
     == ["1: nothing is named 'x'"]
