@@ -7,6 +7,7 @@ import ./flow { Mark }
 import ./margins
 import ./openings { Marks }
 import ./prose { Piece }
+import ./prose_parser
 import ./source_lines { SourceLine }
 import ./syntax { BadLine }
 
@@ -97,9 +98,9 @@ fn Line.fill_in(edit self, source: Str) {
       @role = :rejoin(marks.depth())
       @name = openings.read_label(edit input)
       margins.skip_leading(edit input)
-      @text = prose.parse(edit input)
+      @text = prose_parser.parse(edit input)
     }
-    :prose => @text = prose.parse(edit input)
+    :prose => @text = prose_parser.parse(edit input)
   }
 }
 
@@ -110,11 +111,11 @@ fn Line.parse_choice(edit self, edit input: Scanner, marks: Marks) {
     fail BadLine { message: "a choice can't mix * and +" }
   }
 
-  condition = prose.read_choice_condition(edit input)
+  condition = prose_parser.read_choice_condition(edit input)
   margins.skip_leading(edit input)
   if input.is_at_end() { fail BadLine { message: "a choice needs text or a jump" } }
 
-  text = prose.parse_choice(edit input)
+  text = prose_parser.parse_choice(edit input)
   @role = :choice(Choice {
     depth: marks.depth(),
     is_once_only: marks.symbols.has('*'),
