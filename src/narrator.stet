@@ -57,7 +57,7 @@ pub fn Narrator.tell(edit self, line: Size, pieces: [Piece], edit told: List<Fra
 
   // A variable only changes if the text has a change to it.
   claim every name: Text {
-    prose.has_change(pieces, name)
+    prose.has_change_to(pieces, name)
       or @values.variables.get(name) == (old @values).variables.get(name)
   }
 

@@ -90,7 +90,7 @@ spec fn Player.has_finished_turn(self) -> Bool {
 spec fn Player.must_offer(self, line: Size) -> Bool {
   @place() is some(first)
     and flow.is_in_menu(@story.flow.marks, first, line)
-    and always_has_text(@story, line)
+    and shows_unbraced_words(@story, line)
     and not @spent.has(line)
     and @is_allowed(line)
 }
@@ -114,7 +114,9 @@ spec fn Player.only_falls_back(self, from: Int) -> Bool {
 spec fn Player.only_told_changes(self, from: Int, before: Map<Text, Number>) -> Bool {
   every name: Text {
     @narrator.values.variables.get(name) == before.get(name) or any at, step in @steps {
-      at >= from and @story.lines.get(step.line) is some(line) and prose.has_change(line.text, name)
+      at >= from
+        and @story.lines.get(step.line) is some(line)
+        and prose.has_change_to(line.text, name)
     }
   }
 }
@@ -127,10 +129,10 @@ spec fn Player.offers(self, line: Size) -> Bool {
   any offer in @menu { offer.line == line }
 }
 
-spec fn always_has_text(story: Story, line: Size) -> Bool {
+spec fn shows_unbraced_words(story: Story, line: Size) -> Bool {
   line < story.lines.size
     and story.lines[line].role is :choice(choice)
-    and (prose.has_fixed_words(choice.lead) or prose.has_fixed_words(choice.menu_only))
+    and (prose.tells_unbraced_words(choice.lead) or prose.tells_unbraced_words(choice.menu_only))
 }
 
 // Plays up to the first menu.
@@ -300,14 +302,14 @@ fn Player.offer(edit self, available: [Size]) {
   claim identical(@narrator.values, old @narrator.values)
   claim every offer in @menu { available.has(offer.line) }
   claim every line in available {
-    if succeeds and always_has_text(@story, line) { @offers(line) }
+    if succeeds and shows_unbraced_words(@story, line) { @offers(line) }
   }
 
   for at, line in available {
     invariant identical(@narrator.values, old @narrator.values)
     invariant if @menu.last() is some(offer) { at > 0 and offer.line <= available[at - 1] }
     invariant every done in available[..at] {
-      if always_has_text(@story, done) { @offers(done) }
+      if shows_unbraced_words(@story, done) { @offers(done) }
     }
 
     invariant every later in 1..@menu.size { @menu[later - 1].line < @menu[later].line }

@@ -52,29 +52,6 @@ pub spec fn has_jump(pieces: [Piece], target: Str) -> Bool {
   }
 }
 
-// Whether a change to this variable is written anywhere in the text.
-pub spec fn has_change(pieces: [Piece], name: Str) -> Bool {
-  any piece in pieces {
-    match piece {
-      :words(_) | :glue | :jump(_) | :sum(_) => false
-      :change(change) => change.name == name
-      :conditional(_, alternatives) | :phrase(_, alternatives) => any inner in alternatives {
-        has_change(inner, name)
-      }
-    }
-  }
-}
-
-pub spec fn changes_nothing(pieces: [Piece]) -> Bool {
-  every name: Text { not has_change(pieces, name) }
-}
-
-// Whether the text has words outside any braces, and no jump to cut it short.
-pub spec fn has_fixed_words(pieces: [Piece]) -> Bool {
-  (any piece in pieces { piece is :words(text) and not is_all_blank(text) })
-    and every target: Text { not has_jump(pieces, target) }
-}
-
 // Returns the target of every jump, however deeply it's nested.
 pub fn jumps(pieces: [Piece]) -> List<Text> {
   claim every target: Text { result.has(target) == has_jump(pieces, target) }
@@ -102,12 +79,6 @@ pub fn reachable_jumps(pieces: [Piece]) -> List<Text> {
   targets
 }
 
-pub fn has_changes(pieces: [Piece]) -> Bool {
-  claim result or changes_nothing(pieces)
-
-  pieces.any(piece => piece is :change(_) or piece.alternatives().any(inner => has_changes(inner)))
-}
-
 // Whether the text ends in a jump, whichever alternatives are told.
 pub fn always_jumps(pieces: [Piece]) -> Bool { pieces.any(piece => piece.always_jumps()) }
 
@@ -119,6 +90,38 @@ fn Piece.always_jumps(self) -> Bool {
     :conditional(_, alternatives) | :phrase(_, alternatives) =>
       alternatives.all(inner => always_jumps(inner))
   }
+}
+
+// Whether a change to this variable is written anywhere in the text.
+pub spec fn has_change_to(pieces: [Piece], name: Str) -> Bool {
+  any piece in pieces {
+    match piece {
+      :words(_) | :glue | :jump(_) | :sum(_) => false
+      :change(change) => change.name == name
+      :conditional(_, alternatives) | :phrase(_, alternatives) => any inner in alternatives {
+        has_change_to(inner, name)
+      }
+    }
+  }
+}
+
+pub spec fn changes_nothing(pieces: [Piece]) -> Bool {
+  every name: Text { not has_change_to(pieces, name) }
+}
+
+pub fn has_any_change(pieces: [Piece]) -> Bool {
+  claim result or changes_nothing(pieces)
+
+  pieces.any(
+    piece => piece is :change(_) or piece.alternatives().any(inner => has_any_change(inner))
+  )
+}
+
+// Whether the text has words outside any braces, and no jump to cut it short. A choice is only
+// proved to be offered if it has such words, though `always_has_words` looks inside braces too.
+pub spec fn tells_unbraced_words(pieces: [Piece]) -> Bool {
+  (any piece in pieces { piece is :words(text) and not is_all_blank(text) })
+    and every target: Text { not has_jump(pieces, target) }
 }
 
 // Whether the text has nothing but glue and blanks.

@@ -32,7 +32,7 @@ pub fn parse_choice(edit input: Scanner) -> ChoiceText {
     fail BadLine { message: "a jump can't be in the text that a menu shows, so put it after a ]" }
   }
 
-  if prose.has_changes(lead) or prose.has_changes(menu_only) {
+  if prose.has_any_change(lead) or prose.has_any_change(menu_only) {
     fail BadLine { message: "a change can't be in the text that a menu shows, so put it after a ]" }
   }
 
