@@ -1,7 +1,7 @@
 // Parses one line of a story: the marks that begin it, its name, and its text.
 import scan { Scanner }
 import unicode
-import ./characters
+import ./characters { is_all_blank }
 import ./conditions { Condition }
 import ./flow { Mark }
 import ./margins
@@ -37,7 +37,8 @@ pub fn Choice.plain(depth: Size, words: Str) -> Choice {
   Choice { depth, is_once_only: true, lead: [:words(words)] }
 }
 
-// A fallback is taken without asking, when its menu has nothing else to offer.
+// A fallback has nothing but glue and blanks in its menu text. It's taken without asking, when its
+// menu has nothing else to offer.
 pub fn Choice.is_fallback(self) -> Bool {
   // No choice is lost for want of words, unless braces or a jump are in its menu text. And none
   // that has words to show is taken without asking.
@@ -47,7 +48,8 @@ pub fn Choice.is_fallback(self) -> Bool {
 
   claim not (result and @may_be_offered())
 
-  prose.is_only_spacing(@lead + @menu_only)
+  shown = @lead + @menu_only
+  shown.all(piece => piece is :glue or (piece is :words(text) and is_all_blank(text)))
 }
 
 // Whether the choice is never spent, and never ruled out by a condition.
@@ -116,15 +118,23 @@ fn Line.parse_choice(edit self, edit input: Scanner, marks: Marks) {
   if input.is_at_end() { fail BadLine { message: "a choice needs text or a jump" } }
 
   text = prose_parser.parse_choice(edit input)
-  @role = :choice(Choice {
+  var choice = Choice {
     depth: marks.depth(),
     is_once_only: marks.symbols.has('*'),
     condition,
     lead: text.lead,
     menu_only: text.menu_only,
-  })
+  }
 
   @text = text.after
+
+  // No menu shows a fallback, so its glue is told with the rest of its text.
+  if choice.lead.has(:glue) and choice.is_fallback() {
+    @text = choice.lead + @text
+    choice.lead = []
+  }
+
+  @role = :choice(choice)
 }
 
 // Nobody can tell the mark in `*{key} Go` from the text in `*{sigh|yawn}*`.

@@ -124,11 +124,6 @@ pub spec fn tells_unbraced_words(pieces: [Piece]) -> Bool {
     and every target: Text { not has_jump(pieces, target) }
 }
 
-// Whether the text has nothing but glue and blanks.
-pub fn is_only_spacing(pieces: [Piece]) -> Bool {
-  pieces.all(piece => piece is :glue or (piece is :words(text) and is_all_blank(text)))
-}
-
 // Whether the text has words to show, whichever alternatives are told.
 pub fn always_has_words(pieces: [Piece]) -> Bool {
   pieces.any(piece => match piece {

@@ -36,11 +36,6 @@ pub fn parse_choice(edit input: Scanner) -> ChoiceText {
     fail BadLine { message: "a change can't be in the text that a menu shows, so put it after a ]" }
   }
 
-  // No menu shows a fallback, so its glue is told with the rest of its text.
-  if lead.has(:glue) and prose.is_only_spacing(lead + menu_only) {
-    return ChoiceText { lead: [], menu_only, after: lead + after }
-  }
-
   ChoiceText { lead, menu_only, after }
 }
 
