@@ -1,20 +1,11 @@
 // Collects what decides how a loop goes on, from the lines that it passes.
 import ./conditions { Condition }
 import ./flow
-import ./narrator { Narrator }
 import ./prose { Piece }
 import ./story { Story }
 
 // A choice's condition, or a pair of braces.
 pub type Influence = condition(read Condition) | piece(line: Size, read Piece)
-
-// Whether it came out at one time as it will at the other.
-pub fn Influence.is_alike(self, before: Narrator, now: Narrator) -> Bool {
-  match self {
-    :condition(condition) => before.answers_like(now, condition)
-    :piece(line, piece) => before.tells_like(now, line, piece)
-  }
-}
 
 fn Influence.names(self) -> List<Text> {
   match self {

@@ -1,5 +1,4 @@
 // Turns a line's text into fragments, going by what has happened so far.
-import ./conditions { Condition, Test }
 import ./paragraphs { Fragment }
 import ./prose { Order, Piece }
 import ./sums { Values }
@@ -8,7 +7,7 @@ import ./variables { Number }
 pub type Narrator {
   pub readonly values: Values,
   // Each phrase's next alternative, by line and offset.
-  positions: Map<(Size, Size), Size> = Map(),
+  pub readonly positions: Map<(Size, Size), Size> = Map(),
 }
 
 pub fn Narrator.new(starting_values: Map<Text, Number>) -> Narrator {
@@ -16,37 +15,6 @@ pub fn Narrator.new(starting_values: Map<Text, Number>) -> Narrator {
 }
 
 pub fn Narrator.count_visit(edit self, name: Str) { @values.visits.increment(name) }
-
-// Whether the two agree on this condition, and still will after the same further visits.
-pub fn Narrator.answers_like(self, other: Narrator, condition: Condition) -> Bool {
-  condition.tests().all(test => {
-    (@is_settled(test) and other.is_settled(test)) or @agrees_on(other, test.names())
-  })
-}
-
-fn Narrator.agrees_on(self, other: Narrator, names: [Text]) -> Bool {
-  names.all(name => @values.get(name) == other.values.get(name))
-}
-
-// Visits only rise, so once they've passed a written number, more of them make no difference.
-fn Narrator.is_settled(self, test: Test) -> Bool {
-  test.left.lone_operand() is some(:name(name))
-    and test.right.lone_operand() is some(:number(count))
-    and @values.visits.get(name) is some(visits)
-    and visits > count
-}
-
-// Likewise, whether they agree on this piece's sum, or on which of its alternatives to tell.
-pub fn Narrator.tells_like(self, other: Narrator, line: Size, piece: Piece) -> Bool {
-  match piece {
-    :words(_) | :glue | :jump(_) => true
-    :sum(sum) => @agrees_on(other, sum.names())
-    :change(change) => @agrees_on(other, change.inputs())
-    :conditional(condition, _) => @answers_like(other, condition)
-    :phrase(phrase, _) =>
-      @positions.get((line, phrase.offset)) == other.positions.get((line, phrase.offset))
-  }
-}
 
 // Stops at the first jump that it reaches, and returns its target.
 pub fn Narrator.tell(edit self, line: Size, pieces: [Piece], edit told: List<Fragment>) -> Text? {
