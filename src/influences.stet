@@ -36,30 +36,44 @@ pub fn Influences.add_line(edit self, at: Size, spent: Set<Size>) {
   @passed.add(at)
 
   story = @story
-  if story.lines[at].role is not :choice(_) { return @add_text(at, story.lines[at].text, :jumps) }
-
-  // Without variables, even what can't be told counts, so that old stories keep their errors.
-  counts_all = story.starting_values.is_empty()
-  for line in flow.menu(story.flow.marks, at) {
-    if spent.has(line) and not counts_all { continue }
-    choice = story.choice_at(line)
-    if choice.condition is some(condition) { @add_steering(:condition(condition)) }
-    @add_text(line, choice.lead, :words)
-    @add_text(line, choice.menu_only, :words)
-    if choice.is_fallback() or counts_all { @add_text(line, story.lines[line].text, :jumps) }
+  if story.lines[at].role is :choice(_) {
+    @add_menu(at, spent)
+  } else {
+    @add_text(at, story.lines[at].text, :story_text)
   }
 }
 
-// A menu's words decide whether a choice is offered. Elsewhere, only jumps steer the story.
-type Steering = words | jumps
+fn Influences.add_menu(edit self, first: Size, spent: Set<Size>) {
+  story = @story
+  for line in flow.menu(story.flow.marks, first) {
+    if spent.has(line) and not counts_whole_menus(story) { continue }
+    choice = story.choice_at(line)
+    if choice.condition is some(condition) { @add_steering(:condition(condition)) }
+    @add_text(line, choice.lead, :menu_text)
+    @add_text(line, choice.menu_only, :menu_text)
+    if choice.is_fallback() or counts_whole_menus(story) {
+      @add_text(line, story.lines[line].text, :story_text)
+    }
+  }
+}
 
-fn Influences.add_text(edit self, line: Size, pieces: [Piece], steering: Steering) {
+// A loop never looks at a spent choice, and never takes any choice but a fallback. In a story with
+// no variables, the conditions and text of those choices count as influences all the same. That
+// decides which error a runaway loop gets: after `* {a < 5000000} Go` is spent, its condition still
+// hasn't repeated by the turn's limit, so a loop through `a` "runs for over a million lines". With
+// a VAR line, the same loop "loops here for ever".
+fn counts_whole_menus(story: Story) -> Bool { story.starting_values.is_empty() }
+
+// A menu's words decide whether a choice is offered. Elsewhere, only jumps steer the story.
+type TextKind = menu_text | story_text
+
+fn Influences.add_text(edit self, line: Size, pieces: [Piece], kind: TextKind) {
   from pieces
 
   for piece in prose.flatten(pieces) {
     influence = Influence.piece(line, piece)
     parts = piece.flatten()
-    picks_words = steering == :words and not piece.alternatives().is_empty()
+    picks_words = kind == :menu_text and not piece.alternatives().is_empty()
     if picks_words or parts.any(part => part is :jump(_)) { @add_steering(influence) }
     if parts.any(part => may_fail(part)) { @fallible.push(influence) }
 
