@@ -96,7 +96,8 @@ fn as_seen(text: Str) -> Text {
   unicode.words(visible).join(" ")
 }
 
-// Like `index_in`, but fails with the reason if the entry isn't on the menu.
+// Finds the entry as `index_in` does, or else by sight, if it was saved with a direction mark.
+// Fails with the reason if it isn't on the menu.
 pub fn Entry.find_in(self, menu: [Text]) -> Size {
   if (@pick.index_in(menu) else @pick.index_by_sight(menu)) is some(index) { return index }
 

@@ -1,4 +1,5 @@
-// The `story` command, which does all of the reading and printing.
+// The `story` command: its options, its three jobs and its exit codes. It asks the reader through
+// console.stet, and saves her choices through save_file.stet.
 import cli
 import io
 import ./checker
@@ -34,11 +35,13 @@ Command is cli.Cli
 Play is cli.Cli
 Replay is cli.Cli
 
-// What's wrong with a story or a list of choices, ready to print.
-data Refusal { report: Text }
+// Why a command can't go on, ready to print.
+data Refusal { exit_code: u8, report: Text }
 
-// The file to save in is the story's own.
-data SaveIsStory {}
+// Refuses a story or a list of choices that has lines to mend.
+fn Refusal.new(file: cli.File, problems: [Problem]) -> Refusal {
+  Refusal { exit_code: 1, report: describe(file, problems) }
+}
 
 fn describe(file: cli.File, problems: [Problem]) -> Text {
   problems.map(problem => "{file.text()}:{problem.line}: {problem.message}").join("\n")
@@ -46,7 +49,7 @@ fn describe(file: cli.File, problems: [Problem]) -> Text {
 
 fn read_playable(file: cli.File) -> Story {
   parsed = Story.parse(io.read_text(file.path()))
-  if not parsed.mistakes.is_empty() { fail Refusal { report: describe(file, parsed.mistakes) } }
+  if not parsed.mistakes.is_empty() { fail Refusal(file, parsed.mistakes) }
   parsed
 }
 
@@ -55,7 +58,7 @@ fn follow(edit game: Game, list_file: cli.File, list: Str, width: Width) {
   var text = ""
   transcript.replay(edit game, choice_list.parse(list), width, edit text) catch problem {
     console.print(text)
-    fail Refusal { report: describe(list_file, [problem]) }
+    fail Refusal(list_file, [problem])
   }
 
   console.print(text)
@@ -69,11 +72,18 @@ fn resume(edit game: Game, story_file: cli.File, list_file: cli.File, width: Wid
     }
   }
 
-  if io.is_same_file(story_file.path(), list_file.path()) { fail SaveIsStory {} }
+  if io.is_same_file(story_file.path(), list_file.path()) {
+    fail Refusal { exit_code: 2, report: "story: choices can't be saved in the story's own file" }
+  }
 
   save = SaveFile.open(list_file.path())
   follow(edit game, list_file, save.contents, width)
   save
+}
+
+// Fails if the latest turn was stopped by an error.
+fn fail_on_problem(game: Game, story_file: cli.File) {
+  if game.player.problem is some(problem) { fail Refusal(story_file, [problem]) }
 }
 
 fn play(story_file: cli.File, options: Play) {
@@ -102,18 +112,14 @@ fn play(story_file: cli.File, options: Play) {
     console.print(transcript.turn(game.player, options.width))
   }
 
-  if game.player.problem is some(problem) {
-    fail Refusal { report: describe(story_file, [problem]) }
-  }
+  fail_on_problem(game, story_file)
 }
 
 fn replay(story_file: cli.File, list_file: cli.File, options: Replay) {
   parsed = read_playable(story_file)
   var game = Game(parsed)
   follow(edit game, list_file, io.read_text(list_file.path()), options.width)
-  if game.player.problem is some(problem) {
-    fail Refusal { report: describe(story_file, [problem]) }
-  }
+  fail_on_problem(game, story_file)
 
   if not game.player.menu.is_empty() { io.print_error("story: the choices ran out before the end") }
 }
@@ -146,9 +152,8 @@ fn main() -> u8 {
     match failure {
       Refusal(refusal) => {
         io.print_error(refusal.report)
-        1
+        refusal.exit_code
       }
-      SaveIsStory(_) => io.report(2, "story: choices can't be saved in the story's own file")
       io.Error(e) => io.report(2, "story: {e}")
     }
   }
