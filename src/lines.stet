@@ -97,7 +97,7 @@ fn Line.fill_in(edit self, source: Str) {
     :choice(marks) => @parse_choice(edit input, marks)
     :rejoin(marks) => {
       check_marks(marks)
-      @role = :rejoin(marks.depth())
+      @role = :rejoin(marks.depth)
       @name = openings.read_label(edit input)
       margins.skip_leading(edit input)
       @text = prose_parser.parse(edit input)
@@ -109,9 +109,7 @@ fn Line.fill_in(edit self, source: Str) {
 fn Line.parse_choice(edit self, edit input: Scanner, marks: Marks) {
   check_marks(marks)
   @name = openings.read_label(edit input)
-  if marks.symbols.has('*') and marks.symbols.has('+') {
-    fail BadLine { message: "a choice can't mix * and +" }
-  }
+  if marks.has_star and marks.has_plus { fail BadLine { message: "a choice can't mix * and +" } }
 
   condition = prose_parser.read_choice_condition(edit input)
   margins.skip_leading(edit input)
@@ -119,8 +117,8 @@ fn Line.parse_choice(edit self, edit input: Scanner, marks: Marks) {
 
   text = prose_parser.parse_choice(edit input)
   var choice = Choice {
-    depth: marks.depth(),
-    is_once_only: marks.symbols.has('*'),
+    depth: marks.depth,
+    is_once_only: marks.has_star,
     condition,
     lead: text.lead,
     menu_only: text.menu_only,

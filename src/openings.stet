@@ -4,16 +4,19 @@ import ./syntax
 
 pub type Opening = heading | prose | choice(Marks) | rejoin(Marks)
 
-// The marks that begin a line, without their spaces.
-pub data Marks { symbols: Text = "", touch_brace: Bool = false }
-
-pub fn Marks.depth(self) -> Size { @symbols.size }
+// The `*`, `+` or `-` signs that begin a line. Each is one level of depth.
+pub data Marks {
+  depth: Size = 0,
+  has_star: Bool = false,
+  has_plus: Bool = false,
+  touch_brace: Bool = false,
+}
 
 // Only moves past the marks of a choice or a rejoining point.
 pub fn read(edit input: Scanner) -> Opening {
   if is_heading(input.rest) { return :heading }
-  if read_marks(edit input, "*+") is some(marks) { return :choice(marks) }
-  if read_marks(edit input, "-") is some(marks) { :rejoin(marks) } else { :prose }
+  if read_marks(edit input, ['*', '+']) is some(marks) { return :choice(marks) }
+  if read_marks(edit input, ['-']) is some(marks) { :rejoin(marks) } else { :prose }
 }
 
 fn is_heading(source: Str) -> Bool {
@@ -23,32 +26,22 @@ fn is_heading(source: Str) -> Bool {
 
 // Reads a run of marks, such as `**` or `* *`. Marks that touch a word are left as prose, as in
 // `*sigh*` and `-5 degrees`.
-fn read_marks(edit input: Scanner, symbols: Str) -> Marks? {
-  var marks = Marks {}
+fn read_marks(edit input: Scanner, symbols: [Char]) -> Marks? {
+  var marks: Marks? = none, so_far = Marks {}, ahead = input
   loop {
-    var ahead = input
     syntax.skip_blanks(edit ahead)
-    run = read_run(edit ahead, symbols)
+    symbol = ahead.next() else return marks
+    if not symbols.has(symbol) { return marks }
+    so_far.depth += 1
+    if symbol == '*' { so_far.has_star = true }
+    if symbol == '+' { so_far.has_plus = true }
+
     touching = syntax.peek_touching(ahead)
-    if run.is_empty() or touching is not none | some('[' | '{') { break }
-    marks.symbols.add(run)
-    marks.touch_brace = touching == '{'
-    input = ahead
+    if touching is none | some('[' | '{') {
+      marks = Marks { ..so_far, touch_brace: touching == '{' }
+      input = ahead
+    }
   }
-
-  if marks.symbols.is_empty() { none } else { marks }
-}
-
-// Reads the symbols that look as if they touch each other.
-fn read_run(edit input: Scanner, symbols: Str) -> Text {
-  var run = ""
-  while syntax.peek_touching(input) is some(next) and symbols.chars.has(next) {
-    syntax.skip_blanks(edit input)
-    _ = input.next()
-    run.push_char(next)
-  }
-
-  run
 }
 
 // Reads `(name)`, if it comes next. Any other text in parentheses is prose.

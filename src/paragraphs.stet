@@ -21,6 +21,12 @@ data Gap {
 // Where a gap's first and last breaks came, as offsets into its blanks.
 data Breaks { first: Size, last: Size }
 
+// Keeps the memory that the blanks had, since a turn may have millions of gaps.
+fn Gap.clear(edit self) {
+  @blanks.clear()
+  self = Gap { blanks: replace(edit @blanks, "") }
+}
+
 fn Gap.add_break(edit self) {
   @breaks = Breaks { first: @breaks?.first else @blanks.size, last: @blanks.size }
 }
@@ -34,6 +40,7 @@ fn Gap.separates_words(self) -> Bool {
 
 // What a gap that does separate its words leaves on the end of the one before it.
 fn Gap.kept_on_last_word(self) -> Str {
+  if @blanks.is_ascii() { return "" }  // Most gaps are, and this is quicker.
   unbroken = @blanks[..(@breaks?.first else @blanks.size)]
   (touching, _) = unicode.split_prefix_where(unbroken, c => is_invisible(c))
   if has_direction_mark(touching) { touching } else { "" }
@@ -41,6 +48,7 @@ fn Gap.kept_on_last_word(self) -> Str {
 
 // What it leaves on the start of the one after it.
 fn Gap.kept_on_next_word(self) -> Str {
+  if @blanks.is_ascii() { return "" }
   unbroken = @blanks[(@breaks?.last else 0)..]
   (_, touching) = unicode.split_suffix_where(unbroken, c => is_invisible(c))
   if has_direction_mark(touching) { touching } else { "" }
@@ -54,12 +62,13 @@ fn Paragraph.end_word(edit self, gap: Gap) {
 }
 
 fn Paragraph.add(edit self, gap: Gap, fragment: Str) {
-  if gap.separates_words() { @end_word(gap) }
+  is_separate = gap.separates_words()
+  if is_separate { @end_word(gap) }
   var begins_fragment = true
   for padded in fragment.words() {
     text = unicode.trim(padded)
     if text.is_empty() { continue }
-    if begins_fragment and not gap.separates_words() and not @words.is_empty() {
+    if begins_fragment and not is_separate and not @words.is_empty() {
       @words[@words.size - 1].text += gap.blanks + text
     } else {
       kept = if begins_fragment { gap.kept_on_next_word() } else { "" }
@@ -91,7 +100,7 @@ fn add_words(edit paragraphs: List<Paragraph>, edit gap: Gap, text: Str) {
   }
 
   paragraphs[paragraphs.size - 1].add(gap, words)
-  gap = Gap {}
+  gap.clear()
   gap.blanks.add(trailing)
 }
 

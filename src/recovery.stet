@@ -16,8 +16,8 @@ pub fn stand_in(written: SourceLine) -> Line {
   line.role = match opening {
     :heading => :heading
     :prose => :prose
-    :choice(marks) => :choice(uncertain_choice(marks.depth()))
-    :rejoin(marks) => :rejoin(marks.depth())
+    :choice(marks) => :choice(uncertain_choice(marks.depth))
+    :rejoin(marks) => :rejoin(marks.depth)
   }
 
   if opening is :choice(marks) | :rejoin(marks) {
@@ -31,10 +31,13 @@ pub fn stand_in(written: SourceLine) -> Line {
 // A choice that may or may not be offered, since it has words to show, and can be spent.
 fn uncertain_choice(depth: Size) -> Choice { Choice.plain(depth, "?") }
 
+const arrow_or_escape = ascii_set(`-\`)
+
 // A line of prose that may take any of the jumps that are written on this one, or none.
 fn jumps_only(written: SourceLine) -> Line {
   var input = scan.new(written.content), alternatives: Alternatives = [[]]
   while not input.is_at_end() {
+    _ = input.eat_until_one_of(arrow_or_escape)
     if input.eat("->") {
       target = syntax.read_name(edit input)
       if not target.is_empty() { alternatives.push([:jump(target)]) }
@@ -55,23 +58,17 @@ pub fn salvage_declarations(
   edit declared: List<Declaration>,
   edit parsed: List<Line>,
 ) {
-  var stand_ins = List<Line>()
+  // A passage that has only VAR lines above it still begins the story, so its heading stays first.
+  fixed = if parsed.first() is some(first) and first.role is :heading { 1 } else { 0 }
   for written in malformed {
     line = jumps_only(written)
-    if not prose.jumps(line.text).is_empty() { stand_ins.push(line) }
+    if not prose.jumps(line.text).is_empty() { parsed.push(line) }
 
     (name, _) = variables.split_name(written.content) catch _ { continue }
     declared.push(Declaration { line: written.number, name, start: 0 })  // Nobody sees the 0.
   }
 
-  if not stand_ins.is_empty() { insert_in_order(stand_ins, edit parsed) }
-}
-
-// A passage that has only VAR lines above it still begins the story, so its heading stays first.
-fn insert_in_order(take stand_ins: List<Line>, edit parsed: List<Line>) {
-  start = if parsed.first() is some(first) and first.role is :heading { 1 } else { 0 }
-  parsed.append(stand_ins)
-  parsed[start..].sort_by_int(line => line.number)
+  if not malformed.is_empty() { parsed[fixed..].sort_by_int(line => line.number) }
 }
 
 // Drops the mistakes that a control character on the same line may have caused.
