@@ -1,42 +1,80 @@
 # story
 
-Plays a branching story that's written in a plain text file. Build it with `stet build -o tmp/story`.
+`story` plays a branching story that you write in a plain text file. You can play it in the terminal,
+replay a list of choices, or check it for broken jumps and passages that nothing leads to.
 
-    tmp/story play examples/lighthouse.story
-    tmp/story play examples/lighthouse.story --save tmp/game.choices
-    tmp/story replay examples/lighthouse.story examples/lighthouse.choices
-    tmp/story check examples/lighthouse.story
+## A first story
 
-- **play** asks for each choice by its number. `u` takes back a choice, and `q` quits. With `--save`,
-  it resumes from that list of choices, and adds each new one to it.
-- **replay** follows a list and prints the transcript. Each line of the list is a number, a choice's
-  text, or both, as in `2. Go back down.` The text wins, so a list survives reordered choices.
-- **check** lists broken jumps, passages that nothing leads to, and mistakes, as `FILE:LINE: message`.
+This is examples/bridge.story. Each `*` begins a choice, and the `-` is the point where their branches
+rejoin. The arrow jumps to the passage that's named `town`.
 
-Text wraps at 72 columns, or at `--width N`, where 0 means no wrapping. The exit code is 1 for a
-problem in the story or the list, and 2 for a wrong option or a file that can't be read or saved.
+    A troll guards the bridge.
 
-A save can't tell that its story has changed, so a saved `Yes` will answer a new question that's put
-ahead of its own. To reopen a finished save, delete its last choice.
+    * Pay the toll.
+      He bites your coin.
+    * Sing him a song.
+      He wipes away a tear.
+    - Then he waves you across. -> town
 
-## Undo
+    === town ===
+    You reach the town by dusk.
 
-At any menu, `u` or `undo` takes back the latest choice that still stands. The game prints the turn
-before that choice again, and asks again. You can repeat this all the way back to the first menu, even
-in a game that you've resumed.
+Build the program from this folder. The last line that the build prints is `build: passed.`
 
-- The choice counts as never taken, and so does all that its turn did. Visits, variables, phrases,
-  once-only choices and fallbacks are as they were. A fallback is no step of its own.
-- The game exits as soon as the story ends or stops with an error, so that last choice can't be taken
-  back. There's no redo.
-- If a choice's own text is `u` or `undo`, take it by its number.
-- With `--save`, the choice's line becomes a comment, as in `// undone: 2. Go back down.` So nothing is
-  erased, and resuming or replaying the list follows just the choices that stand.
+    $ stet build -o tmp/story
 
-An undo silently plays earlier choices again, so the first in a long game takes about as long as
-resuming it would. Going further back is usually much quicker.
+**Play** the story, and type a choice's number at the `>`. Here the reader types 2.
+
+    $ tmp/story play examples/bridge.story
+    A troll guards the bridge.
+
+      1. Pay the toll.
+      2. Sing him a song.
+
+    > 2
+
+    Sing him a song. He wipes away a tear. Then he waves you across.
+
+    You reach the town by dusk.
+
+**Replay** follows a list of choices, and asks you nothing. The only line in examples/bridge.choices is
+`Pay the toll.`
+
+    $ tmp/story replay examples/bridge.story examples/bridge.choices
+    A troll guards the bridge.
+
+      1. Pay the toll.
+      2. Sing him a song.
+
+    > 1
+
+    Pay the toll. He bites your coin. Then he waves you across.
+
+    You reach the town by dusk.
+
+**Check** lists mistakes, broken jumps and passages that nothing leads to.
+
+    $ tmp/story check examples/bridge.story
+    No problems found.
+
+If you misspell the jump as `-> twon`, it tells you which lines to look at.
+
+    $ tmp/story check examples/bridge.story
+    examples/bridge.story:7: broken jump: nothing is named 'twon'
+    examples/bridge.story:9: nothing leads to the passage 'town'
+
+A broken jump only stops a story when it's reached, so you can play a draft. A story with a mistake isn't
+played at all. A mistake is bad syntax, a skipped depth, a repeated or unknown name, or a change that
+isn't allowed.
+
+The rest of this page covers [writing](#writing-a-story), [playing](#playing-a-story),
+[what to watch for](#what-to-watch-for), [what's proved](#whats-proved) and
+[what's only tested](#whats-only-tested). NOTES.md has the finer rules.
 
 ## Writing a story
+
+This story has nested choices, a condition, and phrases that change on each visit. There's a longer one
+in examples/lighthouse.story.
 
     === gate ===
     {A guard blocks the gate.|The guard is still there.}
@@ -73,51 +111,27 @@ resuming it would. Going further back is usually much quicker.
 | `// note` | A comment, at a line's start or after a space. |
 | `\` | Makes the next character plain text, as in `\{`, `\-` or `{Note\: a\|b}`. |
 
-The marks that begin a line can't touch a brace. `*{key} Go` and `-{5|6} degrees` are mistakes, and
-the story isn't played. Put a space after marks, as in `* {key} Go`, or `\` before what's meant as
-text, as in `\-{5|6} degrees` and `* \*{sigh|yawn}*`.
+### Names and conditions
 
-Some slips are read as something else, and **check** doesn't list them:
-- `* (Lie) At home.` names the choice, and doesn't print `(Lie)`. `* \(Lie)` prints the word.
-- `{!key}` and `{key || pick}` are phrases. For conditions, write `{not key}` and `{key or pick}`.
-- A choice has just one condition. In `* {key} {pick} Go`, the second is printed as a number, so write
-  `* {key and pick} Go`.
+A passage, a choice or a rejoining point that has a name is a *place*. A name has letters, digits and `_`.
+Names are case-sensitive, and shared by the whole file. `END`, `and`, `or` and `not` are reserved.
 
-`//` begins a comment only at a line's start or after a space, with zero-width characters and direction
-marks ignored. So `https://example.org` is prose, even if it was pasted with one in it, and so is
-`Hello.// fix this`.
+The simplest condition is a place's name, such as `asked`, which holds once that place has been visited.
+A condition can also compare visits or variables, as in `gate >= 2`, with `==`, `!=`, `<`, `<=`, `>` or
+`>=`. Combine conditions with `not`, `and`, `or` and parentheses. A visit counts as it begins, so inside
+a passage its own count is at least 1.
 
-Direction marks, for Hebrew and Arabic, are U+200E, U+200F, U+061C, U+202A to U+202E and U+2066 to
-U+2069. Like zero-width characters, they're skipped around marks, names, headings, `VAR` lines,
-conditions, sums, jumps and comments. A line with nothing else is blank, and alone they make no
-paragraph or menu text. One that touches a word is printed, even at the start or end of a choice's text.
-
-An invisible character inside a name or a symbol splits it. The symbols include `->`, `<>`, `//`, `>=`,
-`{&` and `{!`. So `-<U+200F>> door` is prose, and `{<U+200F>&a|b}` prints its `&`, and **check** lists
-neither.
-
-A name has letters, digits and `_`. Names are case-sensitive, and shared by the whole file. `END`, `and`,
-`or` and `not` are reserved. A visit counts as it begins, so inside a passage its own count is at least 1.
-
-A story with a mistake in it (bad syntax, a skipped depth, a repeated or unknown name, or a change that
-isn't allowed) isn't played. A broken jump only stops it when it's reached, so drafts can be played.
-
-Braces can hold jumps and other braces. A condition is a name, which holds once that place has been
-visited, or a comparison of visits or variables such as `gate >= 2`, with `==`, `!=`, `<`, `<=`, `>` or
-`>=`. Combine them with `not`, `and`, `or` and parentheses. Spaces inside braces are part of the text,
-so write `door{many:s}` to add to a word.
+### Paragraphs and braces
 
 Lines run together into one paragraph. A new one begins at a passage, after a choice is made, and at
 any line but a choice that has a blank line above it.
 
-Where lines or braces meet, punctuation closes up, so the player has to guess which way a straight `"`
-faces. They open and close by turns in each paragraph. But one that directly follows a letter, a digit
-or closing punctuation, and has no letter or digit later in its word, always closes, as in `is."` and
-`12",`. The next one then opens. Curly quotation marks, `“` and `”`, need no guess.
+Braces can hold jumps and other braces. Spaces inside braces are part of the text, so write
+`door{many:s}` to add to a word.
 
-## Variables
+### Variables
 
-This is examples/shop.story:
+A variable holds a whole number. This is examples/shop.story:
 
     VAR coins = 5
     VAR buns = 0
@@ -173,9 +187,60 @@ If you choose 1 each time, it plays like this:
   beyond 1,000,000,000 either way. The turn prints its text so far and no menu, and an error that names
   the line, with exit code 1. **check** lists unknown names and misplaced changes, but works out no sums.
 
-A save is only a list of choices, and the variables are worked out again as it's followed.
+## Playing a story
 
-## Loops
+At a menu, type a choice's number or its text. Type `u` to take back a choice, or `q` to quit.
+
+Text wraps at 72 columns, or at `--width N`, where 0 means no wrapping. The exit code is 1 for a
+problem in the story or the list, and 2 for a wrong option or a file that can't be read or saved.
+
+### Saves and lists of choices
+
+With `--save`, a game resumes from that list of choices, if it exists, and adds each new choice to it.
+
+    $ tmp/story play examples/lighthouse.story --save tmp/game.choices
+
+A save is only a list of choices, so **replay** can follow it, and variables are worked out again each
+time. Each line of a list is a number, a choice's text, or both, as in `2. Go back down.` The text wins,
+so a list survives reordered choices. Where two choices have that text, it may then find the wrong one.
+
+A save can't tell that its story has changed, so a saved `Yes` will answer a new question that's put
+ahead of its own. To reopen a finished save, delete its last choice.
+
+### Undo
+
+At any menu, `u` or `undo` takes back the latest choice that still stands. The game prints the turn
+before that choice again, and asks again. You can repeat this all the way back to the first menu, even
+in a game that you've resumed, or from a list that you wrote by hand.
+
+- The choice counts as never taken, and so does all that its turn did. Visits, variables, phrases,
+  once-only choices and fallbacks are as they were. A fallback is no step of its own.
+- The game exits as soon as the story ends or stops with an error, so that last choice can't be taken
+  back. There's no redo.
+- If a choice's own text is `u` or `undo`, take it by its number.
+- With `--save`, the choice's line becomes a comment, as in `// undone: 2. Go back down.` So nothing is
+  erased, and resuming or replaying the list prints just the choices that stand.
+
+An undo silently plays earlier choices again, so the first in a long game takes about as long as
+resuming it would. Going further back is usually much quicker.
+
+## What to watch for
+
+### Slips
+
+The marks that begin a line can't touch a brace. `*{key} Go` and `-{5|6} degrees` are mistakes, and
+the story isn't played. Put a space after marks, as in `* {key} Go`, or `\` before what's meant as
+text, as in `\-{5|6} degrees` and `* \*{sigh|yawn}*`.
+
+Some slips are read as something else, and **check** doesn't list them:
+- `* (Lie) At home.` names the choice, and doesn't print `(Lie)`. `* \(Lie)` prints the word.
+- `{!key}` and `{key || pick}` are phrases. For conditions, write `{not key}` and `{key or pick}`.
+- A choice has just one condition. In `* {key} {pick} Go`, the second is printed as a number, so write
+  `* {key and pick} Go`.
+- `//` begins a comment only at a line's start or after a space. So `https://example.org` is prose, but
+  so is `Hello.// fix this`.
+
+### Loops
 
 **check** doesn't find loops, or conditions that can never hold, so play the story too. A menu that
 you return to needs a `+` choice or a way out, such as a fallback that jumps elsewhere. Otherwise, once
@@ -192,18 +257,34 @@ over 2 GB, for one line with 50 phrases.
 A loop that variables bring to an end, such as `{fuel -= 1}{fuel > 0: -> burn}`, is never called endless.
 One is found to be endless once all that steers it has repeated, variables included.
 
-## What's proved, and what's tested
+### Quotation marks
 
-The proofs cover which of a story's lines are told and offered, and what its sums come to. Every rule
-below also relies on these jobs, which are only tested:
-- Reading the story, your answers and a list of choices. That includes telling which choices are
-  once-only, what their menu text is, and whether an answer is a number, a text or `u`.
-- Counting visits, looking up a name's value, working out a condition, and picking an alternative in
-  braces. These decide which of a line's jumps and changes are reached.
-- Stopping with an error just when there is one, with the right message and line.
-- Printing the text, including its spaces, paragraphs and numbers, and how much a stopped turn prints.
+Where lines or braces meet, punctuation closes up, so the player has to guess which way a straight `"`
+faces. They open and close by turns in each paragraph. But one that directly follows a letter, a digit
+or closing punctuation, and has no letter or digit later in its word, always closes, as in `is."` and
+`12",`. The next one then opens. Curly quotation marks, `“` and `”`, need no guess.
 
-Proved, for every story and every run of choices:
+### Invisible characters
+
+Pasted text may have zero-width characters in it, and Hebrew and Arabic use direction marks. Both kinds
+are skipped around a line's marks, names, headings, `VAR` lines, conditions, sums, jumps and comments.
+They aren't spaces, so one in a pasted web address doesn't begin a comment. A line with nothing else is
+blank, and alone they make no paragraph or menu text. A direction mark that touches a word is printed,
+even at the start or end of a choice's text.
+
+An invisible character inside a name or a symbol splits it. The symbols include `->`, `<>`, `//`, `>=`,
+`{&` and `{!`. So `-<U+200F>> door` is prose, and `{<U+200F>&a|b}` prints its `&`, and **check** lists
+neither.
+
+The zero-width characters are U+200B to U+200D, U+2060 and U+FEFF. The direction marks are U+200E,
+U+200F, U+061C, U+202A to U+202E and U+2066 to U+2069.
+
+## What's proved
+
+`stet prove` shows that these rules hold for every story and every run of choices. They cover which lines
+are told and offered, and what sums come to. They rely on reading the story, working out its conditions
+and printing its text, which are [only tested](#whats-only-tested).
+
 - **Branches rejoin.** When a branch ends without a jump, the next line told is the next rejoining
   point at its depth or shallower, in the same passage and outside other choices' branches. The story
   ends there only if there is none. A branch is only entered by its own choice or by a jump.
@@ -212,52 +293,54 @@ Proved, for every story and every run of choices:
   only stops at a menu, at an end or with an error.
 - **Every turn ends,** and tells at most 1,000,000 lines. A turn that stops with an error offers no menu.
 - **A menu** offers only its own choices, in order, and only those whose conditions hold. It offers
-  every such choice that isn't used up. That's only tested for a choice whose words are all in braces.
+  every such choice that isn't used up, and has words outside braces.
 - **Only a fallback** is taken without asking. A fallback has no words to show, and a choice that has
-  none is a fallback, unless its menu text has braces. That a fallback is taken just when its menu has
-  nothing to offer, which one is taken, and which characters count as blank, are only tested.
+  none is a fallback, unless its menu text has braces.
 - **A once-only choice** is never offered or told again once it has been taken, unless its turn is
   undone. No other choice is ever used up.
 - **An undo** takes back just the latest choice that stands. After any choices and undos, the turn's
   text, its menu and all that the story remembers are just what they'd be if only the choices that stand
-  had been made. That it's only refused when no choice stands is only tested.
+  had been made.
 - **A variable** keeps its value through a turn, unless that turn tells a line that has a change to it.
-  Offering a menu, or asking a condition, changes none. That each change that's reached acts once, from
-  left to right, is only tested.
+  Offering a menu, or asking a condition, changes none.
 - **Numbers are exact.** A sum or a change gives its exact value, or else it fails. It fails just when
   it divides by zero, a step or the variable would go beyond a billion, or a written number is too long
   to hold.
 - **The check** lists every broken jump, however deep in braces. It also lists every passage that no
-  jump from outside leads into, unless it begins the story. That it lists passages whose only ways in
-  can't be reached, and lists nothing wrongly, is only tested.
+  jump from outside leads into, unless it begins the story.
 - **A saved choice** finds the very choice that was taken, as long as its menu hasn't changed. If the
-  menu has changed, it finds a choice with the saved text whenever there is one. Where two have that
-  text, it may be the wrong one. That an older save finds a choice whose direction marks are now
-  skipped is only tested.
+  menu has changed, it finds a choice with the saved text whenever there is one.
 - **Saving** only adds to the file, and puts a new choice at the end. It refuses the story's own file.
-  Only tests cover that each choice is written correctly, that an undo makes the right line a comment,
-  surviving a crash, and two games at once.
 
 The compiler checks that nothing else writes a file, and that the code which parses a story, plays it
 and lays out its transcript can't use the clock, random numbers or anything else outside it. Indexes
 and arithmetic that it can't prove safe are checked at run time.
 
-Tested against separate, slow models:
-- The player, on 2,000 generated stories, paragraph by paragraph. They mix nested choices, fallbacks,
-  named places, conditions, every kind of phrase, jumps in braces, glue, blank lines, broken jumps,
-  and loops that do and don't end. They're played again with a limit of a few lines on each turn.
-- The player, on 2,000 more with variables, sums, changes and their errors, at 1,000 lines a turn. That a
-  loop is still found endless while a variable that doesn't steer it counts on is tested by examples.
-- Undo, by random choices and undos in 600 stories with and without variables, if they reach a menu. On
-  100 without, the real command resumes a save, goes back to its first menu, and plays on.
-- All that the check lists, on 2,000 stories of each kind. On 30 without variables, a mistake on any line
-  but a heading has to hide no broken jump, and cut off no passage. On 1,000, so do marks that touch a brace.
-- The transcript, on 200 without variables, through the real commands. It has to be the same whether the
-  choices are typed, replayed, or saved and resumed in several sittings.
-- Paragraphs, on drawn fragments, with every space and break compared, and wrapping, on drawn words.
+## What's only tested
 
-With zero-width characters and direction marks scattered between their words and symbols, 400 generated
-stories have to give the same problems, menus, paths, words and paragraphs as without them.
+`stet test --scripts` tries the rest on examples and generated stories. Every proved rule relies on
+these jobs:
+- Reading the story, your answers and a list of choices. That includes telling which choices are
+  once-only, what their menu text is, and whether an answer is a number, a text or `u`.
+- Counting visits, looking up a name's value, working out a condition, and picking an alternative in
+  braces. These decide which of a line's jumps and changes are reached.
+- Stopping with an error just when there is one, with the right message and line.
+- Printing the text, including its spaces, paragraphs and numbers, and how much a stopped turn prints.
 
-The example story is also checked and played with random slips in it. The messages for mistakes, the
-command line, and turns of a million lines, are tested by examples.
+These rules are only tested too:
+- **Menus.** A choice whose words are all in braces is offered when they aren't empty. The first fallback
+  that's available is taken just when its menu has nothing to offer. The right characters count as blank.
+- **Undo** is only refused when no choice stands.
+- **Each change** that's reached acts once, from left to right.
+- **A loop** that would end isn't called endless, and one whose steering repeats is.
+- **The check** lists passages whose only ways in can't be reached, and lists nothing wrongly. A mistake
+  on any line but a heading hides no broken jump, and cuts off no passage.
+- **The transcript** is the same whether the choices are typed, replayed, or saved and resumed.
+- **Saving** writes each choice correctly, and an undo makes the right line a comment. A save survives a
+  crash, and two games at once. A saved choice is found even if it has direction marks that its menu lacks.
+- **Invisible characters** between words and symbols change no problem, menu, path, word or paragraph.
+
+The player, undo, the check, paragraphs and wrapping are each compared with a separate, slow model on
+generated inputs. The lighthouse story is also checked and played with random slips in it. The messages
+for mistakes, the command line, turns of a million lines, and endless loops that keep a count which
+doesn't steer them, are tested by examples.

@@ -1,0 +1,1 @@
+Pay the toll.
