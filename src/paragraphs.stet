@@ -1,6 +1,6 @@
 // Joins the fragments of text that a story produces into clean paragraphs.
 import unicode
-import ./characters { has_direction_mark, is_invisible, is_all_blank }
+import ./characters { has_direction_mark, is_all_blank, is_invisible }
 import ./punctuation { Word }
 
 pub type Fragment =

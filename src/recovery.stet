@@ -59,7 +59,7 @@ pub fn salvage_declarations(
   edit parsed: List<Line>,
 ) {
   // A passage that has only VAR lines above it still begins the story, so its heading stays first.
-  fixed = if parsed.first() is some(first) and first.role is :heading { 1 } else { 0 }
+  start = if parsed.first() is some(first) and first.role is :heading { 1 } else { 0 }
   for written in malformed {
     line = jumps_only(written)
     if not prose.jumps(line.text).is_empty() { parsed.push(line) }
@@ -68,7 +68,7 @@ pub fn salvage_declarations(
     declared.push(Declaration { line: written.number, name, start: 0 })  // Nobody sees the 0.
   }
 
-  if not malformed.is_empty() { parsed[fixed..].sort_by_int(line => line.number) }
+  if not malformed.is_empty() { parsed[start..].sort_by_int(line => line.number) }
 }
 
 // Drops the mistakes that a control character on the same line may have caused.
